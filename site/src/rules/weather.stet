@@ -7,13 +7,18 @@ pub type Force = Int where 1 <= it <= 5
 pub data Wind { from: Point, force: Force }
 
 // `rain` is the units that fall on each plot, and `sea` is in centimeters above mean sea level.
-pub data Weather { wind: Wind, rain: u8, sea: Int }
+pub data Weather { wind: Wind, rain: u8, sea: Int, is_high_tide: Bool = false }
 
 const tide: [Int; 12] = [70, 60, 35, 0, -35, -60, -70, -60, -35, 0, 35, 60]
 
 pub fn at(seed: Int, hour: Hour) -> Weather {
   sea = tide[hour % hours_per_tide] + surge(hour)
-  Weather { wind: wind(seed, hour), rain: u8(rain(seed, hour)), sea }
+  Weather {
+    wind: wind(seed, hour),
+    rain: u8(rain(seed, hour)),
+    sea,
+    is_high_tide: hour % hours_per_tide == 0,
+  }
 }
 
 pub table force_name(force: Force) -> Str {

@@ -1,0 +1,18 @@
+// What stands between two neighboring plots.
+import ./grid { PlotId }
+import ./mill { Mill }
+
+pub type Works = bank | ditch | mill(Mill)
+
+// A mill lifts from `from` to `to`. For a bank or a ditch, their order doesn't matter.
+pub data Border { from: PlotId, to: PlotId, works: Works = :bank }
+
+pub fn Border.joins(self, a: PlotId, b: PlotId) -> Bool {
+  (@from == a and @to == b) or (@from == b and @to == a)
+}
+
+pub fn Border.touches(self, id: PlotId) -> Bool { @from == id or @to == id }
+
+pub fn Border.mill(self) -> Mill? {
+  if @works is :mill(found) { found } else { none }
+}

@@ -1,0 +1,46 @@
+// How the plots are laid out. The gate basin runs the length of the sea wall, and four rows of five
+// plots stretch east from it.
+
+pub const rows = 4
+pub const columns = 5
+pub const plot_count = 1 + rows * columns
+
+pub type PlotId = Int where 0 <= it < plot_count
+pub type Row = Int where 0 <= it < rows
+
+pub const gate_basin: PlotId = 0
+
+pub fn plot_at(row: Row, column: Int) -> PlotId { 1 + row * columns + column }
+
+// The gate basin counts as being in the first row, and in column -1.
+pub fn row_of(id: PlotId) -> Row { (id - 1) / columns }
+pub fn column_of(id: PlotId) -> Int { (id - 1) % columns }
+
+pub fn row_name(row: Row) -> Str { ["A", "B", "C", "D"][row] }
+
+pub fn name(id: PlotId) -> Text {
+  if id == gate_basin { "the gate basin" } else { "{row_name(row_of(id))}{column_of(id) + 1}" }
+}
+
+// A row's plots, from the sea inland, without the gate basin.
+pub fn plots_in(row: Row) -> List<PlotId> {
+  List.filled_by(columns, column => plot_at(row, column))
+}
+
+// Every pair of neighbors, nearest the sea first, so that water makes room for what follows it.
+pub fn neighbors() -> List<(PlotId, PlotId)> {
+  var pairs = List<(PlotId, PlotId)>()
+  for column in 0..columns {
+    for row in 0..rows {
+      id = plot_at(row, column)
+      pairs.push((id, if column == 0 { gate_basin } else { plot_at(row, column - 1) }))
+      if row > 0 { pairs.push((id, plot_at(row - 1, column))) }
+    }
+  }
+
+  pairs
+}
+
+expect [name(1), name(5), name(6), name(20)] == ["A1", "A5", "B1", "D5"]
+expect neighbors().size == 35
+expect neighbors().count(pair => pair.1 == gate_basin) == 4

@@ -1,0 +1,168 @@
+// All the land behind the sea wall, with its ditches, its mills and its water.
+import ./border { Border, Works }
+import ./flow
+import ./grid { PlotId, gate_basin, plot_count }
+import ./mill { Mill, Work }
+import ./plot { Plot }
+import ./weather { Weather, Wind }
+
+// Every unit that has come or gone. `opening` is the water that was stored at the start.
+pub data Ledger { opening: Int, rain: Int = 0, seepage: Int = 0, discharge: Int = 0 }
+
+// What crossed a border in an hour. `run` is the water that ran downhill, and is negative if it ran
+// from the border's `to` to its `from`.
+pub data Crossing { run: Int, work: Work? }
+
+pub type Polder {
+  pub readonly plots: List<Plot>,
+  pub borders: List<Border>,
+  pub readonly ledger: Ledger,
+}
+  claim @plots.size == plot_count
+
+  // All water is accounted for.
+  claim @ledger.opening + @ledger.rain + @ledger.seepage
+    == @plots.sum(plot => plot.water) + @ledger.discharge
+
+pub spec fn nothing_rose(earlier: [Plot], later: [Plot]) -> Bool {
+  earlier.size == later.size and every id in 0..earlier.size {
+    later[id].first_ground == earlier[id].first_ground and later[id].sunk >= earlier[id].sunk
+  }
+}
+
+pub fn Polder.new(take plots: List<Plot>) -> Polder {
+  require plots.size == plot_count
+
+  ledger = Ledger { opening: plots.sum(plot => plot.water) }
+  Polder { plots, borders: grid.neighbors().map(((from, to)) => Border { from, to }), ledger }
+}
+
+pub fn Polder.stored(self) -> Int { @plots.sum(plot => plot.water) }
+
+pub fn Polder.border_between(self, a: PlotId, b: PlotId) -> Int? {
+  @borders.find_where(border => border.joins(a, b))
+}
+
+pub fn Polder.place(edit self, from: PlotId, to: PlotId, works: Works) {
+  index = @border_between(from, to) else panic("only neighbors have a border")
+  @borders[index] = Border { from, to, works }
+}
+
+// The basin's ring dike closes the ditches that led to the plot.
+pub fn Polder.make_basin(edit self, id: PlotId) {
+  claim nothing_rose(old @plots, @plots)
+  claim @ledger == old @ledger
+
+  @plots[id].make_basin()
+  for edit border in @borders {
+    if border.touches(id) and border.works == :ditch { border.works = :bank }
+  }
+}
+
+// Moves an hour's water, and returns what crossed each border.
+pub fn Polder.pass_hour(edit self, weather: Weather) -> List<Crossing> {
+  claim nothing_rose(old @plots, @plots)
+
+  // The sea never comes in by the gate, and water leaves just when the sea is lower than it.
+  spec basin = old @plots[gate_basin]
+  claim @ledger.discharge >= old @ledger.discharge
+  claim (@ledger.discharge > old @ledger.discharge)
+    == (weather.sea < basin.level() and basin.water > 0)
+
+  @open_gate(weather.sea)
+  crossings = @cross_borders(weather.wind)
+  @take_in(weather)
+  crossings
+}
+
+fn Polder.open_gate(edit self, sea: Int) {
+  units = flow.through_gate(@plots[gate_basin], sea)
+  @plots[gate_basin].drain(units)
+  @ledger.discharge += units
+}
+
+fn Polder.cross_borders(edit self, wind: Wind) -> List<Crossing> {
+  claim nothing_rose(old @plots, @plots)
+  claim @ledger == old @ledger
+
+  var crossings = List<Crossing>()
+  for index in 0..@borders.size {
+    if edit @borders[index].works is :mill(mill) { mill.swing(wind) }
+    border = @borders[index]
+    var work: Work? = none
+    if border.works is :mill(mill) { work = @run_mill(mill, border.from, border.to, wind) }
+    crossings.push(Crossing { run: @run_downhill(border), work })
+  }
+
+  crossings
+}
+
+fn Polder.run_mill(edit self, mill: Mill, from: PlotId, to: PlotId, wind: Wind) -> Work {
+  // A mill that's asked to lift more than a meter moves nothing.
+  claim if old @plots[to].level() - old @plots[from].level() > 100 {
+    result == :stalled and @plots == old @plots
+  }
+
+  work = mill.work(@plots[from], @plots[to], wind)
+  @move_water(from, to, work.units())
+  work
+}
+
+fn Polder.run_downhill(edit self, border: Border) -> Int {
+  forward = @runoff(border.from, border.to, border.works)
+  @move_water(border.from, border.to, forward)
+  backward = @runoff(border.to, border.from, border.works)
+  @move_water(border.to, border.from, backward)
+  forward - backward
+}
+
+fn Polder.runoff(self, from: PlotId, to: PlotId, works: Works) -> Int {
+  match works {
+    :ditch => flow.along_ditch(@plots[from], @plots[to])
+    :bank | :mill(_) => flow.over_bank(@plots[from], @plots[to])
+  }
+}
+
+fn Polder.move_water(edit self, from: PlotId, to: PlotId, units: Int) {
+  proved require 0 <= units <= @plots[from].water
+
+  @plots[from].drain(units)
+  @plots[to].fill(units)
+}
+
+fn Polder.take_in(edit self, weather: Weather) {
+  claim nothing_rose(old @plots, @plots)
+  claim @ledger.discharge == old @ledger.discharge and @ledger.opening == old @ledger.opening
+
+  for id in 0..plot_count {
+    rain = weather.rain * @plots[id].kind.area
+    seepage = if weather.is_high_tide { @plots[id].seepage(weather.sea) } else { 0 }
+    @plots[id].fill(rain + seepage)
+    @ledger.rain += rain
+    @ledger.seepage += seepage
+  }
+}
+
+pub fn Polder.shrink_dry_peat(edit self) {
+  claim nothing_rose(old @plots, @plots)
+  claim @ledger == old @ledger
+
+  for edit plot in @plots { plot.shrink() }
+}
+
+pub fn Polder.grow_crops(edit self) {
+  claim nothing_rose(old @plots, @plots)
+  claim @ledger == old @ledger
+
+  for edit plot in @plots { plot.grow() }
+}
+
+// Returns the sacks that came from each plot.
+pub fn Polder.reap(edit self) -> List<Int> {
+  claim nothing_rose(old @plots, @plots)
+  claim @ledger == old @ledger
+
+  sacks = @plots.map(plot => plot.sacks())
+  for edit plot in @plots { plot.clear_crop() }
+  sacks
+}
