@@ -17,7 +17,7 @@ pub table Kind | label: Str      | bank: Int | area: Int {
 
 // `growth` is what a crop gains in an hour. Dry land grows the most, which is the game's trap.
 pub table Wetness | label: Str | growth: Int {
-  parched         | "Parched"  | 4
+  parched         | "Parched"  | 5
   moist           | "Moist"    | 3
   soggy           | "Soggy"    | 1
   flooded         | "Flooded"  | -4

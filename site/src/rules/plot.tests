@@ -25,7 +25,7 @@ fn sacks_in_a_year(take plot: Plot) -> Int {
 }
 
 test "drier fields yield more, and a town yields nothing" {
-  expect [10, 40, 70, 90].map(water => sacks_in_a_year(field(water))) == [16, 12, 4, 0]
+  expect [10, 40, 70, 90].map(water => sacks_in_a_year(field(water))) == [20, 12, 4, 0]
   expect sacks_in_a_year(Plot(:town, -100, 0, 40)) == 0
 }
 

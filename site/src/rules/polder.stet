@@ -43,6 +43,16 @@ pub fn Polder.border_between(self, a: PlotId, b: PlotId) -> Int? {
   @borders.find_where(border => border.joins(a, b))
 }
 
+pub fn Polder.has_ditch(self, a: PlotId, b: PlotId) -> Bool {
+  @borders.any(border => border.joins(a, b) and border.works == :ditch)
+}
+
+pub fn Polder.mill_at(self, border: Int) -> Mill? { (try @borders.get(border)).mill() }
+
+pub fn Polder.is_town_flooded(self) -> Bool {
+  @plots.any(plot => plot.kind == :town and plot.wetness() == :flooded)
+}
+
 pub fn Polder.place(edit self, from: PlotId, to: PlotId, works: Works) {
   index = @border_between(from, to) else panic("only neighbors have a border")
   @borders[index] = Border { from, to, works }

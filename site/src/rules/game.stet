@@ -1,0 +1,92 @@
+// A game of eight years: the passing of time, the harvests, and what the player may order.
+import ./calendar { Hour, hours_per_year, last_hour }
+import ./district { District }
+import ./grid { gate_basin, plot_count }
+import ./order { Order }
+import ./polder { Crossing, Polder, nothing_rose }
+import ./weather { Weather }
+
+const hours_to_sink_a_centimeter = 3
+
+// In guilders. A sack sells for one.
+pub const repairs_per_flooded_hour = 2
+
+// A year's record. The lists have an entry for each plot, and `sunk` counts from the game's start.
+pub data Harvest { sacks: List<Int>, sunk: List<Int>, flooded_hours: Int }
+  where sacks.size == plot_count and sunk.size == plot_count
+
+// Repairs to the town come out of the harvest, and can take all of it.
+pub fn Harvest.earnings(self) -> Int {
+  max(0, @sacks.sum() - @flooded_hours * repairs_per_flooded_hour)
+}
+
+pub type Game {
+  pub readonly district: District,
+  pub readonly polder: Polder,
+  pub readonly guilders: Int,
+  pub readonly hour: Hour = 0,
+  pub readonly harvests: List<Harvest> = [],
+
+  // The hours that the town has been under water this year.
+  pub readonly flooded_hours: Int = 0,
+}
+  claim @guilders >= 0
+  claim @harvests.size == @hour / hours_per_year
+
+pub fn Game.new(district: District) -> Game {
+  Game { district, polder: district.polder(), guilders: district.guilders }
+}
+
+pub fn Game.is_over(self) -> Bool { @hour == last_hour }
+
+pub fn Game.weather(self) -> Weather { weather.at(@district.seed, @hour) }
+
+// What will cross each border in the coming hour, unless the player changes something.
+pub fn Game.outlook(self) -> List<Crossing> {
+  var trial = copy @polder
+  trial.pass_hour(@weather())
+}
+
+pub fn Game.advance(edit self) {
+  claim nothing_rose(old @polder.plots, @polder.plots)
+  claim if @polder.ledger.discharge != old @polder.ledger.discharge {
+    old @weather().sea < old @polder.plots[gate_basin].level()
+  }
+
+  claim if old @is_over() { identical(self, old self) } else { @hour == old @hour + 1 }
+
+  if @is_over() { return }
+  _ = @polder.pass_hour(@weather())
+  @polder.grow_crops()
+  if @polder.is_town_flooded() { @flooded_hours += 1 }
+  @hour += 1
+  if @hour % hours_to_sink_a_centimeter == 0 { @polder.shrink_dry_peat() }
+  if @hour % hours_per_year == 0 {
+    sunk = @polder.plots.map(plot => plot.sunk)
+    harvest = Harvest { sacks: @polder.reap(), sunk, flooded_hours: @flooded_hours }
+    @guilders += harvest.earnings()
+    @harvests.push(harvest)
+    @flooded_hours = 0
+  }
+}
+
+pub fn Game.refusal(self, given: Order) -> order.Refusal? {
+  if @is_over() { return :game_over }
+  if given.refusal(@polder) is some(reason) { return reason }
+  if given.price() > @guilders { :too_dear } else { none }
+}
+
+pub fn Game.give(edit self, given: Order) {
+  claim if fails { identical(self, old self) } else { @guilders == old @guilders - given.price() }
+
+  // No order moves water or ground.
+  claim @polder.ledger == old @polder.ledger
+  claim every id, was in old @polder.plots {
+    @polder.plots[id].water == was.water and @polder.plots[id].ground() == was.ground()
+  }
+
+  if @refusal(given) is some(reason) { fail reason }
+  wind = @weather().wind.from
+  given.carry_out(edit @polder, wind)
+  @guilders -= given.price()
+}

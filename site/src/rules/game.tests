@@ -1,0 +1,79 @@
+import ./calendar { Season }
+import ./order { Refusal }
+import ./players { good_plan, play }
+
+fn pass_hours(edit game: Game, hours: Int) {
+  for _ in 0..hours { game.advance() }
+}
+
+test "the harvest comes in after 96 hours, and is sold" {
+  var game = Game(:molenwaard)
+  pass_hours(edit game, 95)
+  expect game.harvests.is_empty() and game.guilders == 210
+  game.advance()
+  expect game.guilders == 210 + game.harvests[0].sacks.sum() and game.guilders > 210
+  expect game.polder.plots.all(plot => plot.growth == 0)
+}
+
+test "repairs come out of the harvest, but never leave a debt" {
+  harvest = Harvest { sacks: List.filled(21, 2), sunk: List.filled(21, 0), flooded_hours: 5 }
+  expect harvest.earnings() == 32
+  expect Harvest { ..harvest, flooded_hours: 50 }.earnings() == 0
+}
+
+test "a town with no mills floods, and each year counts its own hours" {
+  var game = Game(:veenhoek)
+  pass_hours(edit game, 192)
+  expect game.harvests[0].flooded_hours > 0 and game.harvests[1].flooded_hours == 96
+}
+
+test "each order has its price" {
+  var game = Game(:molenwaard), purse = List<Int>()
+  orders: List<Order> = [
+    :make_basin(16), :build_mill(17, 16), :dig_or_dam(1, 2), :tend(0, :hire_miller),
+    :tend(0, :set(:gentle)), :tend(0, :pull_down),
+  ]
+  for given in orders {
+    game.give(given)
+    purse.push(game.guilders)
+  }
+
+  expect purse == [185, 125, 120, 80, 80, 110]
+  expect game.polder.mill_at(0) is none and not game.polder.has_ditch(1, 2)
+}
+
+test "an order that can't be carried out says why" {
+  var game = Game(:molenwaard)
+  expect game.refusal(:build_mill(3, 0)) == :not_neighbors
+  expect game.refusal(:dig_or_dam(5, 6)) == :not_neighbors
+  expect game.refusal(:build_mill(6, 6)) == :not_neighbors
+  expect game.refusal(:build_mill(17, 16)) == :needs_basin
+  expect game.refusal(:dig_or_dam(6, 7)) == :mill_in_the_way
+  expect game.refusal(:make_basin(2)) == :not_a_field
+  expect game.refusal(:tend(99, :pull_down)) == :no_mill
+  game.give(:tend(0, :hire_miller))
+  expect game.refusal(:tend(0, :hire_miller)) == :has_miller
+  game.give(:build_mill(11, 0))
+  game.give(:build_mill(16, 0))
+  expect game.give(:build_mill(11, 6)) fails Refusal.too_dear
+  pass_hours(edit game, 768)
+  expect game.refusal(:tend(0, :pull_down)) == :game_over
+}
+
+test "pumping flat out brings big harvests at first, and smaller ones than care does in the end" {
+  plan = good_plan(:veenhoek)
+  greedy = play(:veenhoek, plan, Season.all).harvests.map(harvest => harvest.sacks.sum())
+  careful = play(:veenhoek, plan, [:storm]).harvests.map(harvest => harvest.sacks.sum())
+  expect greedy[0] > careful[0] and greedy[7] < careful[7]
+}
+
+test "no orders make the game panic or lose water" (district: District, orders: List<Order>) {
+  var game = Game(district)
+  for given in orders {
+    if game.refusal(given) is none { game.give(given) }
+    game.advance()
+  }
+
+  ledger = game.polder.ledger
+  expect game.polder.stored() == 1100 + ledger.rain + ledger.seepage - ledger.discharge
+}

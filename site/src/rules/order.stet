@@ -1,0 +1,84 @@
+// The things that a player can have done, and what each costs.
+import ./border { Works }
+import ./compass { Point }
+import ./grid { PlotId }
+import ./mill { Mill, Setting }
+import ./polder { Polder }
+
+pub const mill_price = 60
+pub const basin_price = 25
+pub const ditch_price = 5
+pub const miller_price = 40
+pub const salvage = 30
+
+// An order for a mill that's standing names the border that it's on.
+pub type Order =
+  | build_mill(from: PlotId, to: PlotId)
+  | dig_or_dam(a: PlotId, b: PlotId)
+  | make_basin(PlotId)
+  | tend(border: Int, chore: Chore)
+
+pub type Chore = aim(Point) | set(Setting) | hire_miller | pull_down
+
+pub table Refusal | message: Str {
+  game_over       | "The last harvest is in."
+  too_dear        | "There aren't enough guilders for that until the next harvest."
+  not_neighbors   | "Those two plots don't share a border."
+  mill_in_the_way | "A mill already stands there."
+  needs_basin     | "A mill has to pour into a basin. Make one there first."
+  not_a_field     | "Only a field can become a basin."
+  no_mill         | "There's no mill there."
+  has_miller      | "That mill's miller already keeps it in the wind."
+}
+
+pub fn Order.price(self) -> Int {
+  match self {
+    :build_mill(_, _) => mill_price
+    :dig_or_dam(_, _) => ditch_price
+    :make_basin(_) => basin_price
+    :tend(_, :hire_miller) => miller_price
+    :tend(_, :pull_down) => -salvage
+    :tend(_, :aim(_) | :set(_)) => 0
+  }
+}
+
+// Says why the land doesn't allow this order, whatever it costs.
+pub fn Order.refusal(self, polder: Polder) -> Refusal? {
+  match self {
+    :build_mill(from, to) => {
+      if border_refusal(polder, from, to) is some(reason) { return reason }
+      if polder.plots[to].is_basin() { none } else { :needs_basin }
+    }
+    :dig_or_dam(a, b) => border_refusal(polder, a, b)
+    :make_basin(id) => if polder.plots[id].kind == :field { none } else { :not_a_field }
+    :tend(index, chore) => {
+      mill = polder.mill_at(index) else return :no_mill
+      if mill.has_miller and chore is :hire_miller | :aim(_) { :has_miller } else { none }
+    }
+  }
+}
+
+fn border_refusal(polder: Polder, a: PlotId, b: PlotId) -> Refusal? {
+  index = polder.border_between(a, b) else return :not_neighbors
+  if polder.borders[index].works is :mill(_) { :mill_in_the_way } else { none }
+}
+
+// A new mill is built facing the wind.
+pub fn Order.carry_out(self, edit polder: Polder, wind: Point) {
+  match self {
+    :build_mill(from, to) => polder.place(from, to, :mill(Mill { facing: wind, aim: wind }))
+    :dig_or_dam(a, b) => polder.place(a, b, if polder.has_ditch(a, b) { :bank } else { :ditch })
+    :make_basin(id) => polder.make_basin(id)
+    :tend(index, chore) => tend(edit polder.borders[index].works, chore)
+  }
+}
+
+fn tend(edit works: Works, chore: Chore) {
+  :mill(mill) = works else return
+  works = match chore {
+    :aim(aim) => :mill(Mill { ..mill, aim })
+    :set(setting) => :mill(Mill { ..mill, setting })
+    :hire_miller => :mill(Mill { ..mill, has_miller: true })
+    :pull_down => :bank
+  }
+}

@@ -1,0 +1,50 @@
+// Simple players, which tests use to play whole games.
+import ./calendar { Season, season_of }
+import ./district { District }
+import ./game { Game }
+import ./grid { PlotId, gate_basin }
+import ./mill { Setting }
+import ./order { Order }
+
+// Builds what's in the plan as the money comes in, and keeps every mill in the wind. The mills run
+// at full in the given seasons, and gently in the others.
+pub fn play(district: District, plan: [Order], full_in: [Season]) -> Game {
+  var game = Game(district), built = 0
+  while not game.is_over() {
+    while built < plan.size and plan[built].price() <= game.guilders {
+      game.give(plan[built])
+      built += 1
+    }
+
+    tend_mills(edit game, if full_in.has(season_of(game.hour)) { :full } else { :gentle })
+    for _ in 0..12 { game.advance() }
+  }
+
+  game
+}
+
+fn tend_mills(edit game: Game, setting: Setting) {
+  for border in 0..game.polder.borders.size {
+    if game.polder.mill_at(border) is none { continue }
+    game.give(:tend(border, :aim(game.weather().wind.from)))
+    game.give(:tend(border, :set(setting)))
+  }
+}
+
+// Orders a chain of mills from the first plot to the gate, through basins on the others.
+fn chain(plots: [PlotId]) -> List<Order> {
+  var orders = plots[1..].map(id => Order.make_basin(id))
+  for step, id in plots {
+    orders.push(:build_mill(id, plots.get(step + 1) else gate_basin))
+  }
+
+  orders
+}
+
+pub fn good_plan(district: District) -> List<Order> {
+  match district {
+    :molenwaard => chain([17, 16]) + chain([11])
+    :diepmeer => chain([13, 12, 11]) + [Order.build_mill(7, 12)] + chain([18, 17, 16])
+    :veenhoek => chain([12, 11]) + chain([7, 6]) + chain([1]) + chain([17, 16])
+  }
+}
