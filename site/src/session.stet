@@ -1,0 +1,36 @@
+// The game that's being played, and the clock that drives it.
+import ./rules/calendar { last_hour, season_of }
+import ./rules/game { Game }
+
+pub table Speed | label: Str | hour_ms: Int {
+  slow          | "1×"       | 800
+  brisk         | "2×"       | 400
+  fast          | "4×"       | 200
+}
+
+pub var game = Game(:molenwaard)
+pub var is_playing = false
+pub var speed = Speed.slow
+
+pub live polder = @game.polder
+pub live weather = @game.weather()
+pub live outlook = @game.outlook()
+
+// A finished game goes on showing its last autumn.
+pub live shown_hour = min(@game.hour, last_hour - 1)
+pub live season = season_of(@shown_hour)
+
+pub live is_running = @is_playing and not @game.is_over()
+
+pub fn play_or_pause() { @is_playing = not @is_playing }
+
+pub fn set_speed(chosen: Speed) { @speed = chosen }
+
+task keep_time {
+  run while @is_running
+
+  loop {
+    await sleep(Duration.from_ms(@speed.hour_ms))
+    @game.advance()
+  }
+}

@@ -1,0 +1,37 @@
+/* The page's frame: the top bar, and where each part of the board goes. */
+
+.page {
+  display: flex;
+  flex-direction: column;
+  min-height: 100dvh;
+  background: var(--paper);
+  color: var(--ink);
+}
+
+h1, h2, h3, p { margin: 0 }
+
+.top-bar {
+  display: flex;
+  flex-wrap: wrap;
+  align-items: center;
+  gap: 6px 20px;
+  padding: 8px 16px;
+
+  h1 { font-size: 1.6rem; font-style: italic; color: var(--delft) }
+  p { display: flex; align-items: center; gap: 6px; font-weight: 600 }
+  #date { min-width: 11em }
+  #purse { margin-right: auto }
+  .play { min-width: 6.5em }
+}
+
+.board { display: grid; flex: 1; gap: 10px; padding: 0 12px 12px }
+
+.stage {
+  position: relative;
+  display: flex;
+  flex-direction: column;
+  overflow: hidden;
+  border: 1px solid var(--rule);
+  border-radius: 12px;
+  background: var(--sheet);
+}
