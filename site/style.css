@@ -1,6 +1,8 @@
 @import "stet/look";
 @import "./styles/frame.css";
 @import "./styles/landscape.css";
+@import "./styles/map.css";
+@import "./styles/panels.css";
 
 @palette { color: #1f4e8c; gray: warm }
 

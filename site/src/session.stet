@@ -1,6 +1,7 @@
 // The game that's being played, and the clock that drives it.
 import ./rules/calendar { last_hour, season_of }
 import ./rules/game { Game }
+import ./rules/order { Order }
 
 pub table Speed | label: Str | hour_ms: Int {
   slow          | "1×"       | 800
@@ -25,6 +26,8 @@ pub live is_running = @is_playing and not @game.is_over()
 pub fn play_or_pause() { @is_playing = not @is_playing }
 
 pub fn set_speed(chosen: Speed) { @speed = chosen }
+
+pub fn give(order: Order) { @game.give(order) }
 
 task keep_time {
   run while @is_running

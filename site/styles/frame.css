@@ -24,7 +24,15 @@ h1, h2, h3, p { margin: 0 }
   .play { min-width: 6.5em }
 }
 
-.board { display: grid; flex: 1; gap: 10px; padding: 0 12px 12px }
+.board {
+  display: grid;
+  flex: 1;
+  grid-template: minmax(440px, 1fr) auto / minmax(0, 1fr) 300px;
+  gap: 10px;
+  padding: 0 12px 12px;
+
+  aside { display: flex; flex-direction: column; grid-area: 1 / 2 / 3; gap: 10px }
+}
 
 .stage {
   position: relative;

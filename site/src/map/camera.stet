@@ -4,6 +4,7 @@ import math { pi }
 import ../drawing { Spot, polygon }
 import ../rules/compass { Point }
 import ../rules/grid { PlotId, column_of, gate_basin, row_of }
+import ../rules/plot { Plot }
 
 // The land is drawn as a slab that's cut off at this height.
 pub const underside = -390
@@ -63,6 +64,12 @@ pub fn Patch.east_face(self, high: Int, low: Int) -> Text {
     spot(@east, @south, low),
     spot(@east, @north, low),
   ])
+}
+
+// The height at which a plot's top is drawn. A ring dike is drawn lower than it is, so that it
+// doesn't hide its water or the fields behind it.
+pub fn surface(plot: Plot) -> Int {
+  plot.ground() + (if plot.kind == :basin { 36 } else { 0 })
 }
 
 // The way from a plot to its neighbor.

@@ -83,10 +83,9 @@ view Wetness(plot: Plot) {
   }
 }
 
-// The ring dike is drawn lower than it is, so that it doesn't hide the water or the fields behind
-// it. The pool spreads up its sloping sides as it fills.
+// The pool spreads up the basin's sloping sides as it fills.
 view Basin(patch: Patch, plot: Plot) {
-  live top = plot.ground() + 36
+  live top = camera.surface(plot)
   live reach = 39 - plot.room() / 12
 
   <path

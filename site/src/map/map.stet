@@ -3,13 +3,29 @@ import ../rules/grid { plot_count }
 import ../session
 import ./coast { Coast }
 import ./land { Land }
+import ./markers { Current, PlotButton }
+import ./windmill { Windmill }
 
 pub view PolderMap() {
   <div class="scene {session.season.name}" class.paused={not session.is_running}>
     <svg class="map" viewBox="-570 -140 1270 710" role="group" aria-label="Map of the polder">
       <Coast/>
       for id in 1..plot_count { <Land id={id}/> }
+      for id in 0..plot_count { <PlotButton id={id}/> }
+      <Waterworks/>
     </svg>
     <div class="rain" style.opacity="{min(100, Int(session.weather.rain) * 35)}%"></div>
   </div>
+}
+
+view Waterworks() {
+  for index, border in session.polder.borders key index {
+    run = session.outlook[index].run
+    if run != 0 { <Current border={border} run={run}/> }
+  }
+  for index, border in session.polder.borders key index {
+    mill = border.mill() else continue
+    work = session.outlook[index].work else continue
+    <Windmill index={index} border={border} mill={mill} work={work}/>
+  }
 }

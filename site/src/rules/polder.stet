@@ -2,7 +2,7 @@
 import ./border { Border, Works }
 import ./flow
 import ./grid { PlotId, gate_basin, plot_count }
-import ./mill { Mill, Work }
+import ./mill { Mill, Work, lift }
 import ./plot { Plot }
 import ./weather { Weather, Wind }
 
@@ -10,8 +10,9 @@ import ./weather { Weather, Wind }
 pub data Ledger { opening: Int, rain: Int = 0, seepage: Int = 0, discharge: Int = 0 }
 
 // What crossed a border in an hour. `run` is the water that ran downhill, and is negative if it ran
-// from the border's `to` to its `from`.
-pub data Crossing { run: Int, work: Work? }
+// from the border's `to` to its `from`. `lift` is the step that a mill there met when its turn
+// came.
+pub data Crossing { run: Int, lift: Int, work: Work? }
 
 pub type Polder {
   pub readonly plots: List<Plot>,
@@ -99,9 +100,10 @@ fn Polder.cross_borders(edit self, wind: Wind) -> List<Crossing> {
   for index in 0..@borders.size {
     if edit @borders[index].works is :mill(mill) { mill.swing(wind) }
     border = @borders[index]
+    step = lift(@plots[border.from], @plots[border.to])
     var work: Work? = none
     if border.works is :mill(mill) { work = @run_mill(mill, border.from, border.to, wind) }
-    crossings.push(Crossing { run: @run_downhill(border), work })
+    crossings.push(Crossing { run: @run_downhill(border), lift: step, work })
   }
 
   crossings

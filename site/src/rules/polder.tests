@@ -29,7 +29,7 @@ test "the gate drains its basin to the level of the sea, and no further" {
 test "a mill moves its water from one plot to the other" {
   var polder = flat(-60)
   polder.place(1, 0, west_mill)
-  expect polder.pass_hour(fair)[0] == Crossing { run: 0, work: :lifting(12) }
+  expect polder.pass_hour(fair)[0] == Crossing { run: 0, lift: 50, work: :lifting(12) }
   expect polder.plots[1].water == 28 and polder.plots[0].water == 212
 }
 
@@ -53,7 +53,8 @@ test "a ditch brings a neighbor's water to the mill, and a bank doesn't" {
   polder.place(1, 0, west_mill)
   polder.place(1, 2, :ditch)
   crossings = polder.pass_hour(fair)
-  expect crossings.filter(crossing => crossing.run != 0) == [Crossing { run: -4, work: none }]
+  expect crossings.filter(crossing => crossing.run != 0)
+    == [Crossing { run: -4, lift: 12, work: none }]
   expect polder.plots[2].water == 36 and polder.plots[6].water == 40
 }
 

@@ -1,0 +1,44 @@
+import test_tabs { css, open_tab, wait }
+
+with test_tabs
+
+test "a mill asks to be turned, and works once it has swung into the wind" {
+  tab = open_tab("/")
+  expect tab.texts(css(".flag")) == ["Turn me", "Turn me", "Turn me"]
+  expect tab.count(css(".mill.turning")) == 0
+  tab.click("Mill from A1 to the gate basin")
+  expect tab.count(css(".flag")) == 2 and tab.count(css(".mill.racing")) == 0
+  tab.click("Play")
+  wait(900ms)
+  expect tab.attribute(css(".mill.racing"), "aria-label") == "Mill from A1 to the gate basin"
+}
+
+test "the mills ask again when the wind shifts" {
+  tab = open_tab("/")
+  tab.press_in("Mill from A1 to the gate basin", "enter")
+  expect tab.count(css(".flag.warning")) == 2
+  expect tab.texts(css("#wind")) == ["Fresh breeze from the south"]
+  tab.click("Play")
+  wait(20s)
+  expect tab.texts(css("#wind")) == ["Fresh breeze from the east"]
+
+  // The other two mills have faced east all along.
+  expect tab.count(css(".flag.warning")) == 1
+  expect tab.has_text("Mill from A1 to the gate basin", "Turn me")
+}
+
+test "a ditch's arrow points downhill" {
+  tab = open_tab("/")
+
+  // The ground is at -58 in A1, -62 in A2, -70 in C1 and -88 in D1.
+  for run in ["A1 to A2", "C1 to D1"] { expect tab.count(css("[data-run='{run}']")) == 1 }
+  expect tab.count(css("[data-run='A2 to A1']")) == 0
+}
+
+test "fields that nothing drains are drawn flooded after a storm" {
+  tab = open_tab("/")
+  expect tab.count(css(".flood")) == 0
+  tab.click("Play")
+  wait(1m)
+  expect tab.count(css("#land-20 .flood")) == 1
+}

@@ -1,0 +1,49 @@
+// What's drawn over the land: a button for each plot, and the way that its water runs.
+import ../controls
+import ../rules/border { Border }
+import ../rules/grid { PlotId }
+import ../session
+import ../words
+import ./camera
+
+pub view PlotButton(id: PlotId) {
+  live plot = session.polder.plots[id]
+  live patch = camera.patch_of(id)
+  live top = camera.surface(@plot)
+
+  <g
+    class="plot-button"
+    class.chosen={controls.selection == :plot(id)}
+    role="button"
+    tabindex="0"
+    aria-label={words.plot_name(id, @plot)}
+    on.click={controls.click_plot(id)}
+    on.keydown.enter={controls.click_plot(id)}
+  >
+    <path class="outline" d={@patch.inset(0.02).top(@top)}/>
+    if id != grid.gate_basin {
+      <text
+        class="plot-name"
+        class.sinking={@plot.is_shrinking()}
+        y="6"
+        transform={@patch.middle().at(@top).translate()}
+      >
+        {grid.name(id)}
+        if @plot.is_shrinking() { " ▼{@plot.sunk}" }
+      </text>
+    }
+  </g>
+}
+
+pub view Current(border: Border, run: Int) {
+  (from, to) = if run > 0 { (border.from, border.to) } else { (border.to, border.from) }
+  ground = session.polder.plots[max(from, to)].ground()
+
+  <g
+    class="current"
+    data-run="{grid.name(from)} to {grid.name(to)}"
+    transform="{camera.between(from, to).flat(ground)} rotate({camera.heading(from, to).degrees()})"
+  >
+    <path d="M-8 4L0-4l8 8" stroke-width={min(5, 2 + run.abs())}/>
+  </g>
+}

@@ -1,0 +1,65 @@
+import test_tabs { css, open_tab, wait }
+
+with test_tabs
+
+const first_mill = "Mill from A1 to the gate basin"
+
+test "a field, a clay field and the basins each show their own figures" {
+  tab = open_tab("/")
+  figures = css(".inspector dd")
+  tab.click("Field D5")
+  expect tab.texts(figures)
+    == ["45 units", "−219 cm", "−184 cm", "0 cm", "176 cm of peat", "0 sacks"]
+  tab.click("Field C1")
+  expect tab.is_visible("Clay, which can't sink")
+  tab.press_in("Gate basin", "enter")
+  expect tab.texts(figures) == ["200 units", "−50 cm", "+70 cm"]
+  tab.click("Holding basin B1")
+  expect tab.is_visible("It has room for 155 more units.")
+}
+
+test "a mill shows its lift, and why it isn't working" {
+  tab = open_tab("/")
+  tab.click(first_mill)
+
+  // The field's water is at -93 and the basin's at -50. The cap is still a point off the wind.
+  expect tab.texts(css(".inspector dd, #work")) == ["Lifting 6 units an hour.", "43 of 100 cm"]
+  tab.click("Face north")
+  expect tab.is_visible("Standing still, out of the wind.")
+  tab.click("Braked")
+  expect tab.is_visible("Standing still, with the brake on.")
+}
+
+test "a mill at full sinks its field, and a gentle one doesn't" {
+  setting = each("Full", "Gentle")
+  tab = open_tab("/")
+  tab.click("Mill from B2 to B1")
+  tab.click("Braked")
+  tab.click(first_mill)
+  tab.click("Hire a miller ƒ40")
+  tab.click(setting)
+  tab.click("Play")
+  wait(30s)
+  tab.click("Field A1")
+  expect (tab.texts(css(".inspector dd"))[3] == "0 cm") == (setting == "Gentle")
+  expect tab.has_text(css(".inspector"), "the peat is shrinking") == (setting == "Full")
+  expect tab.count(css(".sinking")) == (if setting == "Full" { 3 } else { 0 })
+}
+
+test "a miller is paid once, and follows the wind" {
+  tab = open_tab("/")
+  tab.click(first_mill)
+  tab.click("Hire a miller ƒ40")
+  tab.click("Play")
+  wait(40s)
+  expect tab.texts(css("#purse")) == ["170 guilders"]
+  expect tab.texts(css(".rose [aria-pressed=true]")) == ["W"] and tab.is_disabled("Face north")
+}
+
+test "pulling a mill down gives half its price back" {
+  tab = open_tab("/")
+  tab.click(first_mill)
+  tab.click("Pull down +ƒ30")
+  expect tab.texts(css("#purse")) == ["240 guilders"]
+  expect tab.count(css(".map .mill")) == 2 and tab.is_visible("Your polder")
+}

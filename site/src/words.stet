@@ -1,0 +1,31 @@
+// How the page names things.
+import ./rules/border { Border }
+import ./rules/grid { PlotId }
+import ./rules/mill { Work, max_lift }
+import ./rules/plot { Plot }
+
+pub fn height(centimeters: Int) -> Text {
+  sign = if centimeters < 0 { "−" } else if centimeters > 0 { "+" } else { "" }
+  "{sign}{centimeters.abs()} cm"
+}
+
+pub fn plot_name(id: PlotId, plot: Plot) -> Text {
+  if id == grid.gate_basin { plot.kind.label } else { "{plot.kind.label} {grid.name(id)}" }
+}
+
+pub fn mill_name(border: Border) -> Text {
+  "Mill from {grid.name(border.from)} to {grid.name(border.to)}"
+}
+
+pub fn work(done: Work) -> Text {
+  match done {
+    :lifting(units) => "Lifting {units.with_noun("unit", "units")} an hour."
+    :stalled => "Stalled: the lift is over {max_lift} cm."
+    :braked => "Standing still, with the brake on."
+    :out_of_wind => "Standing still, out of the wind."
+    :drained => "Waiting for more water."
+    :backed_up => "Waiting: its basin is brim full."
+  }
+}
+
+expect [height(-5), height(0), height(70)] == ["−5 cm", "0 cm", "+70 cm"]
