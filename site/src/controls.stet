@@ -1,15 +1,44 @@
 // What the player has picked out on the map, and what their clicks there do.
 import widgets/toasts
-import ./rules/grid { PlotId }
-import ./rules/order { Chore, Order }
+import ./rules/grid { PlotId, plot_count }
+import ./rules/order { Chore, Order, Refusal, basin_price, ditch_price, mill_price }
 import ./session
 
 pub type Selection = nothing | plot(PlotId) | mill(border: Int)
 
+pub table Tool | label: Str | price: Int {
+  mill         | "Mill"     | mill_price
+  basin        | "Basin"    | basin_price
+  ditch        | "Ditch"    | ditch_price
+}
+
 pub var selection = Selection.nothing
+pub var tool: Tool? = none
+
+// The first of the two plots that a mill or a ditch goes between.
+pub var anchor: PlotId? = none
+
+pub fn toggle_tool(chosen: Tool) {
+  @tool = if @tool == chosen { none } else { chosen }
+  @anchor = none
+}
+
+pub fn put_tool_away() {
+  @tool = none
+  @anchor = none
+}
+
+// The order that a click on this plot would complete.
+pub fn order_for(id: PlotId) -> Order? {
+  match try @tool {
+    :basin => :make_basin(id)
+    :mill => :build_mill(try @anchor, id)
+    :ditch => :dig_or_dam(try @anchor, id)
+  }
+}
 
 // If the order is refused, this tells the player why and returns false.
-pub fn give(order: Order) -> Bool {
+fn give(order: Order) -> Bool {
   session.give(order) catch reason {
     toasts.show(reason.message)
     return false
@@ -18,7 +47,42 @@ pub fn give(order: Order) -> Bool {
   true
 }
 
-pub fn click_plot(id: PlotId) { @selection = :plot(id) }
+pub fn click_plot(id: PlotId) {
+  if @anchor == id {
+    @anchor = none
+  } else if order_for(id) is some(order) {
+    build(order, id)
+  } else {
+    @selection = :plot(id)
+    if @tool is not none { start_from(id) }
+  }
+}
+
+fn start_from(id: PlotId) {
+  if @tool == :mill and not can_take_mill(id) {
+    toasts.show(Refusal.needs_basin.message)
+  } else {
+    @anchor = id
+  }
+}
+
+fn can_take_mill(id: PlotId) -> Bool {
+  for other in 0..plot_count {
+    if Order.build_mill(id, other).refusal(session.polder) is none { return true }
+  }
+
+  false
+}
+
+// The tool goes away after one use, so that a stray click doesn't spend anything.
+fn build(order: Order, clicked: PlotId) {
+  if not give(order) { return }
+  put_tool_away()
+  @selection = :plot(clicked)
+  if order is :build_mill(from, to) and session.polder.border_between(from, to) is some(border) {
+    @selection = :mill(border)
+  }
+}
 
 pub fn click_mill(border: Int) {
   mill = session.polder.mill_at(border) else return

@@ -9,7 +9,7 @@ pub view WindVane() {
   live wind = session.weather.wind
 
   <div class="wind-vane">
-    <svg viewBox="-66 -42 132 84" aria-hidden="true">
+    <svg viewBox="-66 -46 132 92" aria-hidden="true">
       <g transform={Place { east: 0.0, south: 0.0 }.flat(0)}>
         <circle r="32"/>
         <path

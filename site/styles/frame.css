@@ -43,3 +43,28 @@ h1, h2, h3, p { margin: 0 }
   border-radius: 12px;
   background: var(--sheet);
 }
+
+.outdoors { position: relative; display: flex; flex: 1; flex-direction: column }
+
+.advice-bar {
+  display: flex;
+  align-items: center;
+  gap: 10px;
+  min-height: 38px;
+  padding: 3px 14px;
+
+  p { flex: 1 }
+  &.prompting { background: #fbe9b7; font-weight: 600 }
+}
+
+.toolbar {
+  position: absolute;
+  z-index: 1;
+  bottom: 10px;
+  left: 10px;
+  display: flex;
+  gap: 6px;
+
+  button { background: var(--sheet); box-shadow: 0 1px 3px #0004; font-weight: 600 }
+  [aria-pressed=true] { background: var(--delft); color: #fff }
+}

@@ -38,8 +38,11 @@
 .turning .sails, .racing .sails > g { animation-play-state: running }
 .sails { fill: #fff6e0; stroke: #4d3320; stroke-width: 1.2; pointer-events: none }
 
+.offer { pointer-events: none }
+
 .flag {
   text { fill: #fff }
+  &.primary rect { fill: var(--delft); stroke: #fff; stroke-width: 2 }
   &.warning rect { fill: var(--amber) }
   &.danger rect { fill: var(--red) }
 }

@@ -12,14 +12,14 @@ pub const underside = -390
 pub data Place { east: F64, south: F64 }
 
 pub fn spot(east: F64, south: F64, height: Int) -> Spot {
-  Spot { x: 136.0 * east - 60.0 * south, y: 28.0 * east + 74.0 * south - 0.3 * F64(height) }
+  Spot { x: 136.0 * east - 56.0 * south, y: 20.0 * east + 88.0 * south - 0.3 * F64(height) }
 }
 
 pub fn Place.at(self, height: Int) -> Spot { spot(@east, @south, height) }
 
 // A transform that lays a flat drawing on the ground here, with 100 of its units to a plot.
 pub fn Place.flat(self, height: Int) -> Text {
-  "{@at(height).translate()} matrix(1.36 .28 -.6 .74 0 0)"
+  "{@at(height).translate()} matrix(1.36 .2 -.56 .88 0 0)"
 }
 
 pub data Patch { west: F64, north: F64, east: F64, south: F64 }

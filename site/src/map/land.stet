@@ -53,7 +53,7 @@ view Crop(crop: Literal, sacks: Int) {
   <path class="soil" d="M-44-44h37v37h-37zM7-44h37v37H7zM-44 7h37v37h-37zM7 7h37v37H7z"/>
   <path
     class="crop {crop}"
-    stroke-width={2.5 + F64(min(sacks, 14)) * 0.45}
+    stroke-width={3.8 + F64(min(sacks, 14)) * 0.4}
     d={[-37, -25, -13, 13, 25, 37].map(y => "M-39 {y}h28M11 {y}h28").join("")}
   />
 }

@@ -3,16 +3,17 @@ import ../rules/grid { plot_count }
 import ../session
 import ./coast { Coast }
 import ./land { Land }
-import ./markers { Current, PlotButton }
+import ./markers { Current, Offer, PlotButton }
 import ./windmill { Windmill }
 
 pub view PolderMap() {
   <div class="scene {session.season.name}" class.paused={not session.is_running}>
-    <svg class="map" viewBox="-570 -140 1270 710" role="group" aria-label="Map of the polder">
+    <svg class="map" viewBox="-550 -100 1245 680" role="group" aria-label="Map of the polder">
       <Coast/>
       for id in 1..plot_count { <Land id={id}/> }
       for id in 0..plot_count { <PlotButton id={id}/> }
       <Waterworks/>
+      for id in 0..plot_count { <Offer id={id}/> }
     </svg>
     <div class="rain" style.opacity="{min(100, Int(session.weather.rain) * 35)}%"></div>
   </div>

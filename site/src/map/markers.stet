@@ -2,6 +2,7 @@
 import ../controls
 import ../rules/border { Border }
 import ../rules/grid { PlotId }
+import ../rules/mill { lift, max_lift }
 import ../session
 import ../words
 import ./camera
@@ -19,6 +20,7 @@ pub view PlotButton(id: PlotId) {
     aria-label={words.plot_name(id, @plot)}
     on.click={controls.click_plot(id)}
     on.keydown.enter={controls.click_plot(id)}
+    on.keydown.space.prevent={controls.click_plot(id)}
   >
     <path class="outline" d={@patch.inset(0.02).top(@top)}/>
     if id != grid.gate_basin {
@@ -45,5 +47,35 @@ pub view Current(border: Border, run: Int) {
     transform="{camera.between(from, to).flat(ground)} rotate({camera.heading(from, to).degrees()})"
   >
     <path d="M-8 4L0-4l8 8" stroke-width={min(5, 2 + run.abs())}/>
+  </g>
+}
+
+// Marks a plot that would complete the order that the player has begun.
+pub view Offer(id: PlotId) {
+  order = controls.order_for(id) else return
+
+  if order.refusal(session.polder) is not none { return }
+
+  plots = session.polder.plots
+
+  <g
+    class="offer"
+    transform={camera.patch_of(id).middle().at(camera.surface(plots[id])).translate()}
+  >
+    if order is :build_mill(from, to) {
+      needed = max(0, lift(plots[from], plots[to]))
+      <Flag text="Lift {needed} cm" tone={if needed > max_lift { "danger" } else { "primary" }}/>
+    } else if order is :dig_or_dam(a, b) {
+      <Flag text={if session.polder.has_ditch(a, b) { "Dam" } else { "Dig" }} tone="primary"/>
+    }
+  </g>
+}
+
+pub view Flag(text: Str, tone: Literal, drop: Int = 0) {
+  half = 9 + text.size * 4
+
+  <g class="flag {tone}" transform="translate(0 {drop})">
+    <rect x={-half} y="-11" width={2 * half} height="22" rx="11"/>
+    <text y="5">{text}</text>
   </g>
 }

@@ -6,6 +6,7 @@ import ../rules/mill { Mill, Work }
 import ../session
 import ../words
 import ./camera
+import ./markers { Flag }
 
 pub view Windmill(index: Int, border: Border, mill: Mill, work: Work) {
   live place = camera.between(border.from, border.to)
@@ -22,6 +23,7 @@ pub view Windmill(index: Int, border: Border, mill: Mill, work: Work) {
     aria-label={words.mill_name(border)}
     on.click={controls.click_mill(index)}
     on.keydown.enter={controls.click_mill(index)}
+    on.keydown.space.prevent={controls.click_mill(index)}
   >
     <g transform="{@place.flat(@footing)} rotate({camera.heading(border.from, border.to).degrees()})">
       <circle class="yard" r="17"/>
@@ -32,9 +34,9 @@ pub view Windmill(index: Int, border: Border, mill: Mill, work: Work) {
       <Tower has_miller={mill.has_miller}/>
       if not @faces_away { <Sails facing={mill.facing}/> }
       if mill.needs_turning(session.weather.wind) {
-        <Flag text="Turn me" tone="warning"/>
+        <Flag text="Turn me" tone="warning" drop={17}/>
       } else if work == :stalled {
-        <Flag text="Stalled" tone="danger"/>
+        <Flag text="Stalled" tone="danger" drop={17}/>
       }
     </g>
   </g>
@@ -66,12 +68,5 @@ view Sails(facing: Point) {
       </g>
     </g>
     <circle class="roof" r="3"/>
-  </g>
-}
-
-view Flag(text: Str, tone: Literal) {
-  <g class="flag {tone}" transform="translate(0 17)">
-    <rect x="-36" y="-11" width="72" height="22" rx="11"/>
-    <text y="5">{text}</text>
   </g>
 }

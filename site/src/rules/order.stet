@@ -25,7 +25,7 @@ pub table Refusal | message: Str {
   too_dear        | "There aren't enough guilders for that until the next harvest."
   not_neighbors   | "Those two plots don't share a border."
   mill_in_the_way | "A mill already stands there."
-  needs_basin     | "A mill has to pour into a basin. Make one there first."
+  needs_basin     | "A mill has to pour into a basin. Make one next to the plot first."
   not_a_field     | "Only a field can become a basin."
   no_mill         | "There's no mill there."
   has_miller      | "That mill's miller already keeps it in the wind."
