@@ -3,6 +3,7 @@
 @import "./styles/landscape.css";
 @import "./styles/map.css";
 @import "./styles/panels.css";
+@import "./styles/section.css";
 
 @palette { color: #1f4e8c; gray: warm }
 

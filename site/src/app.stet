@@ -2,8 +2,12 @@
 import widgets/toasts
 import widgets/tooltips
 import ./advice_bar { AdviceBar }
+import ./controls
 import ./map/map { PolderMap }
 import ./panels/inspector { Inspector }
+import ./section/row_tabs { RowTabs }
+import ./section/scale { Scale }
+import ./section/section { CrossSection }
 import ./toolbar { Toolbar }
 import ./top_bar { TopBar }
 import ./wind_vane { WindVane }
@@ -16,6 +20,12 @@ view Page() {
         <AdviceBar/>
         <div class="outdoors"><Toolbar/><PolderMap/><WindVane/></div>
       </div>
+      <section class="panel cut">
+        <h2>"Cross section"</h2>
+        <RowTabs>
+          <CrossSection row={controls.row} scale={Scale { top: 220, pixels_per_meter: 25 }}/>
+        </RowTabs>
+      </section>
       <aside><Inspector/></aside>
     </main>
     <tooltips.Tooltips/>

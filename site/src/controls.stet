@@ -1,6 +1,6 @@
 // What the player has picked out on the map, and what their clicks there do.
 import widgets/toasts
-import ./rules/grid { PlotId, plot_count }
+import ./rules/grid { PlotId, Row, plot_count }
 import ./rules/order { Chore, Order, Refusal, basin_price, ditch_price, mill_price }
 import ./session
 
@@ -15,8 +15,24 @@ pub table Tool | label: Str | price: Int {
 pub var selection = Selection.nothing
 pub var tool: Tool? = none
 
+// The row that the cross section cuts through.
+pub var row: Row = 1
+
 // The first of the two plots that a mill or a ditch goes between.
 pub var anchor: PlotId? = none
+
+pub fn cut_through(chosen: Row) { @row = chosen }
+
+fn select_plot(id: PlotId) {
+  @selection = :plot(id)
+  if id != grid.gate_basin { @row = grid.row_of(id) }
+}
+
+fn select_mill(index: Int) {
+  border = session.polder.borders[index]
+  @selection = :mill(index)
+  @row = grid.row_of(border.landward())
+}
 
 pub fn toggle_tool(chosen: Tool) {
   @tool = if @tool == chosen { none } else { chosen }
@@ -53,7 +69,7 @@ pub fn click_plot(id: PlotId) {
   } else if order_for(id) is some(order) {
     build(order, id)
   } else {
-    @selection = :plot(id)
+    select_plot(id)
     if @tool is not none { start_from(id) }
   }
 }
@@ -78,15 +94,15 @@ fn can_take_mill(id: PlotId) -> Bool {
 fn build(order: Order, clicked: PlotId) {
   if not give(order) { return }
   put_tool_away()
-  @selection = :plot(clicked)
+  select_plot(clicked)
   if order is :build_mill(from, to) and session.polder.border_between(from, to) is some(border) {
-    @selection = :mill(border)
+    select_mill(border)
   }
 }
 
 pub fn click_mill(border: Int) {
   mill = session.polder.mill_at(border) else return
-  @selection = :mill(border)
+  select_mill(border)
   if not mill.has_miller { tend(border, :aim(session.weather.wind.from)) }
 }
 

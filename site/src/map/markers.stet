@@ -39,7 +39,7 @@ pub view PlotButton(id: PlotId) {
 
 pub view Current(border: Border, run: Int) {
   (from, to) = if run > 0 { (border.from, border.to) } else { (border.to, border.from) }
-  ground = session.polder.plots[max(from, to)].ground()
+  ground = session.polder.plots[border.landward()].ground()
 
   <g
     class="current"

@@ -13,6 +13,9 @@ pub fn Border.joins(self, a: PlotId, b: PlotId) -> Bool {
 
 pub fn Border.touches(self, id: PlotId) -> Bool { @from == id or @to == id }
 
+// The plot to the east or the south, which is never the gate basin.
+pub fn Border.landward(self) -> PlotId { max(@from, @to) }
+
 pub fn Border.mill(self) -> Mill? {
   if @works is :mill(found) { found } else { none }
 }
