@@ -4,7 +4,9 @@ import widgets/tooltips
 import ./advice_bar { AdviceBar }
 import ./controls
 import ./map/map { PolderMap }
+import ./panels/forecast { Forecast }
 import ./panels/inspector { Inspector }
+import ./panels/water_book { WaterBook }
 import ./section/row_tabs { RowTabs }
 import ./section/scale { Scale }
 import ./section/section { CrossSection }
@@ -26,7 +28,7 @@ view Page() {
           <CrossSection row={controls.row} scale={Scale { top: 220, pixels_per_meter: 25 }}/>
         </RowTabs>
       </section>
-      <aside><Inspector/></aside>
+      <aside><Inspector/><Forecast/><WaterBook/></aside>
     </main>
     <tooltips.Tooltips/>
     <toasts.ToastList/>

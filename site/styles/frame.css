@@ -9,6 +9,7 @@
 }
 
 h1, h2, h3, p { margin: 0 }
+h2, h3 { font-family: var(--font-heading) }
 
 .top-bar {
   display: flex;

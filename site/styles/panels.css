@@ -20,7 +20,7 @@
   display: block;
   margin: 0;
 
-  div { display: flex; justify-content: space-between; padding: 1px 0 }
+  div { display: flex; align-items: baseline; justify-content: space-between; padding: 1px 0 }
   dt { color: var(--faint-ink); font-weight: 400 }
   dd { margin: 0; font-weight: 600; font-variant-numeric: tabular-nums }
 }
@@ -80,4 +80,37 @@
   .windward { box-shadow: 0 0 0 3px var(--gold) }
   [aria-pressed=true] { background: var(--delft); color: #fff }
   .needle { width: 14px; height: 40px; background: var(--ink); clip-path: polygon(50% 0, 100% 90%, 50% 72%, 0 90%) }
+}
+
+.forecast {
+  .tide { fill: var(--deep-water) }
+  .shower { fill: #8fa8bd }
+  .basin-line { stroke: var(--gold); stroke-width: 2 }
+  .wind-mark { fill: var(--ink); font-size: 11px; font-weight: 600 }
+}
+
+.legend {
+  display: flex;
+  flex-wrap: wrap;
+  gap: 0 12px;
+  color: var(--faint-ink);
+  font-size: 12px;
+
+  span::before {
+    content: "";
+    display: inline-block;
+    width: 10px;
+    height: 10px;
+    margin-right: 4px;
+    background: var(--key);
+  }
+
+  .key-rain { --key: #8fa8bd }
+  .key-sea { --key: var(--deep-water) }
+  .key-basin { --key: var(--gold) }
+}
+
+.water-book {
+  .sides { display: grid; grid-template-columns: 1fr 1.1fr; gap: 14px }
+  .total { border-top: 1px solid var(--ink) }
 }

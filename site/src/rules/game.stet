@@ -41,6 +41,14 @@ pub fn Game.is_over(self) -> Bool { @hour == last_hour }
 
 pub fn Game.weather(self) -> Weather { weather.at(@district.seed, @hour) }
 
+// The weather from now on, for that many hours or until the game ends.
+pub fn Game.forecast(self, hours: Size) -> List<Weather> {
+  List.filled_by(
+    min(hours, last_hour - @hour + 1),
+    ahead => weather.at(@district.seed, @hour + ahead),
+  )
+}
+
 // What will cross each border in the coming hour, unless the player changes something.
 pub fn Game.outlook(self) -> List<Crossing> {
   var trial = copy @polder
