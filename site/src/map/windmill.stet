@@ -59,7 +59,10 @@ view Sails(facing: Point) {
   ahead = camera.step_toward(facing)
   across = camera.step_toward(facing.turned(2))
 
-  <g transform="matrix({across.x} {across.y} 0 1 {ahead.x * 12.0} {ahead.y * 12.0 - 45.0})">
+  // Sails that are nearly edge on are drawn wider than they would look, so that they still show.
+  breadth = across.x / across.x.abs().sqrt()
+
+  <g transform="matrix({breadth} {across.y * 0.7} 0 1 {ahead.x * 12.0} {ahead.y * 12.0 - 45.0})">
     <g class="sails">
       <g>
         for angle in [45, 135, 225, 315] {

@@ -52,7 +52,14 @@ view Shore(scale: Scale) {
     d="M40 {scale.y(-200)}H115L165 {scale.y(190)}h25L{wall_foot} {scale.y(@basin.bed())}H{first_field - 8}V{scale.y(@basin.rim())}h8V{scale.y(bottom)}H40z"
   />
   <Band class="sod" scale={scale} left={164} right={191} high={194} low={182}/>
-  <Band class="water" scale={scale} left={130} right={wall_foot} high={-60} low={@basin.bed()}/>
+  <Band
+    class="water-side"
+    scale={scale}
+    left={128}
+    right={wall_foot - 2}
+    high={-72}
+    low={@basin.bed()}
+  />
   <Band
     class="timber door"
     scale={scale}
