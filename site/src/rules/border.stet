@@ -19,3 +19,9 @@ pub fn Border.landward(self) -> PlotId { max(@from, @to) }
 pub fn Border.mill(self) -> Mill? {
   if @works is :mill(found) { found } else { none }
 }
+
+// The plot that can be drained into `outlet` across this border.
+pub fn Border.source_for(self, outlet: PlotId) -> PlotId? {
+  if @works != :bank and @to == outlet { return @from }
+  if @works == :ditch and @from == outlet { @to } else { none }
+}
