@@ -1,4 +1,5 @@
 // The game that's being played, and the clock that drives it.
+import ./news
 import ./rules/calendar { last_hour, season_of }
 import ./rules/game { Game }
 import ./rules/order { Order }
@@ -34,6 +35,8 @@ task keep_time {
 
   loop {
     await sleep(Duration.from_ms(@speed.hour_ms))
+    earlier = copy @game
     @game.advance()
+    news.announce(earlier, @game)
   }
 }

@@ -1,6 +1,7 @@
-// The bar along the top, with the date, the purse and the clock's controls.
+// The bar along the top, with the date, the purse, the goals and the clock's controls.
 import icons { Icon }
 import ./rules/calendar { year_of, years }
+import ./rules/score
 import ./session { Speed }
 
 pub view TopBar() {
@@ -10,8 +11,31 @@ pub view TopBar() {
     <p id="purse">
       <Icon name={icons.coins}/>{session.game.guilders.with_noun("guilder", "guilders")}
     </p>
+    <Goals/>
     if not session.game.is_over() { <ClockControls/> }
   </header>
+}
+
+view Goals() {
+  live so_far = score.of(session.game)
+  live district = session.game.district
+
+  <ul class="goals" aria-label="Goals">
+    <li class.met={@so_far.meets(:harvest, @district)}>
+      <Icon name={icons.wheat}/>
+      "{@so_far.sacks.with_commas()} of {@district.sacks_goal.with_commas()} sacks"
+    </li>
+    <li
+      class.missed={not @so_far.meets(:land, @district)}
+      data-tip="How far the land has fallen, on average"
+    >
+      <Icon name={icons.arrow_down_to_line}/>"Sunk {@so_far.fall} cm, limit {@district.fall_goal}"
+    </li>
+    <li class.missed={not @so_far.meets(:town, @district)}>
+      <Icon name={icons.house}/>
+      if @so_far.meets(:town, @district) { "Town dry" } else { "Town has flooded" }
+    </li>
+  </ul>
 }
 
 view ClockControls() {

@@ -21,9 +21,30 @@ h2, h3 { font-family: var(--font-heading) }
   h1 { font-size: 1.6rem; font-style: italic; color: var(--delft) }
   p { display: flex; align-items: center; gap: 6px; font-weight: 600 }
   #date { min-width: 11em }
-  #purse { margin-right: auto }
   .play { min-width: 6.5em }
 }
+
+.goals {
+  display: flex;
+  flex-wrap: wrap;
+  gap: 6px;
+  margin: 0 auto 0 0;
+  padding: 0;
+
+  li {
+    display: flex;
+    align-items: center;
+    gap: 5px;
+    margin: 0;
+    padding: 2px 10px;
+    border-radius: 99px;
+    background: var(--sheet);
+    font-size: 13px;
+  }
+}
+
+.met { color: var(--green) }
+.missed { color: var(--red) }
 
 .board {
   display: grid;

@@ -55,6 +55,7 @@
 .soil { fill: #6b6a35 }
 .turf, .soil { transition: fill 1s }
 .ditch { stroke: var(--water); stroke-width: 8 }
+.ditch.reversed { stroke: #6f5fd0 }
 .land.parched:not(.basin) {
   .turf { fill: #d2c070 }
   .soil { fill: #c79a58 }

@@ -62,7 +62,12 @@ view Ditches(id: PlotId) {
   for index, border in session.polder.borders key index {
     if border.works == :ditch and border.touches(id) {
       way = camera.heading(id, if border.from == id { border.to } else { border.from })
-      <path class="ditch" d="M0 4V-50" transform="rotate({way.degrees()})"/>
+      <path
+        class="ditch"
+        class.reversed={session.polder.is_reversed(border)}
+        d="M0 4V-50"
+        transform="rotate({way.degrees()})"
+      />
     }
   }
 }

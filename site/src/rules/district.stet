@@ -29,8 +29,8 @@ data Survey {
 
 const molenwaard = Survey {
   grounds: [
-    [-58, -62, -68, -132, -136],
-    [-84, -122, -128, -134, -138],
+    [-58, -62, -66, -133, -137],
+    [-84, -122, -125, -129, -133],
     [-70, -166, -172, -176, -180],
     [-88, -164, -170, -178, -184],
   ],

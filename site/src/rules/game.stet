@@ -6,7 +6,7 @@ import ./order { Order }
 import ./polder { Crossing, Polder, nothing_rose }
 import ./weather { Weather }
 
-const hours_to_sink_a_centimeter = 3
+const hours_to_sink_a_centimeter = 4
 
 // In guilders. A sack sells for one.
 pub const repairs_per_flooded_hour = 2

@@ -54,6 +54,17 @@ pub fn Polder.is_town_flooded(self) -> Bool {
   @plots.any(plot => plot.kind == :town and plot.wetness() == :flooded)
 }
 
+// Whether this is a ditch whose upper end has sunk below what was its lower end.
+pub fn Polder.is_reversed(self, border: Border) -> Bool {
+  a = @plots[border.from]
+  b = @plots[border.to]
+  border.works == :ditch and (a.first_ground - b.first_ground) * (a.ground() - b.ground()) < 0
+}
+
+pub fn Polder.reversed_ditches(self) -> List<Border> {
+  @borders.filter(border => @is_reversed(border))
+}
+
 pub fn Polder.place(edit self, from: PlotId, to: PlotId, works: Works) {
   index = @border_between(from, to) else panic("only neighbors have a border")
   @borders[index] = Border { from, to, works }
