@@ -1,4 +1,5 @@
 // The game that's being played, and the clock that drives it.
+import storage
 import ./news
 import ./rules/calendar { last_hour, season_of }
 import ./rules/game { Game }
@@ -10,7 +11,11 @@ pub table Speed | label: Str | hour_ms: Int {
   fast          | "4×"       | 200
 }
 
-pub var game = Game(:molenwaard)
+live saved = storage.slot("game", Game(:molenwaard), on.outside_change: follow_other_tab())
+pub live is_unsaved = @saved.has_failed
+
+// This is kept apart from the slot, so that play can go on in a browser that won't save.
+pub var game: Game = @saved.value
 pub var is_playing = false
 pub var speed = Speed.slow
 
@@ -28,7 +33,16 @@ pub fn play_or_pause() { @is_playing = not @is_playing }
 
 pub fn set_speed(chosen: Speed) { @speed = chosen }
 
-pub fn give(order: Order) { @game.give(order) }
+pub fn give(order: Order) {
+  @game.give(order)
+  @saved.set(@game)
+}
+
+// Whichever tab acted last has the game, so two clocks never run it at once.
+fn follow_other_tab() {
+  @game = @saved.value
+  @is_playing = false
+}
 
 task keep_time {
   run while @is_running
@@ -37,6 +51,7 @@ task keep_time {
     await sleep(Duration.from_ms(@speed.hour_ms))
     earlier = copy @game
     @game.advance()
+    @saved.set(@game)
     news.announce(earlier, @game)
   }
 }

@@ -12,6 +12,7 @@ pub view TopBar() {
       <Icon name={icons.coins}/>{session.game.guilders.with_noun("guilder", "guilders")}
     </p>
     <Goals/>
+    if session.is_unsaved { <span class="badge danger">"Not saved"</span> }
     if not session.game.is_over() { <ClockControls/> }
   </header>
 }

@@ -1,4 +1,5 @@
 // What stands between two neighboring plots.
+import json { Json }
 import ./grid { PlotId }
 import ./mill { Mill }
 
@@ -6,6 +7,9 @@ pub type Works = bank | ditch | mill(Mill)
 
 // A mill lifts from `from` to `to`. For a bank or a ditch, their order doesn't matter.
 pub data Border { from: PlotId, to: PlotId, works: Works = :bank }
+
+pub Works is Json
+pub Border is Json
 
 pub fn Border.joins(self, a: PlotId, b: PlotId) -> Bool {
   (@from == a and @to == b) or (@from == b and @to == a)

@@ -1,4 +1,5 @@
 // The eight points that the wind blows from, and that a mill can face.
+import json { Json }
 
 pub table Point | short: Str | label: Str {
   north         | "N"        | "north"
@@ -10,6 +11,8 @@ pub table Point | short: Str | label: Str {
   west          | "W"        | "west"
   northwest     | "NW"       | "northwest"
 }
+
+pub Point is Json
 
 pub fn Point.degrees(self) -> Int { Int(self) * 45 }
 

@@ -1,4 +1,5 @@
 // The three places that can be played. Each always has the same weather, so scores can be compared.
+import json { Json }
 import ./grid { PlotId }
 import ./mill { Mill }
 import ./plot { Kind, Plot }
@@ -10,6 +11,8 @@ pub table District | label: Str   | seed: Int | guilders: Size | sacks_goal: Int
   diepmeer         | "Diepmeer"   | 1635      | 360            | 1400            | 12
   veenhoek         | "Veenhoek"   | 1675      | 350            | 1450            | 10
 }
+
+pub District is Json
 
 pub table blurb(district: District) -> Str {
   :molenwaard => "Three mills are already standing, but the southern fields have no way to the sea."

@@ -1,4 +1,5 @@
 // A game of eight years: the passing of time, the harvests, and what the player may order.
+import json { Json }
 import ./calendar { Hour, hours_per_year, last_hour }
 import ./district { District }
 import ./grid { gate_basin, plot_count }
@@ -32,6 +33,9 @@ pub type Game {
 }
   claim @guilders >= 0
   claim @harvests.size == @hour / hours_per_year
+
+pub Harvest is Json
+pub Game is Json
 
 pub fn Game.new(district: District) -> Game {
   Game { district, polder: district.polder(), guilders: district.guilders }

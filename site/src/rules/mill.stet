@@ -1,4 +1,5 @@
 // A windmill, which lifts water one short step from a plot to its neighbor.
+import json { Json }
 import ./compass { Point }
 import ./plot { Plot }
 import ./weather { Wind }
@@ -15,6 +16,9 @@ pub table Setting | label: Str | reserve: Int {
 
 // The cap swings from `facing` toward `aim`. A miller keeps it aimed at the wind.
 pub data Mill { facing: Point, aim: Point, setting: Setting = :full, has_miller: Bool = false }
+
+pub Setting is Json
+pub Mill is Json
 
 // What a mill does with an hour.
 pub type Work = lifting(units: Int) | stalled | braked | out_of_wind | drained | backed_up

@@ -1,5 +1,6 @@
 // One piece of land, and the water on it. Heights are whole centimeters above mean sea level, so
 // most are negative. A unit of water is one centimeter over one field.
+import json { Json }
 
 // A plot's water stands on a bed this far under the ground, which is also how deep its ditches are.
 pub const soil_depth = 80
@@ -35,6 +36,9 @@ pub type Plot {
 }
   claim @water >= 0
   claim 0 <= @sunk <= @first_peat
+
+pub Kind is Json
+pub Plot is Json
 
 pub fn Plot.new(kind: Kind, ground: Int, peat: Size, water: Size) -> Plot {
   Plot { kind, first_ground: ground, first_peat: peat, water }

@@ -1,4 +1,5 @@
 // All the land behind the sea wall, with its ditches, its mills and its water.
+import json { Json }
 import ./border { Border, Works }
 import ./flow
 import ./grid { PlotId, gate_basin, plot_count }
@@ -24,6 +25,9 @@ pub type Polder {
   // All water is accounted for.
   claim @ledger.opening + @ledger.rain + @ledger.seepage
     == @plots.sum(plot => plot.water) + @ledger.discharge
+
+pub Ledger is Json
+pub Polder is Json
 
 pub spec fn nothing_rose(earlier: [Plot], later: [Plot]) -> Bool {
   earlier.size == later.size and every id in 0..earlier.size {

@@ -1,0 +1,46 @@
+import test_tabs { css, open_tab, wait }
+
+with test_tabs
+
+const figures = css("#date, #purse, .water-book dd")
+
+test "a reload keeps the game, paused" {
+  tab = open_tab("/")
+  for target in ["Basin ƒ25", "Field D1"] { tab.click(target) }
+  tab.reload()
+  expect tab.texts(css("#purse")) == ["185 guilders"]
+  tab.click("Play")
+  wait(25s)
+  earlier = tab.texts(figures)
+  tab.reload()
+  wait(5s)
+  expect tab.texts(figures) == earlier and earlier[0] == "Year 1 of 8 · Summer"
+}
+
+test "two tabs share one game, and only one of them runs its clock" {
+  first = open_tab("/")
+  second = open_tab("/")
+  first.click("Play")
+  wait(1s)
+  for target in ["Basin ƒ25", "Field D1", "Play"] { second.click(target) }
+  wait(5s)
+  expect first.is_visible("Play") and second.is_visible("Pause")
+  expect first.texts(figures) == second.texts(figures) and first.is_visible("185 guilders")
+}
+
+test "a saved game whose water doesn't add up isn't loaded" {
+  tab = open_tab("/")
+  for target in ["Basin ƒ25", "Field D1"] { tab.click(target) }
+  text = tab.stored(:local, "game") else panic("the game was saved")
+  tab.store(:local, "game", text.replace(`"opening":1100`, `"opening":1101`))
+  tab.reload()
+  expect tab.texts(css("#purse")) == ["210 guilders"]
+}
+
+test "the game goes on when it can't be saved" {
+  tab = open_tab("/")
+  tab.set_storage_full(true)
+  tab.click("Play")
+  wait(20s)
+  expect tab.texts(css("#date")) == ["Year 1 of 8 · Summer"] and tab.is_visible("Not saved")
+}
