@@ -4,6 +4,7 @@
 @import "./styles/map.css";
 @import "./styles/panels.css";
 @import "./styles/section.css";
+@import "./styles/report.css";
 
 @palette { color: #1f4e8c; gray: warm }
 

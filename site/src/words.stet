@@ -28,4 +28,6 @@ pub fn work(done: Work) -> Text {
   }
 }
 
+pub fn stars(count: Int) -> Text { "★".repeat(count) + "☆".repeat(3 - count) }
+
 expect [height(-5), height(0), height(70)] == ["−5 cm", "0 cm", "+70 cm"]

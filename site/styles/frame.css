@@ -46,7 +46,7 @@ h2, h3 { font-family: var(--font-heading) }
 .met { color: var(--green) }
 .missed { color: var(--red) }
 
-.board {
+.board, .report {
   display: grid;
   flex: 1;
   grid-template: minmax(440px, 1fr) auto / minmax(0, 1fr) 300px;

@@ -15,13 +15,12 @@
   display: block;
   width: 100%;
   min-width: 720px;
+  background: linear-gradient(transparent, #d9ecf3 60%);
 
   rect { transition: y 0.5s linear, height 0.5s linear; shape-rendering: crispEdges }
   text { font-size: 11.5px; font-weight: 600; text-anchor: middle; fill: var(--ink) }
   .axis { font-weight: 400; text-anchor: end; fill: var(--faint-ink) }
-  .fall { fill: #fff; stroke: #5d4030; stroke-width: 3; paint-order: stroke }
   .sea-line { stroke: var(--deep-water); stroke-dasharray: 2 5; opacity: 0.6; transition: d 0.5s linear }
-  .hollow { fill: var(--sheet) }
   .groundwater { opacity: 0.62 }
   .lost { fill: #f6cdbd; stroke: var(--red); stroke-dasharray: 4 3 }
   .parched .ring { fill: #d9a94f }

@@ -7,7 +7,7 @@ pub const wall_foot = 225
 pub const first_field = 320
 
 // The lowest height that's drawn, in centimeters.
-pub const bottom = -410
+pub const bottom = -430
 
 // `top` is the greatest height that's drawn.
 pub data Scale { top: Int, pixels_per_meter: Int }

@@ -68,7 +68,7 @@ view Shore(scale: Scale) {
     high={if @is_open { 30 } else { -20 }}
     low={if @is_open { -50 } else { -100 }}
   />
-  <g transform="translate(0 {scale.y(bottom) - 7.0})">
+  <g transform="translate(0 {scale.y(bottom) - 5.0})">
     <text id="sea-level" x="90">"Sea {words.height(@sea)}"</text>
     <text id="gate" x="180">
       if @is_open { "Gate open" } else { "Gate shut" }

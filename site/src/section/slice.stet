@@ -9,16 +9,19 @@ import ./scale { Band, Scale, bottom, left_of, plot_width }
 pub view PlotSlice(id: PlotId, scale: Scale) {
   live plot = session.polder.plots[id]
 
+  // A basin is dug out down to its bed.
+  live top = if @plot.is_basin() { @plot.bed() } else { @plot.ground() }
+
   <g id="slice-{id}" class="slice {@plot.wetness().name}" transform="translate({left_of(id)} 0)">
-    <Band class="clay" scale={scale} high={@plot.ground()} low={bottom}/>
-    <Band class="peat" scale={scale} high={@plot.ground()} low={@plot.ground() - @plot.peat()}/>
+    <Band class="clay" scale={scale} high={@top} low={bottom}/>
+    <Band class="peat" scale={scale} high={@top} low={min(@top, @plot.ground() - @plot.peat())}/>
     <Band class="lost" scale={scale} high={@plot.first_ground} low={@plot.ground()}/>
     if @plot.is_basin() {
       <Pool plot={@plot} scale={scale}/>
     } else {
       <Dryland plot={@plot} scale={scale}/>
     }
-    <text class="fall" x={plot_width / 2} y={scale.y(-360) - 5.0}>
+    <text class="fall" x={plot_width / 2} y={scale.y(bottom) - 5.0}>
       {grid.name(id)}
       if @plot.sunk > 0 { " fell {@plot.sunk} cm" }
     </text>
@@ -26,7 +29,6 @@ pub view PlotSlice(id: PlotId, scale: Scale) {
 }
 
 view Pool(plot: Plot, scale: Scale) {
-  <Band class="hollow" scale={scale} high={plot.ground() + 2} low={plot.bed()}/>
   <Band class="water" scale={scale} high={plot.level()} low={plot.bed()}/>
   for left in [0, plot_width - 7] {
     <Band

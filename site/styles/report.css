@@ -1,0 +1,33 @@
+/* The report at the end of a game. */
+
+.report { grid-template-rows: auto 1fr }
+.report .cut { padding-top: 8px; row-gap: 6px }
+
+.verdict {
+  flex: 1;
+  gap: 10px;
+  outline: none;
+
+  h2 { font-size: 1.6rem; line-height: 1.15 }
+}
+
+.stars { color: #c98d0a; font-size: 2.2rem; line-height: 1 }
+.outcome { display: flex; gap: 6px; font-weight: 600 }
+.outcome svg { flex: none; margin-top: 3px }
+
+.keepsake { display: flex; flex: 1; min-height: 150px; overflow: hidden; border-radius: 8px }
+.keepsake :is(text, .flag, .rain) { display: none }
+
+.years { --background: var(--sheet); justify-content: center; padding-block: 4px }
+.years :is(td, th) { height: auto; padding-block: 2px }
+
+.sheaf { fill: var(--gold); transform-box: fill-box; transform-origin: bottom; animation: rise 1s ease-out }
+.shelf { stroke: var(--faint-ink) }
+.old-ground { stroke: var(--red); stroke-width: 0.6; opacity: 0.7 }
+
+.key-harvest { --key: var(--gold) }
+.key-lost { --key: #f6cdbd }
+.key-peat { --key: #5d4030 }
+.key-clay { --key: #c2ab84 }
+
+@keyframes rise { from { scale: 1 0 } }
