@@ -5,6 +5,7 @@
 @import "./styles/panels.css";
 @import "./styles/section.css";
 @import "./styles/report.css";
+@import "./styles/dialogs.css";
 
 @palette { color: #1f4e8c; gray: warm }
 

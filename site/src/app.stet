@@ -3,6 +3,7 @@ import widgets/toasts
 import widgets/tooltips
 import ./advice_bar { AdviceBar }
 import ./controls
+import ./dialogs/new_game { NewGame }
 import ./map/map { PolderMap }
 import ./panels/forecast { Forecast }
 import ./panels/inspector { Inspector }
@@ -16,10 +17,22 @@ import ./toolbar { Toolbar }
 import ./top_bar { TopBar }
 import ./wind_vane { WindVane }
 
+var is_choosing = false
+
+fn choose_district() {
+  session.pause()
+  @is_choosing = true
+}
+
 view Page() {
   <div class="page light">
-    <TopBar/>
-    if session.game.is_over() { <Report/> } else { <Board/> }
+    <TopBar><button class="ghost" on.click={choose_district()}>"New game"</button></TopBar>
+    if session.game.is_over() {
+      <Report><button class="primary" on.click={choose_district()}>"Play again"</button></Report>
+    } else {
+      <Board/>
+    }
+    if @is_choosing { <NewGame on.close={@is_choosing = false}/> }
     <tooltips.Tooltips/>
     <toasts.ToastList/>
   </div>

@@ -1,5 +1,6 @@
 // What the player has picked out on the map, and what their clicks there do.
 import widgets/toasts
+import ./rules/district { District }
 import ./rules/grid { PlotId, Row, plot_count }
 import ./rules/order { Chore, Order, Refusal, basin_price, ditch_price, mill_price }
 import ./session
@@ -20,6 +21,12 @@ pub var row: Row = 1
 
 // The first of the two plots that a mill or a ditch goes between.
 pub var anchor: PlotId? = none
+
+pub fn start(district: District) {
+  session.start(district)
+  put_tool_away()
+  @selection = :nothing
+}
 
 pub fn cut_through(chosen: Row) { @row = chosen }
 

@@ -1,7 +1,9 @@
 // The game that's being played, and the clock that drives it.
 import storage
 import ./news
+import ./records
 import ./rules/calendar { last_hour, season_of }
+import ./rules/district { District }
 import ./rules/game { Game }
 import ./rules/order { Order }
 
@@ -28,6 +30,15 @@ pub live shown_hour = min(@game.hour, last_hour - 1)
 pub live season = season_of(@shown_hour)
 
 pub live is_running = @is_playing and not @game.is_over()
+pub live has_progress = not @game.is_over() and @game != Game(@game.district)
+
+pub fn start(district: District) {
+  @game = Game(district)
+  @saved.set(@game)
+  pause()
+}
+
+pub fn pause() { @is_playing = false }
 
 pub fn play_or_pause() { @is_playing = not @is_playing }
 
@@ -41,7 +52,15 @@ pub fn give(order: Order) {
 // Whichever tab acted last has the game, so two clocks never run it at once.
 fn follow_other_tab() {
   @game = @saved.value
-  @is_playing = false
+  pause()
+}
+
+fn pass_hour() {
+  earlier = copy @game
+  @game.advance()
+  @saved.set(@game)
+  news.announce(earlier, @game)
+  if @game.is_over() { records.enter(@game) }
 }
 
 task keep_time {
@@ -49,9 +68,6 @@ task keep_time {
 
   loop {
     await sleep(Duration.from_ms(@speed.hour_ms))
-    earlier = copy @game
-    @game.advance()
-    @saved.set(@game)
-    news.announce(earlier, @game)
+    pass_hour()
   }
 }

@@ -4,7 +4,7 @@ import ./rules/calendar { year_of, years }
 import ./rules/score
 import ./session { Speed }
 
-pub view TopBar() {
+pub view TopBar(children: view()) {
   <header class="top-bar">
     <h1>"Below the Sea"</h1>
     <p id="date">"Year {year_of(session.shown_hour)} of {years} · {session.season.label}"</p>
@@ -14,6 +14,7 @@ pub view TopBar() {
     <Goals/>
     if session.is_unsaved { <span class="badge danger">"Not saved"</span> }
     if not session.game.is_over() { <ClockControls/> }
+    <div class="row">children()</div>
   </header>
 }
 

@@ -1,0 +1,19 @@
+/* The dialogs. */
+
+.wide-dialog {
+  width: 52rem;
+  max-width: calc(100vw - 24px);
+  background: var(--paper);
+  color: var(--ink);
+
+  > h2 { font-size: 1.6rem; color: var(--delft) }
+  h3 { font-size: 1.15rem }
+}
+
+.cards { display: grid; grid-template-columns: repeat(auto-fit, minmax(200px, 1fr)); gap: 10px }
+
+.district {
+  p { flex: 1 }
+  svg { border-radius: 6px; background: #d9ecf3 }
+  .best { font-weight: 600 }
+}
