@@ -3,7 +3,9 @@ import widgets/toasts
 import widgets/tooltips
 import ./advice_bar { AdviceBar }
 import ./controls
+import ./dialogs/help { Help }
 import ./dialogs/new_game { NewGame }
+import ./keys
 import ./map/map { PolderMap }
 import ./panels/forecast { Forecast }
 import ./panels/inspector { Inspector }
@@ -17,22 +19,28 @@ import ./toolbar { Toolbar }
 import ./top_bar { TopBar }
 import ./wind_vane { WindVane }
 
-var is_choosing = false
+type Overlay = help | new_game
 
-fn choose_district() {
+var overlay: Overlay? = none
+
+fn show(chosen: Overlay) {
   session.pause()
-  @is_choosing = true
+  @overlay = chosen
 }
 
 view Page() {
-  <div class="page light">
-    <TopBar><button class="ghost" on.click={choose_district()}>"New game"</button></TopBar>
+  <div class="page light" on.keydown={keys.press(event)}>
+    <TopBar>
+      <button class="ghost" on.click={show(:help)}>"Help"</button>
+      <button class="ghost" on.click={show(:new_game)}>"New game"</button>
+    </TopBar>
     if session.game.is_over() {
-      <Report><button class="primary" on.click={choose_district()}>"Play again"</button></Report>
+      <Report><button class="primary" on.click={show(:new_game)}>"Play again"</button></Report>
     } else {
       <Board/>
     }
-    if @is_choosing { <NewGame on.close={@is_choosing = false}/> }
+    if @overlay == :help { <Help on.close={@overlay = none}/> }
+    if @overlay == :new_game { <NewGame on.close={@overlay = none}/> }
     <tooltips.Tooltips/>
     <toasts.ToastList/>
   </div>

@@ -113,6 +113,12 @@ pub fn click_mill(border: Int) {
   if not mill.has_miller { tend(border, :aim(session.weather.wind.from)) }
 }
 
+pub fn turn_next_mill() {
+  wind = session.weather.wind
+  next = session.polder.borders.find_where(border => border.needs_turning(wind)) else return
+  click_mill(next)
+}
+
 pub fn tend(border: Int, chore: Chore) {
   if give(:tend(border, chore)) and chore == :pull_down { @selection = :nothing }
 }

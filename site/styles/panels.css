@@ -16,6 +16,8 @@
 
 .inspector { flex: 1; outline: none }
 
+.first-steps { display: grid; gap: 8px; margin: 0; padding-left: 1.3em }
+
 .figures {
   display: block;
   margin: 0;

@@ -1,5 +1,6 @@
 // The details of whatever is picked out on the map.
 import ../controls
+import ../rules/district { blurb }
 import ../rules/grid { PlotId }
 import ../rules/plot { Plot }
 import ../session
@@ -9,16 +10,28 @@ import ./mill_panel { MillPanel }
 pub view Inspector() {
   <section class="panel inspector" aria-label="Details" tabindex="-1">
     match controls.selection {
-      :nothing => {
-        <h2>"Your polder"</h2>
-        <p class="muted">
-          "Click a plot to see how wet it is. Click a mill to turn it into the wind, and to set how hard it pumps."
-        </p>
-      }
+      :nothing => <Welcome/>
       :plot(id) => <PlotPanel id={id} plot={session.polder.plots[id]}/>
       :mill(index) => <MillPanel index={index}/>
     }
   </section>
+}
+
+view Welcome() {
+  <h2>{session.game.district.label}</h2>
+  <p>{blurb(session.game.district)}</p>
+  <ol class="first-steps">
+    <li>
+      <strong>"Click a mill"</strong>" to turn it into the wind, and to set how hard it pumps."
+    </li>
+    <li>
+      <strong>"Chain mills through basins"</strong>
+      " to the sea gate. Each lifts water just one meter."
+    </li>
+    <li>
+      <strong>"Don't overdo it."</strong>" Parched fields yield the most, but they sink for good."
+    </li>
+  </ol>
 }
 
 view PlotPanel(id: PlotId, plot: Plot) {

@@ -61,5 +61,5 @@ test "pulling a mill down gives half its price back" {
   tab.click(first_mill)
   tab.click("Pull down +ƒ30")
   expect tab.texts(css("#purse")) == ["240 guilders"]
-  expect tab.count(css(".map .mill")) == 2 and tab.is_visible("Your polder")
+  expect tab.count(css(".map .mill")) == 2 and tab.is_visible("Molenwaard")
 }

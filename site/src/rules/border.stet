@@ -2,6 +2,7 @@
 import json { Json }
 import ./grid { PlotId }
 import ./mill { Mill }
+import ./weather { Wind }
 
 pub type Works = bank | ditch | mill(Mill)
 
@@ -22,6 +23,10 @@ pub fn Border.landward(self) -> PlotId { max(@from, @to) }
 
 pub fn Border.mill(self) -> Mill? {
   if @works is :mill(found) { found } else { none }
+}
+
+pub fn Border.needs_turning(self, wind: Wind) -> Bool {
+  @works is :mill(found) and found.needs_turning(wind)
 }
 
 // The plot that can be drained into `outlet` across this border.

@@ -1,0 +1,28 @@
+// The keyboard's shortcuts.
+import widgets/shortcuts { Command }
+import ./controls { Tool }
+import ./session
+
+pub type Shortcut = play_or_pause | turn_next_mill | pick(Tool) | cancel
+
+pub const commands: List<Command<Shortcut>> = [
+  Command { id: :play_or_pause, label: "Play or pause", keys: "p" },
+  Command { id: :turn_next_mill, label: "Turn the next mill", keys: "t" },
+  Command { id: :pick(:mill), label: "Mill", keys: "m" },
+  Command { id: :pick(:basin), label: "Basin", keys: "b" },
+  Command { id: :pick(:ditch), label: "Ditch", keys: "d" },
+  Command { id: :cancel, label: "Cancel", keys: "escape" },
+]
+
+var listener = shortcuts.Listener()
+
+pub fn press(event: KeyEvent) {
+  if session.game.is_over() { return }
+  shortcut = @listener.press(event, commands) else return
+  match shortcut {
+    :play_or_pause => session.play_or_pause()
+    :turn_next_mill => controls.turn_next_mill()
+    :pick(tool) => controls.toggle_tool(tool)
+    :cancel => controls.put_tool_away()
+  }
+}

@@ -1,0 +1,30 @@
+import test_tabs { css, open_tab }
+
+with test_tabs
+
+test "the keys play, turn mills and pick tools" {
+  tab = open_tab("/")
+  for left in [2, 1, 0, 0] {
+    tab.press("t")
+    expect tab.count(css(".flag.warning")) == left
+  }
+
+  for (key, label) in [("m", "Mill ƒ60"), ("b", "Basin ƒ25"), ("d", "Ditch ƒ5")] {
+    tab.press(key)
+    expect tab.texts(css(".toolbar [aria-pressed=true]")) == [label]
+  }
+
+  tab.press("escape")
+  expect tab.count(css(".toolbar [aria-pressed=true]")) == 0
+  tab.press("p")
+  expect tab.is_visible("Pause")
+}
+
+test "help pauses the game, and keeps the keys from it" {
+  tab = open_tab("/")
+  for target in ["Play", "Help"] { tab.click(target) }
+  expect tab.is_visible("Mind the peat")
+  tab.press("p")
+  tab.click("Back to the polder")
+  expect tab.is_visible("Play") and not tab.is_visible("Mind the peat")
+}
