@@ -20,6 +20,7 @@ pub live is_unsaved = @saved.has_failed
 pub var game: Game = @saved.value
 pub var is_playing = false
 pub var speed = Speed.slow
+pub var waits_for_turning = false
 
 pub live polder = @game.polder
 pub live weather = @game.weather()
@@ -44,6 +45,8 @@ pub fn play_or_pause() { @is_playing = not @is_playing }
 
 pub fn set_speed(chosen: Speed) { @speed = chosen }
 
+pub fn set_waits_for_turning(waits: Bool) { @waits_for_turning = waits }
+
 pub fn give(order: Order) {
   @game.give(order)
   @saved.set(@game)
@@ -61,6 +64,8 @@ fn pass_hour() {
   @saved.set(@game)
   news.announce(earlier, @game)
   if @game.is_over() { records.enter(@game) }
+  has_shifted = @weather.wind.from != earlier.weather().wind.from
+  if @waits_for_turning and has_shifted and @game.mills_to_turn() > 0 { pause() }
 }
 
 task keep_time {
@@ -68,6 +73,8 @@ task keep_time {
 
   loop {
     await sleep(Duration.from_ms(@speed.hour_ms))
-    pass_hour()
+
+    // Nobody should come back from another tab to find their town drowned.
+    if Window.is_visible() { pass_hour() } else { pause() }
   }
 }

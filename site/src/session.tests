@@ -44,3 +44,24 @@ test "the game goes on when it can't be saved" {
   wait(20s)
   expect tab.texts(css("#date")) == ["Year 1 of 8 · Summer"] and tab.is_visible("Not saved")
 }
+
+test "the clock stops when the tab is hidden" {
+  tab = open_tab("/")
+  tab.click("Play")
+  tab.hide()
+  wait(1m)
+  tab.show()
+  expect tab.is_visible("Play") and tab.texts(css("#sea-level")) == ["Sea +70 cm"]
+}
+
+test "the clock can wait at each shift of the wind, and then be started again" {
+  tab = open_tab("/")
+  for target in ["Pause when mills need turning", "Play"] { tab.click(target) }
+  wait(1m)
+  expect tab.is_visible("Play") and tab.texts(css("#wind")) == ["Strong wind from the southeast"]
+  tab.click("Play")
+
+  // The next wind is from the east, where the mills already face.
+  wait(12s)
+  expect tab.is_visible("Pause") and tab.texts(css("#wind")) == ["Fresh breeze from the east"]
+}

@@ -52,6 +52,14 @@ pub view Forecast() {
       <span class="key-sea">"Sea"</span>
       <span class="key-basin">"Gate opens below"</span>
     </p>
+    <label>
+      <input
+        type="checkbox"
+        checked={session.waits_for_turning}
+        on.change={session.set_waits_for_turning(checked)}
+      />
+      "Pause when mills need turning"
+    </label>
   </section>
 }
 

@@ -16,8 +16,7 @@ pub type Advice =
 
 pub fn most_pressing(game: Game) -> Advice {
   polder = game.polder
-  wind = game.weather().wind
-  unturned = polder.borders.count(border => border.needs_turning(wind))
+  unturned = game.mills_to_turn()
   if unturned > 0 { return :turn_mills(unturned) }
   cut_off = stranded(polder)
   if not cut_off.is_empty() { return :link_up(cut_off) }

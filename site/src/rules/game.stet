@@ -45,6 +45,11 @@ pub fn Game.is_over(self) -> Bool { @hour == last_hour }
 
 pub fn Game.weather(self) -> Weather { weather.at(@district.seed, @hour) }
 
+pub fn Game.mills_to_turn(self) -> Int {
+  wind = @weather().wind
+  @polder.borders.count(border => border.needs_turning(wind))
+}
+
 // The weather from now on, for that many hours or until the game ends.
 pub fn Game.forecast(self, hours: Size) -> List<Weather> {
   List.filled_by(
