@@ -6,6 +6,7 @@
 @import "./styles/section.css";
 @import "./styles/report.css";
 @import "./styles/dialogs.css";
+@import "./styles/narrow.css";
 
 @palette { color: #1f4e8c; gray: warm }
 

@@ -1,4 +1,5 @@
 // Below the Sea, a game of windmills, tides and sinking peat.
+import icons { Icon }
 import widgets/toasts
 import widgets/tooltips
 import ./advice_bar { AdviceBar }
@@ -31,8 +32,17 @@ fn show(chosen: Overlay) {
 view Page() {
   <div class="page light" on.keydown={keys.press(event)}>
     <TopBar>
-      <button class="ghost" on.click={show(:help)}>"Help"</button>
-      <button class="ghost" on.click={show(:new_game)}>"New game"</button>
+      <button class="ghost icon" aria-label="Help" data-tip="How to play" on.click={show(:help)}>
+        <Icon name={icons.circle_question_mark}/>
+      </button>
+      <button
+        class="ghost icon"
+        aria-label="New game"
+        data-tip="New game"
+        on.click={show(:new_game)}
+      >
+        <Icon name={icons.map}/>
+      </button>
     </TopBar>
     if session.game.is_over() {
       <Report><button class="primary" on.click={show(:new_game)}>"Play again"</button></Report>
@@ -50,7 +60,7 @@ view Board() {
   <main class="board">
     <div class="stage">
       <AdviceBar/>
-      <div class="outdoors"><Toolbar/><PolderMap/><WindVane/></div>
+      <div class="outdoors"><Toolbar/><div class="pan"><PolderMap/></div><WindVane/></div>
     </div>
     <section class="panel cut">
       <h2>"Cross section"</h2>

@@ -27,3 +27,18 @@ test "the gate is drawn shut at high tide, and open once the sea is under the ba
   wait(800ms)
   expect tab.count(css(".map .gate.open")) == 1
 }
+
+test "the board fits a laptop's screen, and a phone's width" {
+  set_time_limit(120s)
+  tab = open_tab("/")
+  tab.resize(1280, 800)
+  tab.click("Mill from A1 to the gate basin")
+  expect tab.bounding_box(css(".page")).height == 800.0
+  tab.resize(390, 800)
+  expect not tab.overflows_horizontally(css("html"))
+}
+
+test "clicking at random never breaks the page" {
+  set_time_limit(120s)
+  open_tab("/").run_random_steps(150)
+}

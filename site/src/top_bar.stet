@@ -14,7 +14,7 @@ pub view TopBar(children: view()) {
     <Goals/>
     if session.is_unsaved { <span class="badge danger">"Not saved"</span> }
     if not session.game.is_over() { <ClockControls/> }
-    <div class="row">children()</div>
+    <div class="row menu">children()</div>
   </header>
 }
 

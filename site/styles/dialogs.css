@@ -6,11 +6,16 @@
   background: var(--paper);
   color: var(--ink);
 
-  > h2 { font-size: 1.6rem; color: var(--delft) }
+  > h2 { margin-bottom: 8px; outline: none; font-size: 1.6rem; color: var(--delft) }
   h3 { font-size: 1.15rem }
 }
 
-.cards { display: grid; grid-template-columns: repeat(auto-fit, minmax(200px, 1fr)); gap: 10px }
+.cards {
+  display: grid;
+  grid-template-columns: repeat(auto-fit, minmax(200px, 1fr));
+  gap: 10px;
+  margin-top: 14px;
+}
 
 .district {
   p { flex: 1 }

@@ -15,12 +15,13 @@ h2, h3 { font-family: var(--font-heading) }
   display: flex;
   flex-wrap: wrap;
   align-items: center;
-  gap: 6px 20px;
+  gap: 6px 14px;
   padding: 8px 16px;
 
   h1 { font-size: 1.6rem; font-style: italic; color: var(--delft) }
   p { display: flex; align-items: center; gap: 6px; font-weight: 600 }
-  #date { min-width: 11em }
+  #date { min-width: 10.2em }
+  .menu { --gap: 0px }
   .play { min-width: 6.5em }
 }
 
@@ -66,14 +67,18 @@ h2, h3 { font-family: var(--font-heading) }
   background: var(--sheet);
 }
 
-.outdoors { position: relative; display: flex; flex: 1; flex-direction: column }
+.outdoors { position: relative; display: flex; flex: 1 }
+.pan { display: flex; flex: 1; overflow-x: auto }
 
 .advice-bar {
   display: flex;
   align-items: center;
   gap: 10px;
-  min-height: 38px;
   padding: 3px 14px;
+  line-height: 1.25;
+
+  /* It has room for its longest advice, so that the map doesn't move under the pointer. */
+  min-height: 42px;
 
   p { flex: 1 }
   &.prompting { background: #fbe9b7; font-weight: 600 }

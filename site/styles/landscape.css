@@ -15,6 +15,9 @@
 
 .map { position: absolute; inset: 0; width: 100%; height: 100%; user-select: none }
 
+.clouds { fill: #fff9; transition: fill 2s; animation: clouds 14s ease-in-out infinite alternate }
+.storm .clouds { fill: #2d384a80 }
+
 .rain {
   position: absolute;
   inset: -120px -60px 0 0;
@@ -76,6 +79,7 @@
 .flax { stroke: #c3a8ec }
 
 @keyframes rain { to { translate: -30px 120px } }
+@keyframes clouds { to { translate: 50px } }
 @keyframes drift { to { translate: 8px 2px } }
 @keyframes roll { from { rotate: -4deg } to { rotate: 4deg } }
 @keyframes outflow { from { translate: 8px } to { translate: -8px; opacity: 0.3 } }

@@ -9,6 +9,7 @@ import ./windmill { Windmill }
 pub view PolderMap() {
   <div class="scene {session.season.name}" class.paused={not session.is_running}>
     <svg class="map" viewBox="-550 -100 1245 680" role="group" aria-label="Map of the polder">
+      <Clouds/>
       <Coast/>
       for id in 1..plot_count { <Land id={id}/> }
       for id in 0..plot_count { <PlotButton id={id}/> }
@@ -29,4 +30,12 @@ view Waterworks() {
     work = session.outlook[index].work else continue
     <Windmill index={index} border={border} mill={mill} work={work}/>
   }
+}
+
+view Clouds() {
+  <g class="clouds">
+    for index, (x, y) in [(-560, 0), (110, -45), (640, 450), (-330, 510), (690, 90)] key index {
+      <path d="M{x} {y}a18 18 0 0 1 8-34a28 28 0 0 1 52-10a22 22 0 0 1 34 12a16 16 0 0 1 6 32z"/>
+    }
+  </g>
 }

@@ -23,7 +23,11 @@ pub view PlotButton(id: PlotId) {
     on.keydown.space.prevent={controls.click_plot(id)}
   >
     <path class="outline" d={@patch.inset(0.02).top(@top)}/>
-    if id != grid.gate_basin {
+    if id == grid.gate_basin {
+      <text class="plot-name" transform="{camera.spot(-0.36, 3.2, -50).translate()} rotate(-57)">
+        "Gate basin"
+      </text>
+    } else {
       <text
         class="plot-name"
         class.sinking={@plot.is_shrinking()}

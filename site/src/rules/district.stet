@@ -15,7 +15,7 @@ pub table District | label: Str   | seed: Int | guilders: Size | sacks_goal: Int
 pub District is Json
 
 pub table blurb(district: District) -> Str {
-  :molenwaard => "Three mills are already standing, but the southern fields have no way to the sea."
+  :molenwaard => "Three mills are already standing. The southern fields need a chain like the one in row B."
   :diepmeer   => "The bed of an old lake, so deep that it takes a chain of three mills."
   :veenhoek   => "Soft peat from wall to wall, with the town in a hollow and no mills at all."
 }
