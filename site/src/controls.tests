@@ -71,3 +71,10 @@ test "a tool that the player can't pay for is disabled" {
 
   expect tab.is_disabled("Mill ƒ60") and not tab.is_disabled("Basin ƒ25")
 }
+
+test "an offer takes the click itself, since it may lie over a mill" {
+  tab = open_tab("/")
+  for target in ["Mill ƒ60", "Field D1"] { tab.click(target) }
+  tab.click(css(".offer"))
+  expect tab.texts(css(".inspector h2")) == ["Mill from D1 to the gate basin"]
+}

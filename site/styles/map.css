@@ -38,7 +38,7 @@
 .turning .sails, .racing .sails > g { animation-play-state: running }
 .sails { fill: #fff6e0; stroke: #4d3320; stroke-width: 1.2; pointer-events: none }
 
-.offer { pointer-events: none }
+.offer { cursor: pointer }
 
 .flag {
   text { fill: #fff }

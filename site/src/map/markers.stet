@@ -61,10 +61,17 @@ pub view Offer(id: PlotId) {
   if order.refusal(session.polder) is not none { return }
 
   plots = session.polder.plots
+  middle = camera.patch_of(id).middle()
+
+  // The gate basin is long, so its mark goes beside the plot that would drain into it.
+  beside = if id == grid.gate_basin { controls.anchor else id } else { id }
+  place = camera.Place { ..middle, south: camera.patch_of(beside).middle().south }
 
   <g
     class="offer"
-    transform={camera.patch_of(id).middle().at(camera.surface(plots[id])).translate()}
+    aria-hidden="true"
+    transform={place.at(camera.surface(plots[id])).translate()}
+    on.click={controls.click_plot(id)}
   >
     if order is :build_mill(from, to) {
       needed = max(0, lift(plots[from], plots[to]))

@@ -10,6 +10,12 @@ const hour_width = 6
 
 fn sea_y(height: Int) -> F64 { 88.0 - F64(height) / 4.0 }
 
+// The wind shifts at high tide. A mark needs six hours' width before the next one, or the edge.
+fn has_wind_mark(now: Int, ahead: Int) -> Bool {
+  since_shift = (now + ahead) % hours_per_tide
+  if ahead == 0 { since_shift <= 6 } else { since_shift == 0 and ahead + 6 <= hours_ahead }
+}
+
 pub view Forecast() {
   live hours = session.game.forecast(hours_ahead + 1)
   live tide = List.filled_by(@hours.size, ahead => Spot {
@@ -39,10 +45,7 @@ pub view Forecast() {
             height={Int(coming.rain) * 5}
           />
         }
-
-        // The wind shifts at high tide. The present one is marked while there's room before the
-        // next.
-        if coming.is_high_tide or (ahead == 0 and session.game.hour % hours_per_tide < 6) {
+        if has_wind_mark(session.game.hour, ahead) {
           <WindMark wind={coming.wind} x={ahead * hour_width}/>
         }
       }
