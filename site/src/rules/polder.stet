@@ -89,6 +89,10 @@ pub fn Polder.make_basin(edit self, id: PlotId) {
 pub fn Polder.pass_hour(edit self, weather: Weather) -> List<Crossing> {
   claim nothing_rose(old @plots, @plots)
 
+  // The books can't be balanced by inventing rain, or by rewriting what's already in them.
+  claim @ledger.rain == old @ledger.rain + old @plots.sum(plot => weather.rain * plot.kind.area)
+  claim @ledger.opening == old @ledger.opening and @ledger.seepage >= old @ledger.seepage
+
   // The sea never comes in by the gate, and water leaves just when the sea is lower than it.
   spec basin = old @plots[gate_basin]
   claim @ledger.discharge >= old @ledger.discharge
