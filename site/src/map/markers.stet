@@ -69,7 +69,7 @@ pub view Offer(id: PlotId) {
 
   <g
     class="offer"
-    aria-hidden="true"
+    role="presentation"
     transform={place.at(camera.surface(plots[id])).translate()}
     on.click={controls.click_plot(id)}
   >
