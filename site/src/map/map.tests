@@ -42,3 +42,25 @@ test "fields that nothing drains are drawn flooded after a storm" {
   wait(1m)
   expect tab.count(css("#land-20 .flood")) == 1
 }
+
+test "the arrows of a ditch, a mill and the wind are each turned the right way" {
+  tab = open_tab("/")
+  expect (tab.attribute(css("[data-run='A1 to A2']"), "transform") else "").ends_with("rotate(90)")
+  expect tab.count(css(".mill > g[transform$='rotate(270)'] .race")) == 3
+
+  // The vane's arrow is drawn pointing south, and a south wind blows to the north.
+  expect tab.attribute(css(".wind-vane path"), "transform") == "rotate(180)"
+}
+
+test "a mill stalls when nothing empties its basin, and starts again when the next mill does" {
+  tab = open_tab("/")
+  (lower, upper) = ("Mill from B2 to B1", "Mill from B1 to the gate basin")
+  for target in [upper, "Braked", lower, "Hire a miller ƒ40", "Play"] { tab.click(target) }
+
+  // The rain keeps raising the field's water, so the stall doesn't last until that has stopped.
+  wait(13s)
+  expect tab.has_text(lower, "Stalled") and tab.is_visible("Stalled: the lift is over 100 cm.")
+  expect tab.count(css(".mill-side .stalled")) == 1
+  for target in [upper, "Full"] { tab.click(target) }
+  expect not tab.has_text(lower, "Stalled")
+}

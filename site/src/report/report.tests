@@ -35,6 +35,10 @@ test "the section draws each field's harvests and its fall, and the table adds t
   game = play(:molenwaard, good_plan(:molenwaard), Season.all)
   tab = open_game(game)
   expect tab.is_visible("Full barns, paid for with the land itself") and tab.is_visible("★★☆")
+  reversed = game.polder.reversed_ditches().size
+  expect tab.is_visible(
+    "The deepest fall was {game.harvests[7].sunk.sorted()[20]} cm, and {reversed} ditches now slope the other way."
+  )
   tab.click("Row B")
   sunk = game.polder.plots[8].sunk
   expect tab.texts(css("#slice-8 .fall")) == ["B3 fell {sunk} cm"]

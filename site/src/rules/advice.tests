@@ -1,3 +1,4 @@
+import ./mill { Setting }
 import ./players { good_plan }
 
 test "a mill drains one way only, and a ditch drains both" {
@@ -19,4 +20,37 @@ test "a well-linked polder is advised to ease off once its mills have parched it
   expect most_pressing(game) == :all_is_well
   for _ in 0..8 { game.advance() }
   expect most_pressing(game) is :ease_off(_)
+}
+
+// Links all of Veenhoek to the gate. The two upper mills are braked, and the lower ones set as
+// given.
+fn choked(setting: Setting) -> Game {
+  var game = Game(:veenhoek)
+  for given in good_plan(:veenhoek)[..6] { game.give(given) }
+  game.give(:dig_or_dam(16, gate_basin))
+  game.give(:dig_or_dam(1, gate_basin))
+  for index, border in copy game.polder.borders {
+    if border.mill() is none { continue }
+    game.give(:tend(index, :set(if border.to == gate_basin { :braked } else { setting })))
+  }
+
+  game
+}
+
+test "a mill that has filled its basin is reported as stalled" {
+  var game = choked(:gentle)
+  for _ in 0..11 { game.advance() }
+
+  // The lift is now 101 cm in row C, and only 89 in row B.
+  expect most_pressing(game) == :shorten_lift(1)
+}
+
+test "with every brake on, the fields flood and then the town does" {
+  var game = choked(:braked), heard = List<Advice>()
+  for _ in 0..96 {
+    game.advance()
+    heard.push(most_pressing(game))
+  }
+
+  expect heard.any(given => given is :drain_floods(_)) and heard.last() == :save_town
 }
