@@ -32,6 +32,11 @@
 
   /* Most of the sea is cropped, so that the mills are in view from the start. */
   .pan .scene { margin-left: -130px }
+
+  /* The report's cross section starts scrolled to its right-hand end, where the fields are. */
+  .report [role=tabpanel] { direction: rtl }
+  .report .section { direction: ltr; min-width: 640px }
+  .years th, .years th * { white-space: normal }
   .toolbar button { padding-inline: 9px }
   .wind-vane { top: 6px; right: 6px; font-size: 12px }
   .wind-vane svg { width: 64px }

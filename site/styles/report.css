@@ -18,8 +18,8 @@
 .keepsake { display: flex; flex: 1; min-height: 150px; overflow: hidden; border-radius: 8px }
 .keepsake :is(text, .flag, .rain) { display: none }
 
-.years { --background: var(--sheet); justify-content: center; padding-block: 4px }
-.years :is(td, th) { height: auto; padding-block: 2px }
+.years { justify-content: center; padding-block: 4px }
+.years :is(td, th) { height: auto; padding-block: 1px; background: var(--sheet) }
 
 .sheaf { fill: var(--gold); transform-box: fill-box; transform-origin: bottom; animation: rise 1s ease-out }
 .shelf { stroke: var(--faint-ink) }
@@ -28,6 +28,7 @@
 .key-harvest { --key: var(--gold) }
 .key-lost { --key: #f6cdbd }
 .key-peat { --key: #5d4030 }
+.key-groundwater { --key: #5d8598 }
 .key-clay { --key: #c2ab84 }
 
 @keyframes rise { from { scale: 1 0 } }

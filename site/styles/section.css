@@ -26,5 +26,6 @@
   .parched .ring { fill: #d9a94f }
   .stalks { stroke: #d3a22e; stroke-dasharray: 2 4 }
   .mill-side text { text-anchor: start }
+  &.paused .sails { animation-play-state: paused }
   .stalled { fill: var(--red) }
 }

@@ -9,6 +9,7 @@ import ./slice { MillSide, PlotSlice }
 pub view CrossSection(row: Row, scale: Scale, children: view()) {
   <svg
     class="section"
+    class.paused={not session.is_running}
     viewBox="0 0 {width} {scale.y(bottom)}"
     role="img"
     aria-label="Cross section of row {grid.row_name(row)}"
