@@ -96,6 +96,7 @@ pub fn Polder.pass_hour(edit self, weather: Weather) -> List<Crossing> {
   // The sea never comes in by the gate, and water leaves just when the sea is lower than it.
   spec basin = old @plots[gate_basin]
   claim @ledger.discharge >= old @ledger.discharge
+  claim @ledger.discharge == old @ledger.discharge + flow.through_gate(basin, weather.sea)
   claim (@ledger.discharge > old @ledger.discharge)
     == (weather.sea < basin.level() and basin.water > 0)
 
@@ -133,6 +134,11 @@ fn Polder.run_mill(edit self, mill: Mill, from: PlotId, to: PlotId, wind: Wind) 
   claim if old @plots[to].level() - old @plots[from].level() > 100 {
     result == :stalled and @plots == old @plots
   }
+
+  // It moves just what the mill's own rule allows.
+  claim result == mill.work(old @plots[from], old @plots[to], wind)
+  claim from == to or @plots[from].water == old @plots[from].water - result.units()
+  claim from == to or @plots[to].water == old @plots[to].water + result.units()
 
   work = mill.work(@plots[from], @plots[to], wind)
   @move_water(from, to, work.units())
