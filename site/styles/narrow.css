@@ -36,7 +36,7 @@
   /* The report's cross section starts scrolled to its right-hand end, where the fields are. */
   .report [role=tabpanel] { direction: rtl }
   .report .section { direction: ltr; min-width: 640px }
-  .years th, .years th * { white-space: normal }
+  .years th, .years th * { height: auto; white-space: normal; text-align: right }
   .toolbar button { padding-inline: 9px }
   .wind-vane { top: 6px; right: 6px; font-size: 12px }
   .wind-vane svg { width: 64px }
