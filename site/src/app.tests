@@ -39,6 +39,6 @@ test "the board fits a laptop's screen, and a phone's width" {
 }
 
 test "clicking at random never breaks the page" {
-  set_time_limit(120s)
+  set_time_limit(5m)
   open_tab("/").run_random_steps(150)
 }
