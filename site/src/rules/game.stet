@@ -4,6 +4,7 @@ import ./calendar { Hour, hours_per_year, last_hour }
 import ./district { District }
 import ./grid { gate_basin, plot_count }
 import ./order { Order }
+import ./plot { shrinkage }
 import ./polder { Crossing, Polder, nothing_rose }
 import ./weather { Weather }
 
@@ -33,6 +34,7 @@ pub type Game {
 }
   claim @guilders >= 0
   claim @harvests.size == @hour / hours_per_year
+  claim every method { nothing_rose(old @polder.plots, @polder.plots) }
 
 pub Harvest is Json
 pub Game is Json
@@ -65,12 +67,18 @@ pub fn Game.outlook(self) -> List<Crossing> {
 }
 
 pub fn Game.advance(edit self) {
-  claim nothing_rose(old @polder.plots, @polder.plots)
   claim if @polder.ledger.discharge != old @polder.ledger.discharge {
     old @weather().sea < old @polder.plots[gate_basin].level()
   }
 
   claim if old @is_over() { identical(self, old self) } else { @hour == old @hour + 1 }
+
+  // Every fourth hour, all the peat that the hour leaves parched sinks, and nothing else does.
+  spec is_time_to_sink = not old @is_over() and (old @hour + 1) % 4 == 0
+  claim every id, was in old @polder.plots {
+    now = @polder.plots[id]
+    now.sunk == was.sunk + (if is_time_to_sink { shrinkage(was, now.water) } else { 0 })
+  }
 
   if @is_over() { return }
   _ = @polder.pass_hour(@weather())

@@ -37,6 +37,12 @@ pub type Plot {
   claim @water >= 0
   claim 0 <= @sunk <= @first_peat
 
+  // Only shrinking changes the height of the ground.
+  claim every method {
+    @first_ground == old @first_ground and @first_peat == old @first_peat
+  }
+  claim every method except [shrink] { @sunk == old @sunk }
+
 pub Kind is Json
 pub Plot is Json
 
@@ -78,10 +84,14 @@ pub fn Plot.drain(edit self, units: Int) {
   @water -= units
 }
 
-// This is the only function that changes the height of the ground.
+// The centimeters that a step of shrinking takes from a plot, if it holds this much water.
+pub spec fn shrinkage(plot: Plot, water: Int) -> Int {
+  if plot.kind is :field | :town and water < 25 and plot.sunk < plot.first_peat { 1 } else { 0 }
+}
+
 pub fn Plot.shrink(edit self) {
-  spec is_dry_peat = old @kind is :field | :town and old @water < 25 and old @peat() > 0
-  claim @ground() == old @ground() - (if is_dry_peat { 1 } else { 0 })
+  claim @sunk == old @sunk + shrinkage(old self, @water)
+  claim @ground() == old @ground() - shrinkage(old self, @water)
   claim identical(self, Plot { ..old self, sunk: @sunk })
 
   if @is_shrinking() { @sunk += 1 }

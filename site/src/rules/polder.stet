@@ -4,7 +4,7 @@ import ./border { Border, Works }
 import ./flow
 import ./grid { PlotId, gate_basin, plot_count }
 import ./mill { Mill, Work, lift }
-import ./plot { Plot }
+import ./plot { Plot, shrinkage }
 import ./weather { Weather, Wind }
 
 // Every unit that has come or gone. `opening` is the water that was stored at the start.
@@ -25,6 +25,9 @@ pub type Polder {
   // All water is accounted for.
   claim @ledger.opening + @ledger.rain + @ledger.seepage
     == @plots.sum(plot => plot.water) + @ledger.discharge
+
+  // Sunken land never rises.
+  claim every method { nothing_rose(old @plots, @plots) }
 
 pub Ledger is Json
 pub Polder is Json
@@ -76,7 +79,6 @@ pub fn Polder.place(edit self, from: PlotId, to: PlotId, works: Works) {
 
 // The basin's ring dike closes the ditches that led to the plot.
 pub fn Polder.make_basin(edit self, id: PlotId) {
-  claim nothing_rose(old @plots, @plots)
   claim @ledger == old @ledger
 
   @plots[id].make_basin()
@@ -87,8 +89,6 @@ pub fn Polder.make_basin(edit self, id: PlotId) {
 
 // Moves an hour's water, and returns what crossed each border.
 pub fn Polder.pass_hour(edit self, weather: Weather) -> List<Crossing> {
-  claim nothing_rose(old @plots, @plots)
-
   // The books can't be balanced by inventing rain, or by rewriting what's already in them.
   claim @ledger.rain == old @ledger.rain + old @plots.sum(plot => weather.rain * plot.kind.area)
   claim @ledger.opening == old @ledger.opening and @ledger.seepage >= old @ledger.seepage
@@ -113,7 +113,6 @@ fn Polder.open_gate(edit self, sea: Int) {
 }
 
 fn Polder.cross_borders(edit self, wind: Wind) -> List<Crossing> {
-  claim nothing_rose(old @plots, @plots)
   claim @ledger == old @ledger
 
   var crossings = List<Crossing>()
@@ -168,7 +167,6 @@ fn Polder.move_water(edit self, from: PlotId, to: PlotId, units: Int) {
 }
 
 fn Polder.take_in(edit self, weather: Weather) {
-  claim nothing_rose(old @plots, @plots)
   claim @ledger.discharge == old @ledger.discharge and @ledger.opening == old @ledger.opening
 
   for id in 0..plot_count {
@@ -181,14 +179,13 @@ fn Polder.take_in(edit self, weather: Weather) {
 }
 
 pub fn Polder.shrink_dry_peat(edit self) {
-  claim nothing_rose(old @plots, @plots)
+  claim every id, was in old @plots { @plots[id].sunk == was.sunk + shrinkage(was, was.water) }
   claim @ledger == old @ledger
 
   for edit plot in @plots { plot.shrink() }
 }
 
 pub fn Polder.grow_crops(edit self) {
-  claim nothing_rose(old @plots, @plots)
   claim @ledger == old @ledger
 
   for edit plot in @plots { plot.grow() }
@@ -196,7 +193,6 @@ pub fn Polder.grow_crops(edit self) {
 
 // Returns the sacks that came from each plot.
 pub fn Polder.reap(edit self) -> List<Int> {
-  claim nothing_rose(old @plots, @plots)
   claim @ledger == old @ledger
 
   sacks = @plots.map(plot => plot.sacks())

@@ -65,3 +65,18 @@ test "a new basin closes its own ditches only" {
   polder.make_basin(1)
   expect polder.borders.filter(border => border.works == :ditch).map(border => border.from) == [2]
 }
+
+test "a parched town sinks as a field does, where clay, basins and moist peat don't" {
+  plots: List<Plot> = [
+    Plot(:gate_basin, -20, 50, 0),
+    Plot(:field, -60, 50, 24),
+    Plot(:town, -60, 50, 24),
+    Plot(:field, -60, 0, 24),
+    Plot(:basin, -60, 50, 24),
+    Plot(:town, -60, 50, 25),
+  ]
+  var polder = Polder(plots + List.filled(15, Plot(:field, -60, 50, 0)))
+  polder.shrink_dry_peat()
+  expect polder.plots[..6].map(plot => plot.ground()) == [-20, -61, -61, -60, -60, -60]
+  expect polder.plots[6..].all(plot => plot.ground() == -61)
+}
