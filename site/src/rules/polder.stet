@@ -3,6 +3,7 @@ import json { Json }
 import ./border { Border, Works }
 import ./flow
 import ./grid { PlotId, gate_basin, plot_count }
+import ./laws { pool_of, pools_of }
 import ./mill { Mill, Work, lift }
 import ./plot { Plot, shrinkage }
 import ./weather { Weather, Wind }
@@ -119,13 +120,21 @@ fn Polder.cross_borders(edit self, wind: Wind) -> List<Crossing> {
   for index in 0..@borders.size {
     if edit @borders[index].works is :mill(mill) { mill.swing(wind) }
     border = @borders[index]
-    step = lift(@plots[border.from], @plots[border.to])
-    var work: Work? = none
-    if border.works is :mill(mill) { work = @run_mill(mill, border.from, border.to, wind) }
-    crossings.push(Crossing { run: @run_downhill(border), lift: step, work })
+    crossings.push(@cross(border, wind))
   }
 
   crossings
+}
+
+fn Polder.cross(edit self, border: Border, wind: Wind) -> Crossing {
+  spec pools = pools_of(old @plots)
+  claim laws.is_lawful(result, border.works, pools[border.from], pools[border.to], wind)
+  claim pools_of(@plots) == laws.after_crossing(pools, border, result)
+
+  step = lift(@plots[border.from], @plots[border.to])
+  var work: Work? = none
+  if border.works is :mill(mill) { work = @run_mill(mill, border.from, border.to, wind) }
+  Crossing { run: @run_downhill(border), lift: step, work }
 }
 
 fn Polder.run_mill(edit self, mill: Mill, from: PlotId, to: PlotId, wind: Wind) -> Work {

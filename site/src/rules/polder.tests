@@ -80,3 +80,22 @@ test "a parched town sinks as a field does, where clay, basins and moist peat do
   expect polder.plots[..6].map(plot => plot.ground()) == [-20, -61, -61, -60, -60, -60]
   expect polder.plots[6..].all(plot => plot.ground() == -61)
 }
+
+test "nothing crosses at a stalled mill, in either direction" {
+  step = each(101, 161, 400)
+
+  // The field's water starts at 40 cm under its ground, and the gate basin's is at -50.
+  var polder = flat(-10 - step)
+  polder.place(1, 0, west_mill)
+  expect polder.pass_hour(fair)[0] == Crossing { run: 0, lift: step, work: :stalled }
+  expect polder.plots == flat(-10 - step).plots
+}
+
+test "a mill that stands still holds water back as a bank does" {
+  (water, spill) = each((110, 0), (125, 5))
+  var polder =
+    Polder([Plot(:gate_basin, -20, 0, 200)] + List.filled(20, Plot(:field, 50, 50, water)))
+  polder.place(1, 0, :mill(Mill { facing: :west, aim: :west, setting: :braked }))
+  crossing = polder.pass_hour(fair)[0]
+  expect crossing.work == :braked and crossing.run == spill
+}
