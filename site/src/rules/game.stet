@@ -3,6 +3,7 @@ import json { Json }
 import ./calendar { Hour, hours_per_year, last_hour }
 import ./district { District }
 import ./grid { gate_basin, plot_count }
+import ./laws
 import ./order { Order }
 import ./plot { shrinkage }
 import ./polder { Crossing, Polder, nothing_rose }
@@ -36,6 +37,13 @@ pub type Game {
   claim @harvests.size == @hour / hours_per_year
   claim every method { nothing_rose(old @polder.plots, @polder.plots) }
 
+  // Only the passing of an hour moves water or ground. No order does.
+  claim every method except [advance] {
+    @polder.ledger == old @polder.ledger and every id, was in old @polder.plots {
+      @polder.plots[id].water == was.water and @polder.plots[id].sunk == was.sunk
+    }
+  }
+
 pub Harvest is Json
 pub Game is Json
 
@@ -67,11 +75,18 @@ pub fn Game.outlook(self) -> List<Crossing> {
 }
 
 pub fn Game.advance(edit self) {
+  // The hour that's played keeps the laws, and is the one that the player was shown.
+  claim if not old @is_over() {
+    laws.is_lawful_hour(old @polder, @polder, old @weather(), old @outlook())
+  }
+
   claim if @polder.ledger.discharge != old @polder.ledger.discharge {
     old @weather().sea < old @polder.plots[gate_basin].level()
   }
 
   claim if old @is_over() { identical(self, old self) } else { @hour == old @hour + 1 }
+
+  claim every id, was in old @polder.plots { @polder.plots[id].kind == was.kind }
 
   // Every fourth hour, all the peat that the hour leaves parched sinks, and nothing else does.
   spec is_time_to_sink = not old @is_over() and (old @hour + 1) % 4 == 0
@@ -103,12 +118,6 @@ pub fn Game.refusal(self, given: Order) -> order.Refusal? {
 
 pub fn Game.give(edit self, given: Order) {
   claim if fails { identical(self, old self) } else { @guilders == old @guilders - given.price() }
-
-  // No order moves water or ground.
-  claim @polder.ledger == old @polder.ledger
-  claim every id, was in old @polder.plots {
-    @polder.plots[id].water == was.water and @polder.plots[id].ground() == was.ground()
-  }
 
   if @refusal(given) is some(reason) { fail reason }
   wind = @weather().wind.from

@@ -1,10 +1,11 @@
 // What water may do in an hour, for the claims in polder.stet and game.stet. None of this runs. It
 // has its own numbers and calls none of the code that it judges, so one slip can't change both.
 import ./border { Border, Works }
+import ./grid { gate_basin, plot_count }
 import ./mill { Mill, Work }
 import ./plot { Kind, Plot }
-import ./polder { Crossing }
-import ./weather { Wind }
+import ./polder { Crossing, Ledger, Polder }
+import ./weather { Weather, Wind }
 
 // A plot's water at some moment of the hour.
 pub spec data Pool { kind: Kind, ground: Int, water: Int }
@@ -90,6 +91,81 @@ spec fn added(pools: [Pool], id: Int, units: Int) -> [Pool] {
 
 pub spec fn after_crossing(pools: [Pool], border: Border, crossing: Crossing) -> [Pool] {
   added(added(pools, border.from, -carried(crossing)), border.to, carried(crossing))
+}
+
+// The borders take their turns in order.
+pub spec fn after_crossings(pools: [Pool], borders: [Border], crossings: [Crossing]) -> [Pool] {
+  require pools.size == plot_count and crossings.size <= borders.size
+  claim result.size == plot_count
+
+  last = crossings.last() else return pools
+  turn = crossings.size - 1
+  after_crossing(after_crossings(pools, borders, crossings[..turn]), borders[turn], last)
+}
+
+// Each crossing is judged by the water as the earlier ones left it.
+pub spec fn are_lawful(
+  crossings: [Crossing],
+  borders: [Border],
+  pools: [Pool],
+  wind: Wind,
+) -> Bool {
+  every turn in 0..crossings.size {
+    met = after_crossings(pools, borders, crossings[..turn])
+    border = borders[turn]
+    is_lawful(crossings[turn], border.works, met[border.from], met[border.to], wind)
+  }
+}
+
+// Water leaves just when the sea is lower, and even the last unit to leave stood above the sea.
+spec fn is_fair_discharge(units: Int, basin: Pool, sea: Int) -> Bool {
+  if sea < basin.level() and basin.water > 0 {
+    0 < units <= basin.water and basin.plus(-units).level() >= sea
+  } else {
+    units == 0
+  }
+}
+
+pub spec fn Pool.rain(self, weather: Weather) -> Int { weather.rain * @area() }
+
+pub spec fn Pool.seepage(self, weather: Weather) -> Int {
+  if weather.is_high_tide { max(0, weather.sea - @level()) / 150 } else { 0 }
+}
+
+// Mills may have turned, but nothing has been built, pulled down or set differently.
+pub spec fn have_only_turned(was: [Border], now: [Border]) -> Bool {
+  now.size == was.size and every index, border in was { unturned(now[index]) == unturned(border) }
+}
+
+spec fn unturned(border: Border) -> Border {
+  :mill(mill) = border.works else return border
+  Border { ..border, works: :mill(Mill { ..mill, facing: :north, aim: :north }) }
+}
+
+// The gate opens, the crossings are made, and then rain and seepage come in. That gives every
+// plot's water to the unit, so none moves in any other way.
+pub spec fn is_lawful_hour(
+  was: Polder,
+  now: Polder,
+  weather: Weather,
+  crossings: [Crossing],
+) -> Bool {
+  discharge = now.ledger.discharge - was.ledger.discharge
+  drained = added(pools_of(was.plots), gate_basin, -discharge)
+  is_fair_discharge(discharge, pool_of(was.plots[gate_basin]), weather.sea)
+    and have_only_turned(was.borders, now.borders)
+    and crossings.size == now.borders.size
+    and are_lawful(crossings, now.borders, drained, weather.wind)
+    and has_taken_in(after_crossings(drained, now.borders, crossings), was.ledger, now, weather)
+}
+
+// Each plot gets its rain and its seepage, and the ledger says as much.
+pub spec fn has_taken_in(pools: [Pool], ledger: Ledger, now: Polder, weather: Weather) -> Bool {
+  now.ledger.rain == ledger.rain + pools.sum(pool => pool.rain(weather))
+    and now.ledger.seepage == ledger.seepage + pools.sum(pool => pool.seepage(weather))
+    and every id, pool in pools {
+      now.plots[id].water == pool.water + pool.rain(weather) + pool.seepage(weather)
+    }
 }
 
 // The harm that the law has to rule out, in terms of the water that really changes sides.

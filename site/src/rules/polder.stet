@@ -90,6 +90,8 @@ pub fn Polder.make_basin(edit self, id: PlotId) {
 
 // Moves an hour's water, and returns what crossed each border.
 pub fn Polder.pass_hour(edit self, weather: Weather) -> List<Crossing> {
+  claim laws.is_lawful_hour(old self, self, weather, result)
+
   // The books can't be balanced by inventing rain, or by rewriting what's already in them.
   claim @ledger.rain == old @ledger.rain + old @plots.sum(plot => weather.rain * plot.kind.area)
   claim @ledger.opening == old @ledger.opening and @ledger.seepage >= old @ledger.seepage
@@ -102,6 +104,7 @@ pub fn Polder.pass_hour(edit self, weather: Weather) -> List<Crossing> {
     == (weather.sea < basin.level() and basin.water > 0)
 
   @open_gate(weather.sea)
+  @swing_mills(weather.wind)
   crossings = @cross_borders(weather.wind)
   @take_in(weather)
   crossings
@@ -113,12 +116,25 @@ fn Polder.open_gate(edit self, sea: Int) {
   @ledger.discharge += units
 }
 
+fn Polder.swing_mills(edit self, wind: Wind) {
+  claim laws.have_only_turned(old @borders, @borders)
+
+  for edit border in @borders {
+    if edit border.works is :mill(mill) { mill.swing(wind) }
+  }
+}
+
 fn Polder.cross_borders(edit self, wind: Wind) -> List<Crossing> {
+  spec pools = pools_of(old @plots)
+  claim result.size == @borders.size and laws.are_lawful(result, @borders, pools, wind)
+  claim pools_of(@plots) == laws.after_crossings(pools, @borders, result)
   claim @ledger == old @ledger
 
   var crossings = List<Crossing>()
   for index in 0..@borders.size {
-    if edit @borders[index].works is :mill(mill) { mill.swing(wind) }
+    invariant crossings.size == index and laws.are_lawful(crossings, @borders, pools, wind)
+    invariant pools_of(@plots) == laws.after_crossings(pools, @borders, crossings)
+
     border = @borders[index]
     crossings.push(@cross(border, wind))
   }
@@ -176,9 +192,20 @@ fn Polder.move_water(edit self, from: PlotId, to: PlotId, units: Int) {
 }
 
 fn Polder.take_in(edit self, weather: Weather) {
+  spec pools = pools_of(old @plots)
+  claim laws.has_taken_in(pools, old @ledger, self, weather)
   claim @ledger.discharge == old @ledger.discharge and @ledger.opening == old @ledger.opening
 
   for id in 0..plot_count {
+    invariant @ledger.rain == old @ledger.rain + pools[..id].sum(pool => pool.rain(weather))
+    invariant @ledger.seepage
+      == old @ledger.seepage + pools[..id].sum(pool => pool.seepage(weather))
+    invariant every later in id..plot_count { @plots[later] == old @plots[later] }
+    invariant every done in 0..id {
+      @plots[done].water
+        == pools[done].water + pools[done].rain(weather) + pools[done].seepage(weather)
+    }
+
     rain = weather.rain * @plots[id].kind.area
     seepage = if weather.is_high_tide { @plots[id].seepage(weather.sea) } else { 0 }
     @plots[id].fill(rain + seepage)
