@@ -77,7 +77,7 @@ pub fn District.polder(self) -> Polder {
   }
 
   var polder = Polder(List.filled_by(grid.plot_count, id => survey.plot(id)))
-  for (a, b) in grid.neighbors() {
+  for (a, b) in grid.neighbors {
     if b != grid.gate_basin and letter(survey.ditches, a) == letter(survey.ditches, b) {
       polder.place(a, b, :ditch)
     }
@@ -85,6 +85,7 @@ pub fn District.polder(self) -> Polder {
 
   // The first wind never comes from the east, so a player's first job is to turn the mills.
   for (from, to) in survey.mills {
+    if not polder.plots[to].is_basin() { panic("a surveyed mill has to pour into a basin") }
     polder.place(from, to, :mill(Mill { facing: :east, aim: :east }))
   }
 

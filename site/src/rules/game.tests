@@ -77,3 +77,37 @@ test "no orders make the game panic or lose water" (district: District, orders: 
   ledger = game.polder.ledger
   expect game.polder.stored() == 1100 + ledger.rain + ledger.seepage - ledger.discharge
 }
+
+// Whether a game still loads, once some of its saved text has been replaced.
+fn loads(game: Game, genuine: Str, forged: Str) -> Bool {
+  text = json.encode(game)
+  expect text.contains(genuine) and json.try_decode<Game>(text) == game
+  json.try_decode<Game>(text.replace(genuine, forged)) is not none
+}
+
+test "a save is loaded only if its mills stand between neighbors, and pour into basins" {
+  game = Game(:molenwaard)
+  expect not loads(game, `"from":1,"to":0`, `"from":20,"to":3`)
+  expect not loads(game, `"from":1,"to":0`, `"from":20,"to":0`)
+  expect not loads(game, `"from":1,"to":0`, `"from":0,"to":0`)
+  expect not loads(game, `"from":1,"to":0`, `"from":0,"to":1`)
+  expect loads(game, `"from":6,"to":0`, `"from":0,"to":6`)
+}
+
+test "a save isn't loaded if a border is missing, or is there twice" {
+  game = Game(:molenwaard)
+  last = json.encode(game.polder.borders[34])
+  expect not loads(game, ",{last}", "")
+  expect not loads(game, last, "{last},{last}")
+  expect not loads(game, `"from":1,"to":0`, `"from":6,"to":0`)
+}
+
+// The first version of the game wrote this, after 450 hours of pumping Veenhoek flat out.
+const first_version_save: [u8] = embed "first_version_save.json"
+
+test "a game that the first version saved still loads, and can be played to its end" {
+  var game = json.decode<Game>(first_version_save.utf8_lossy())
+  expect game.district == :veenhoek and game.hour == 450
+  pass_hours(edit game, 318)
+  expect game.is_over()
+}

@@ -28,7 +28,9 @@ pub fn plots_in(row: Row) -> List<PlotId> {
 }
 
 // Every pair of neighbors, nearest the sea first, so that water makes room for what follows it.
-pub fn neighbors() -> List<(PlotId, PlotId)> {
+pub const neighbors: List<(PlotId, PlotId)> = list_neighbors()
+
+fn list_neighbors() -> List<(PlotId, PlotId)> {
   var pairs = List<(PlotId, PlotId)>()
   for column in 0..columns {
     for row in 0..rows {
@@ -42,5 +44,20 @@ pub fn neighbors() -> List<(PlotId, PlotId)> {
 }
 
 expect [name(1), name(5), name(6), name(20)] == ["A1", "A5", "B1", "D5"]
-expect neighbors().size == 35
-expect neighbors().count(pair => pair.1 == gate_basin) == 4
+expect neighbors.size == 35
+expect neighbors.count(pair => pair.1 == gate_basin) == 4
+
+test "two plots have one border if they lie side by side, and none otherwise" {
+  for a in 1..plot_count {
+    for b in 0..plot_count {
+      is_by_wall = a is 1 | 6 | 11 | 16
+      is_beside = if b == gate_basin {
+        is_by_wall
+      } else {
+        b == a - 5 or (b == a - 1 and not is_by_wall)
+      }
+
+      expect neighbors.count(pair => pair == (a, b)) == (if is_beside { 1 } else { 0 })
+    }
+  }
+}

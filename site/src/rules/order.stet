@@ -65,17 +65,22 @@ fn border_refusal(polder: Polder, a: PlotId, b: PlotId) -> Refusal? {
 
 // A new mill is built facing the wind.
 pub fn Order.carry_out(self, edit polder: Polder, wind: Point) {
+  proved require @refusal(polder) is none
+
   match self {
     :build_mill(from, to) => polder.place(from, to, :mill(Mill { facing: wind, aim: wind }))
     :dig_or_dam(a, b) => polder.place(a, b, if polder.has_ditch(a, b) { :bank } else { :ditch })
     :make_basin(id) => polder.make_basin(id)
-    :tend(index, chore) => tend(edit polder.borders[index].works, chore)
+    :tend(index, chore) => {
+      border = polder.borders[index]
+      polder.place(border.from, border.to, tended(border.works, chore))
+    }
   }
 }
 
-fn tend(edit works: Works, chore: Chore) {
-  :mill(mill) = works else return
-  works = match chore {
+fn tended(works: Works, chore: Chore) -> Works {
+  :mill(mill) = works else return works
+  match chore {
     :aim(aim) => :mill(Mill { ..mill, aim })
     :set(setting) => :mill(Mill { ..mill, setting })
     :hire_miller => :mill(Mill { ..mill, has_miller: true })

@@ -18,10 +18,15 @@ pub data Crossing { run: Int, lift: Int, work: Work? }
 
 pub type Polder {
   pub readonly plots: List<Plot>,
-  pub borders: List<Border>,
+  pub readonly borders: List<Border>,
   pub readonly ledger: Ledger,
 }
   claim @plots.size == plot_count
+
+  // Each pair of neighbors has its one border, and a mill there pours into a basin.
+  claim @borders.size == grid.neighbors.size
+  claim every index, pair in grid.neighbors { @borders[index].joins(pair.0, pair.1) }
+  claim every border in @borders { border.works is not :mill(_) or @plots[border.to].is_basin() }
 
   // All water is accounted for.
   claim @ledger.opening + @ledger.rain + @ledger.seepage
@@ -43,7 +48,7 @@ pub fn Polder.new(take plots: List<Plot>) -> Polder {
   require plots.size == plot_count
 
   ledger = Ledger { opening: plots.sum(plot => plot.water) }
-  Polder { plots, borders: grid.neighbors().map(((from, to)) => Border { from, to }), ledger }
+  Polder { plots, borders: grid.neighbors.map(((from, to)) => Border { from, to }), ledger }
 }
 
 pub fn Polder.stored(self) -> Int { @plots.sum(plot => plot.water) }
@@ -74,6 +79,8 @@ pub fn Polder.reversed_ditches(self) -> List<Border> {
 }
 
 pub fn Polder.place(edit self, from: PlotId, to: PlotId, works: Works) {
+  proved require works is not :mill(_) or @plots[to].is_basin()
+
   index = @border_between(from, to) else panic("only neighbors have a border")
   @borders[index] = Border { from, to, works }
 }
