@@ -37,6 +37,18 @@ test "a saved game whose water doesn't add up isn't loaded" {
   expect tab.texts(css("#purse")) == ["210 guilders"]
 }
 
+test "a saved game with a mill across the map, or with less than no flooding, isn't loaded" {
+  (genuine, forged) =
+    each((`"from":1,"to":0`, `"from":20,"to":3`), (`"flooded_hours":0`, `"flooded_hours":-50`))
+  tab = open_tab("/")
+  for target in ["Basin ƒ25", "Field D1"] { tab.click(target) }
+  text = tab.stored(:local, "game") else panic("the game was saved")
+  tab.store(:local, "game", text.replace(genuine, forged))
+  tab.reload()
+  expect tab.texts(css("#purse")) == ["210 guilders"]
+  expect tab.is_visible("Town dry") and tab.is_visible("Mill from A1 to the gate basin")
+}
+
 test "the game goes on when it can't be saved" {
   tab = open_tab("/")
   tab.set_storage_full(true)

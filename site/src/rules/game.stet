@@ -5,7 +5,7 @@ import ./district { District }
 import ./grid { gate_basin, plot_count }
 import ./laws
 import ./order { Order }
-import ./plot { shrinkage }
+import ./plot { Plot, Wetness, shrinkage }
 import ./polder { Crossing, Polder, nothing_rose }
 import ./weather { Weather }
 
@@ -13,6 +13,9 @@ const hours_to_sink_a_centimeter = 4
 
 // In guilders. A sack sells for one.
 pub const repairs_per_flooded_hour = 2
+
+// What a field yields if it's parched all year.
+const most_sacks = 20
 
 // A year's record. The lists have an entry for each plot, and `sunk` counts from the game's start.
 pub data Harvest { sacks: List<Int>, sunk: List<Int>, flooded_hours: Int }
@@ -23,6 +26,20 @@ pub fn Harvest.earnings(self) -> Int {
   max(0, @sacks.sum() - @flooded_hours * repairs_per_flooded_hour)
 }
 
+spec fn Harvest.fits_in_a_year(self) -> Bool {
+  0 <= @flooded_hours <= hours_per_year and every sacks in @sacks { 0 <= sacks <= most_sacks }
+}
+
+spec fn only_deepens(harvests: [Harvest], plots: [Plot]) -> Bool {
+  plots.size == plot_count and every year, harvest in harvests {
+    every id, plot in plots {
+      earlier = if year == 0 { 0 } else { harvests[year - 1].sunk[id] }
+      earlier <= harvest.sunk[id] <= plot.sunk
+    }
+  }
+}
+
+// A saved game is loaded only if it meets the claims on this type and on those inside it.
 pub type Game {
   pub readonly district: District,
   pub readonly polder: Polder,
@@ -35,6 +52,18 @@ pub type Game {
 }
   claim @guilders >= 0
   claim @harvests.size == @hour / hours_per_year
+
+  // Floods, crops and sinking all take time.
+  claim 0 <= @flooded_hours <= @hour % hours_per_year
+  claim every plot in @polder.plots {
+    plot.growth <= @hour % hours_per_year * Wetness.parched.growth
+      and plot.sunk <= @hour / hours_to_sink_a_centimeter
+  }
+  claim every harvest in @harvests { harvest.fits_in_a_year() }
+
+  // Sunken land never rises, in play or in the record.
+  // allow(slow-guard): There are at most eight harvests, of 21 plots.
+  claim only_deepens(@harvests, @polder.plots)
   claim every method { nothing_rose(old @polder.plots, @polder.plots) }
 
   // Only the passing of an hour moves water or ground. No order does.

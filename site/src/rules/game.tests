@@ -111,3 +111,27 @@ test "a game that the first version saved still loads, and can be played to its 
   pass_hours(edit game, 318)
   expect game.is_over()
 }
+
+test "a save can't have more flooding, growth or sinking than its hours allow, or less than none" {
+  var game = Game(:molenwaard)
+  pass_hours(edit game, 4)
+  counts = [-50, -1, 0, 4, 5]
+  expect counts.filter(hours => loads(game, `"flooded_hours":0`, "\"flooded_hours\":{hours}"))
+    == [0, 4]
+  expect [-1, 0, 20, 21].filter(growth => loads(game, `"growth":12`, "\"growth\":{growth}"))
+    == [0, 20]
+  expect [-1, 1, 2].filter(sunk => loads(game, `176,"sunk":0`, "176,\"sunk\":{sunk}")) == [1]
+
+  // These are the town and the basins.
+  expect not loads(game, `"growth":0`, `"growth":1`)
+}
+
+test "a save isn't loaded if a harvest is impossible, or shows that land has risen" {
+  game = json.decode<Game>(first_version_save.utf8_lossy())
+  expect [-1, 0, 20, 21].filter(sacks => loads(game, "[0,16,14,", "[0,{sacks},14,")) == [0, 20]
+  expect [-1, 96, 97].filter(hours => loads(game, `hours":0}]`, "hours\":{hours}\}]")) == [96]
+
+  // A1 had fallen 13, 21, 24 and 25 cm at its harvests, and has now fallen 26.
+  expect [-1, 0, 21, 22].filter(sunk => loads(game, "[0,13,6,", "[0,{sunk},6,")) == [0, 21]
+  expect [23, 24, 26, 27].filter(sunk => loads(game, "[0,25,17,", "[0,{sunk},17,")) == [24, 26]
+}

@@ -36,6 +36,7 @@ pub type Plot {
 }
   claim @water >= 0
   claim 0 <= @sunk <= @first_peat
+  claim if @kind == :field { @growth >= 0 } else { @growth == 0 }
 
   // Only shrinking changes the height of the ground.
   claim every method {

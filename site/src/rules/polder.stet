@@ -5,7 +5,7 @@ import ./flow
 import ./grid { PlotId, gate_basin, plot_count }
 import ./laws { pool_of, pools_of }
 import ./mill { Mill, Work, lift }
-import ./plot { Plot, shrinkage }
+import ./plot { Plot, Wetness, shrinkage }
 import ./weather { Weather, Wind }
 
 // Every unit that has come or gone. `opening` is the water that was stored at the start.
@@ -34,6 +34,10 @@ pub type Polder {
 
   // Sunken land never rises.
   claim every method { nothing_rose(old @plots, @plots) }
+
+  claim every method except [make_basin, grow_crops, reap] {
+    every id, was in old @plots { @plots[id].growth == was.growth }
+  }
 
 pub Ledger is Json
 pub Polder is Json
@@ -87,6 +91,8 @@ pub fn Polder.place(edit self, from: PlotId, to: PlotId, works: Works) {
 
 // The basin's ring dike closes the ditches that led to the plot.
 pub fn Polder.make_basin(edit self, id: PlotId) {
+  claim @plots[id].kind == :basin
+  claim every other, was in old @plots { other == id or @plots[other] == was }
   claim @ledger == old @ledger
 
   @plots[id].make_basin()
@@ -229,6 +235,7 @@ pub fn Polder.shrink_dry_peat(edit self) {
 }
 
 pub fn Polder.grow_crops(edit self) {
+  claim every id, was in old @plots { @plots[id].growth <= was.growth + Wetness.parched.growth }
   claim @ledger == old @ledger
 
   for edit plot in @plots { plot.grow() }
@@ -236,6 +243,8 @@ pub fn Polder.grow_crops(edit self) {
 
 // Returns the sacks that came from each plot.
 pub fn Polder.reap(edit self) -> List<Int> {
+  claim result.size == plot_count
+  claim every id, was in old @plots { result[id] == was.sacks() and @plots[id].growth == 0 }
   claim @ledger == old @ledger
 
   sacks = @plots.map(plot => plot.sacks())
