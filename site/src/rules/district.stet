@@ -69,7 +69,12 @@ const veenhoek = Survey {
 // The peat lies on a floor of clay at this height.
 const clay_floor = -360
 
-pub fn District.polder(self) -> Polder {
+const polders: List<Polder> = District.all.map(district => district.lay_out())
+
+// The district as it is when a game starts.
+pub fn District.polder(self) -> read Polder { polders[Int(self)] }
+
+fn District.lay_out(self) -> Polder {
   survey = match self {
     :molenwaard => molenwaard
     :diepmeer => diepmeer

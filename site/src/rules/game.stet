@@ -53,6 +53,10 @@ pub type Game {
   claim @guilders >= 0
   claim @harvests.size == @hour / hours_per_year
 
+  // The land, and the water that it started with, are the district's own.
+  claim every id, plot in @polder.plots { plot.began_as(@district.polder().plots[id]) }
+  claim @polder.ledger.opening == @district.polder().ledger.opening
+
   // Floods, crops and sinking all take time.
   claim 0 <= @flooded_hours <= @hour % hours_per_year
   claim every plot in @polder.plots {
@@ -133,6 +137,9 @@ pub fn Game.advance(edit self) {
   if @hour % hours_per_year == 0 {
     sunk = @polder.plots.map(plot => plot.sunk)
     harvest = Harvest { sacks: @polder.reap(), sunk, flooded_hours: @flooded_hours }
+
+    // Without this step, the proof needs a long search.
+    prove harvest.fits_in_a_year()
     @guilders += harvest.earnings()
     @harvests.push(harvest)
     @flooded_hours = 0

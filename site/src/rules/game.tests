@@ -135,3 +135,25 @@ test "a save isn't loaded if a harvest is impossible, or shows that land has ris
   expect [-1, 0, 21, 22].filter(sunk => loads(game, "[0,13,6,", "[0,{sunk},6,")) == [0, 21]
   expect [23, 24, 26, 27].filter(sunk => loads(game, "[0,25,17,", "[0,{sunk},17,")) == [24, 26]
 }
+
+test "a save isn't loaded if its land isn't its district's" {
+  game = Game(:molenwaard)
+  expect not loads(game, "molenwaard", "diepmeer")
+  expect not loads(game, `"first_ground":-184`, `"first_ground":-183`)
+  expect not loads(game, `"first_peat":176`, `"first_peat":0`)
+  expect not loads(game, `"town"`, `"basin"`)
+  expect not loads(game, `"gate_basin"`, `"basin"`)
+  expect loads(game, `"field"`, `"basin"`)
+}
+
+test "a save's water book can't be balanced by a negative entry, or by a different start" {
+  game = Game(:molenwaard)
+  entries = json.encode(game.polder.ledger)
+  forged = each(
+    polder.Ledger { opening: 1100, rain: -1, seepage: 1 },
+    polder.Ledger { opening: 1100, rain: 1, seepage: -1 },
+    polder.Ledger { opening: 1099, discharge: -1 },
+    polder.Ledger { opening: 1101, discharge: 1 },
+  )
+  expect not loads(game, entries, json.encode(forged))
+}

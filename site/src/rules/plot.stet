@@ -85,6 +85,13 @@ pub fn Plot.drain(edit self, units: Int) {
   @water -= units
 }
 
+// Whether this is the same land as `first`, which may since have sunk or been made a basin.
+pub spec fn Plot.began_as(self, first: Plot) -> Bool {
+  @first_ground == first.first_ground
+    and @first_peat == first.first_peat
+    and (@kind == first.kind or (@kind == :basin and first.kind == :field))
+}
+
 // The centimeters that a step of shrinking takes from a plot, if it holds this much water.
 pub spec fn shrinkage(plot: Plot, water: Int) -> Int {
   if plot.kind is :field | :town and water < 25 and plot.sunk < plot.first_peat { 1 } else { 0 }

@@ -29,6 +29,7 @@ pub type Polder {
   claim every border in @borders { border.works is not :mill(_) or @plots[border.to].is_basin() }
 
   // All water is accounted for.
+  claim @ledger.rain >= 0 and @ledger.seepage >= 0 and @ledger.discharge >= 0
   claim @ledger.opening + @ledger.rain + @ledger.seepage
     == @plots.sum(plot => plot.water) + @ledger.discharge
 
