@@ -23,6 +23,8 @@ pub data Harvest { sacks: List<Int>, sunk: List<Int>, flooded_hours: Int }
 
 // Repairs to the town come out of the harvest, and can take all of it.
 pub fn Harvest.earnings(self) -> Int {
+  claim if @fits_in_a_year() { 0 <= result <= @sacks.sum() }
+
   max(0, @sacks.sum() - @flooded_hours * repairs_per_flooded_hour)
 }
 
@@ -37,6 +39,11 @@ spec fn only_deepens(harvests: [Harvest], plots: [Plot]) -> Bool {
       earlier <= harvest.sunk[id] <= plot.sunk
     }
   }
+}
+
+// What the purse would hold if every mill were pulled down.
+spec fn worth(guilders: Int, polder: Polder) -> Int {
+  guilders + order.salvage * polder.mill_count()
 }
 
 // A saved game is loaded only if it meets the claims on this type and on those inside it.
@@ -56,6 +63,10 @@ pub type Game {
   // The land, and the water that it started with, are the district's own.
   claim every id, plot in @polder.plots { plot.began_as(@district.polder().plots[id]) }
   claim @polder.ledger.opening == @district.polder().ledger.opening
+
+  // Money comes only from harvests, however often mills are built and pulled down.
+  claim worth(@guilders, @polder)
+    <= worth(@district.guilders, @district.polder()) + @harvests.sum(harvest => harvest.sacks.sum())
 
   // Floods, crops and sinking all take time.
   claim 0 <= @flooded_hours <= @hour % hours_per_year

@@ -157,3 +157,10 @@ test "a save's water book can't be balanced by a negative entry, or by a differe
   )
   expect not loads(game, entries, json.encode(forged))
 }
+
+test "a save isn't loaded if its purse holds more than harvests and salvage could have brought" {
+  var game = Game(:molenwaard)
+  game.give(:tend(0, :pull_down))
+  purses = [-1, 0, 240, 241, Int.max_value()]
+  expect purses.filter(purse => loads(game, `"guilders":240`, "\"guilders\":{purse}")) == [0, 240]
+}

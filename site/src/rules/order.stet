@@ -67,6 +67,19 @@ fn border_refusal(polder: Polder, a: PlotId, b: PlotId) -> Refusal? {
 pub fn Order.carry_out(self, edit polder: Polder, wind: Point) {
   proved require @refusal(polder) is none
 
+  // No order changes any land, but to make a field a basin.
+  claim polder.ledger == old polder.ledger
+  claim every id, was in old polder.plots {
+    now = polder.plots[id]
+    now.began_as(was)
+      and now.water == was.water
+      and now.sunk == was.sunk
+      and now.growth <= was.growth
+  }
+
+  // No order adds more salvage than it costs, or pays out more than it takes away.
+  claim salvage * (polder.mill_count() - old polder.mill_count()) <= @price()
+
   match self {
     :build_mill(from, to) => polder.place(from, to, :mill(Mill { facing: wind, aim: wind }))
     :dig_or_dam(a, b) => polder.place(a, b, if polder.has_ditch(a, b) { :bank } else { :ditch })

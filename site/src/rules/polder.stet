@@ -39,6 +39,7 @@ pub type Polder {
   claim every method except [make_basin, grow_crops, reap] {
     every id, was in old @plots { @plots[id].growth == was.growth }
   }
+  claim every method except [place] { @mill_count() == old @mill_count() }
 
 pub Ledger is Json
 pub Polder is Json
@@ -57,6 +58,8 @@ pub fn Polder.new(take plots: List<Plot>) -> Polder {
 }
 
 pub fn Polder.stored(self) -> Int { @plots.sum(plot => plot.water) }
+
+pub spec fn Polder.mill_count(self) -> Int { @borders.count(border => border.works is :mill(_)) }
 
 pub fn Polder.border_between(self, a: PlotId, b: PlotId) -> Int? {
   @borders.find_where(border => border.joins(a, b))
