@@ -4,7 +4,7 @@ import ./news
 import ./records
 import ./rules/calendar { last_hour, season_of }
 import ./rules/district { District }
-import ./rules/game { Game }
+import ./rules/game { Game, from_save }
 import ./rules/order { Order }
 
 pub table Speed | label: Str | hour_ms: Int {
@@ -13,7 +13,13 @@ pub table Speed | label: Str | hour_ms: Int {
   fast          | "4×"       | 200
 }
 
-live saved = storage.slot("game", Game(:molenwaard), on.outside_change: follow_other_tab())
+live saved = storage.slot(
+  "game",
+  Game(:molenwaard),
+  from_text: from_save,
+  on.outside_change: follow_other_tab(),
+)
+
 pub live is_unsaved = @saved.has_failed
 
 // This is kept apart from the slot, so that play can go on in a browser that won't save.

@@ -49,6 +49,24 @@ test "a saved game with a mill across the map, or with less than no flooding, is
   expect tab.is_visible("Town dry") and tab.is_visible("Mill from A1 to the gate basin")
 }
 
+test "a saved game with more water than the page can draw isn't loaded" {
+  tab = open_tab("/")
+  for target in ["Basin ƒ25", "Field D1"] { tab.click(target) }
+  text = tab.stored(:local, "game") else panic("the game was saved")
+  rained = text.replace(`"rain":0`, `"rain":9223372036854775000`)
+  tab.store(:local, "game", rained.replace(`"water":200`, `"water":9223372036854775200`))
+  tab.reload()
+  expect tab.texts(css("#purse")) == ["210 guilders"]
+}
+
+test "a save from another tab that can't be loaded doesn't end the game that's being played" {
+  tab = open_tab("/")
+  for target in ["Basin ƒ25", "Field D1"] { tab.click(target) }
+  tab.store(:local, "game", "not a game")
+  wait(1s)
+  expect tab.texts(css("#purse")) == ["185 guilders"]
+}
+
 test "the game goes on when it can't be saved" {
   tab = open_tab("/")
   tab.set_storage_full(true)

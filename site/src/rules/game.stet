@@ -95,6 +95,16 @@ pub fn Game.new(district: District) -> Game {
   Game { district, polder: district.polder(), guilders: district.guilders }
 }
 
+// The worst hour of a storm brings less than a fifth of this.
+const most_water_an_hour = 1000
+
+// A water book can balance and still be so vast that the page's sums would overflow.
+pub fn from_save(text: Str) -> Game? {
+  game = try json.try_decode<Game>(text)
+  (ledger, most) = (game.polder.ledger, game.hour * most_water_an_hour)
+  if ledger.rain <= most - ledger.seepage { game } else { none }
+}
+
 pub fn Game.is_over(self) -> Bool { @hour == last_hour }
 
 pub fn Game.weather(self) -> Weather { weather.at(@district.seed, @hour) }

@@ -81,8 +81,8 @@ test "no orders make the game panic or lose water" (district: District, orders: 
 // Whether a game still loads, once some of its saved text has been replaced.
 fn loads(game: Game, genuine: Str, forged: Str) -> Bool {
   text = json.encode(game)
-  expect text.contains(genuine) and json.try_decode<Game>(text) == game
-  json.try_decode<Game>(text.replace(genuine, forged)) is not none
+  expect text.contains(genuine) and from_save(text) == game
+  from_save(text.replace(genuine, forged)) is not none
 }
 
 test "a save is loaded only if its mills stand between neighbors, and pour into basins" {
@@ -105,8 +105,12 @@ test "a save isn't loaded if a border is missing, or is there twice" {
 // The first version of the game wrote this, after 450 hours of pumping Veenhoek flat out.
 const first_version_save: [u8] = embed "first_version_save.json"
 
+fn first_version_game() -> Game {
+  from_save(first_version_save.utf8_lossy()) else panic("an old save has to load")
+}
+
 test "a game that the first version saved still loads, and can be played to its end" {
-  var game = json.decode<Game>(first_version_save.utf8_lossy())
+  var game = first_version_game()
   expect game.district == :veenhoek and game.hour == 450
   pass_hours(edit game, 318)
   expect game.is_over()
@@ -127,7 +131,7 @@ test "a save can't have more flooding, growth or sinking than its hours allow, o
 }
 
 test "a save isn't loaded if a harvest is impossible, or shows that land has risen" {
-  game = json.decode<Game>(first_version_save.utf8_lossy())
+  game = first_version_game()
   expect [-1, 0, 20, 21].filter(sacks => loads(game, "[0,16,14,", "[0,{sacks},14,")) == [0, 20]
   expect [-1, 96, 97].filter(hours => loads(game, `hours":0}]`, "hours\":{hours}\}]")) == [96]
 
@@ -163,4 +167,27 @@ test "a save isn't loaded if its purse holds more than harvests and salvage coul
   game.give(:tend(0, :pull_down))
   purses = [-1, 0, 240, 241, Int.max_value()]
   expect purses.filter(purse => loads(game, `"guilders":240`, "\"guilders\":{purse}")) == [0, 240]
+}
+
+test "a save isn't loaded if far more water has come in than its hours could bring" {
+  var game = Game(:molenwaard)
+  game.advance()
+  ledger = game.polder.ledger
+  expect ledger == polder.Ledger { opening: 1100, seepage: 20 }
+  loaded = [980, 981, Int.max_value()].filter(units => {
+    forged = polder.Ledger { ..ledger, rain: units, discharge: units }
+    loads(game, json.encode(ledger), json.encode(forged))
+  })
+
+  expect loaded == [980]
+}
+
+test "no hour's weather comes near the limit on a save's water, even if all the peat has gone" {
+  for district in District.all {
+    lowest = district.polder().plots.map(plot => Plot(plot.kind, plot.ground() - plot.peat(), 0, 0))
+    for coming in Game(district).forecast(768) {
+      inflow = lowest.sum(plot => coming.rain * plot.kind.area + plot.seepage(coming.sea))
+      expect inflow < most_water_an_hour / 5
+    }
+  }
 }
