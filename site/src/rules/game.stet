@@ -128,6 +128,10 @@ pub fn Game.outlook(self) -> List<Crossing> {
   trial.pass_hour(@weather())
 }
 
+spec fn is_town_under_water(plots: [Plot]) -> Bool {
+  any plot in plots { plot.kind == :town and plot.water > 80 }
+}
+
 pub fn Game.advance(edit self) {
   // The hour that's played keeps the laws, and is the one that the player was shown.
   claim if not old @is_over() {
@@ -147,6 +151,24 @@ pub fn Game.advance(edit self) {
   claim every id, was in old @polder.plots {
     now = @polder.plots[id]
     now.sunk == was.sunk + (if is_time_to_sink { shrinkage(was, now.water) } else { 0 })
+  }
+
+  // A year ends with one more harvest in the record, which is sold to pay for that year's floods.
+  spec is_harvest_time = not old @is_over() and (old @hour + 1) % 96 == 0
+  spec year = old @harvests.size
+  claim if is_harvest_time {
+    harvest = @harvests[year]
+    @harvests == old @harvests + [harvest]
+      and @guilders == old @guilders + max(0, harvest.sacks.sum() - 2 * harvest.flooded_hours)
+      and every id, plot in @polder.plots { harvest.sunk[id] == plot.sunk }
+  } else {
+    @harvests == old @harvests and @guilders == old @guilders
+  }
+
+  // Each hour that leaves the town under water is counted, and no other is.
+  claim if not old @is_over() {
+    counted = if is_harvest_time { @harvests[year].flooded_hours } else { @flooded_hours }
+    counted == old @flooded_hours + (if is_town_under_water(@polder.plots) { 1 } else { 0 })
   }
 
   if @is_over() { return }

@@ -21,6 +21,13 @@ test "repairs come out of the harvest, but never leave a debt" {
   expect Harvest { ..harvest, flooded_hours: 50 }.earnings() == 0
 }
 
+test "a year's floods are paid for when its harvest is sold" {
+  var game = Game(:veenhoek)
+  pass_hours(edit game, 96)
+  expect game.harvests[0].sacks.sum() == 3 and game.harvests[0].flooded_hours == 40
+  expect game.guilders == 350
+}
+
 test "a town with no mills floods, and each year counts its own hours" {
   var game = Game(:veenhoek)
   pass_hours(edit game, 192)
