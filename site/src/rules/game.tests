@@ -1,6 +1,6 @@
 import ./calendar { Season }
 import ./order { Refusal }
-import ./players { good_plan, play }
+import ./players { good_plan, play, random_order }
 
 fn pass_hours(edit game: Game, hours: Int) {
   for _ in 0..hours { game.advance() }
@@ -196,5 +196,21 @@ test "no hour's weather comes near the limit on a save's water, even if all the 
       inflow = lowest.sum(plot => coming.rain * plot.kind.area + plot.seepage(coming.sea))
       expect inflow < most_water_an_hour / 5
     }
+  }
+}
+
+test "a whole game of random orders never panics, and loads as it was saved" (
+  district: District,
+  seed: u16,
+) {
+  set_time_limit(120s)
+  var game = Game(district)
+  while not game.is_over() {
+    given = random_order(game, seed)
+    if game.refusal(given) is none { game.give(given) }
+    game.advance()
+
+    // These are the hours when the crops are tallest, and when they've just been cut.
+    if game.hour % 96 is 95 | 0 { expect from_save(json.encode(game)) == game }
   }
 }

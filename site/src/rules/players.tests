@@ -1,5 +1,7 @@
 // Simple players, which tests use to play whole games.
+import random
 import ./calendar { Season, season_of }
+import ./compass { Point }
 import ./district { District }
 import ./game { Game }
 import ./grid { PlotId, gate_basin }
@@ -46,5 +48,23 @@ pub fn good_plan(district: District) -> List<Order> {
     :molenwaard => chain([17, 16]) + chain([11])
     :diepmeer => chain([13, 12, 11]) + [Order.build_mill(7, 12)] + chain([18, 17, 16])
     :veenhoek => chain([12, 11]) + chain([7, 6]) + chain([1]) + chain([17, 16])
+  }
+}
+
+// An order at a real border, since one between any two plots would nearly always be refused.
+pub fn random_order(game: Game, seed: Int) -> Order {
+  var dice = random.stream(seed, game.hour)
+  index = dice.below(game.polder.borders.size)
+  border = game.polder.borders[index]
+  match dice.below(40) {
+    0 => :make_basin(border.from)
+    1..=6 => :build_mill(border.from, border.to)
+    7..=9 => :build_mill(border.to, border.from)
+    10..=13 => :dig_or_dam(border.from, border.to)
+    14..=15 => :tend(index, :pull_down)
+    16..=21 => :tend(index, :hire_miller)
+    22..=26 => :tend(index, :set(Setting.all[dice.below(3)]))
+    27..=29 => :tend(index, :aim(Point.all[dice.below(8)]))
+    else => :tend(index, :aim(game.weather().wind.from))
   }
 }
