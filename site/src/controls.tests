@@ -78,3 +78,16 @@ test "an offer takes the click itself, since it may lie over a mill" {
   tab.click(css(".offer"))
   expect tab.texts(css(".inspector h2")) == ["Mill from D1 to the gate basin"]
 }
+
+test "an offer warns of a mill that would stall" {
+  (district, basin, field, offer, warnings) =
+    each(("Molenwaard", "C1", "C2", "Lift 96 cm", 0), ("Diepmeer", "A3", "A4", "Lift 158 cm", 1))
+  tab = open_tab("/")
+  tab.click("New game")
+  tab.click("Start {district}")
+  tab.click("Basin ƒ25")
+  tab.click("Field {basin}")
+  tab.click("Mill ƒ60")
+  tab.click("Field {field}")
+  expect tab.texts(css(".offer")) == [offer] and tab.count(css(".offer .danger")) == warnings
+}

@@ -40,3 +40,11 @@ test "a ditch that sinking has turned round is announced and marked" {
   tab.click("Field B4")
   expect tab.texts(css(".inspector dd"))[2] == "−139 cm"
 }
+
+test "a harvest that went on repairs is announced with what was left" {
+  tab = open_tab("/")
+  for target in ["New game", "Start Veenhoek", "Play"] { tab.click(target) }
+  wait(77s)
+  expect tab.is_visible("Harvest 1: 3 sacks, which earned ƒ0 after repairs to the town.")
+  expect tab.texts(css("#purse")) == ["350 guilders"]
+}

@@ -43,3 +43,10 @@ test "a finished game is recorded for its own district" {
   tab.click("Start Veenhoek")
   expect tab.texts(css("#date")) == ["Year 1 of 8 · Spring"]
 }
+
+test "a new game is saved before anything has been done in it" {
+  tab = open_tab("/")
+  for target in ["Basin ƒ25", "Field D1", "New game", "Start Diepmeer"] { tab.click(target) }
+  tab.reload()
+  expect tab.texts(css("#purse, .inspector h2")) == ["360 guilders", "Diepmeer"]
+}
