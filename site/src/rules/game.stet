@@ -143,7 +143,6 @@ pub fn Game.advance(edit self) {
   }
 
   claim if old @is_over() { identical(self, old self) } else { @hour == old @hour + 1 }
-
   claim every id, was in old @polder.plots { @polder.plots[id].kind == was.kind }
 
   // Every fourth hour, all the peat that the hour leaves parched sinks, and nothing else does.

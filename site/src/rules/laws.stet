@@ -43,7 +43,7 @@ spec fn pumped(work: Work?) -> Int {
 
 // A mill stalls just when the lift is over a meter. Otherwise it pumps whenever it can, and even
 // its last unit climbs no more than a meter.
-spec fn is_fair_work(work: Work?, mill: Mill, source: Pool, target: Pool, wind: Wind) -> Bool {
+pub spec fn is_fair_work(work: Work?, mill: Mill, source: Pool, target: Pool, wind: Wind) -> Bool {
   if target.level() - source.level() > 100 { return work == :stalled }
   is_sparing = mill.setting == :gentle and source.kind is :field | :town
   most = min(source.water - (if is_sparing { 30 } else { 0 }), target.room())
@@ -65,7 +65,7 @@ spec fn sill(works: Works, a: Pool, b: Pool) -> Int {
 }
 
 // A unit runs for every three centimeters above both the sill and the water on the other side.
-spec fn runoff(works: Works, source: Pool, target: Pool) -> Int {
+pub spec fn runoff(works: Works, source: Pool, target: Pool) -> Int {
   max(0, source.level() - max(sill(works, source, target), target.level())) / 3
 }
 

@@ -36,6 +36,7 @@ pub type Polder {
   // Sunken land never rises.
   claim every method { nothing_rose(old @plots, @plots) }
 
+  // A game's claims about its crops and its purse rely on these.
   claim every method except [make_basin, grow_crops, reap] {
     every id, was in old @plots { @plots[id].growth == was.growth }
   }
@@ -178,6 +179,7 @@ fn Polder.run_mill(edit self, mill: Mill, from: PlotId, to: PlotId, wind: Wind) 
 
   // It moves just what the mill's own rule allows.
   claim result == mill.work(old @plots[from], old @plots[to], wind)
+  claim laws.is_fair_work(result, mill, pool_of(old @plots[from]), pool_of(old @plots[to]), wind)
   claim from == to or @plots[from].water == old @plots[from].water - result.units()
   claim from == to or @plots[to].water == old @plots[to].water + result.units()
 
@@ -195,6 +197,8 @@ fn Polder.run_downhill(edit self, border: Border) -> Int {
 }
 
 fn Polder.runoff(self, from: PlotId, to: PlotId, works: Works) -> Int {
+  claim result == laws.runoff(works, pool_of(@plots[from]), pool_of(@plots[to]))
+
   match works {
     :ditch => flow.along_ditch(@plots[from], @plots[to])
     :bank | :mill(_) => flow.over_bank(@plots[from], @plots[to])
@@ -217,7 +221,6 @@ fn Polder.take_in(edit self, weather: Weather) {
     invariant @ledger.rain == old @ledger.rain + pools[..id].sum(pool => pool.rain(weather))
     invariant @ledger.seepage
       == old @ledger.seepage + pools[..id].sum(pool => pool.seepage(weather))
-    invariant every later in id..plot_count { @plots[later] == old @plots[later] }
     invariant every done in 0..id {
       @plots[done].water
         == pools[done].water + pools[done].rain(weather) + pools[done].seepage(weather)
