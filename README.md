@@ -25,28 +25,56 @@ Help, in the top bar, has the details and the keys. The game is saved in the bro
 
 ## The rules, and what's proved
 
-The rules are in site/src/rules, which has no vars or views. These are proved, for calls that return.
+The rules are in site/src/rules, which has no vars or views. These are proved for every hour that the
+game plays (`Game.advance`) and every order that it takes (`Game.give`).
 
 | Rule | What's proved | Where |
 |-|-|-|
-| All water is accounted for, in whole units | The water at the start, plus rain and seepage, always equals what's stored plus what's been discharged. No plot holds less than none. An hour's rain in the ledger is its rainfall times the area. No order of the player's moves water. | polder, plot, game |
-| A mill stalls when the lift exceeds its limit | It stalls exactly when the lift is over 100 cm, and then pumps nothing. Even the last unit of an hour's work climbs no more than that. | mill, polder |
-| The gate lets water out only when the sea is lower | Water leaves exactly when the sea is lower than the gate basin and the basin isn't empty. The gate never lets water in, or drains the basin below the sea. | flow, polder, game |
-| Sunken land never rises | No hour raises any ground, and no order changes its height. A step of shrinking lowers parched peat by a centimeter, and leaves other land alone. | plot, polder, game |
+| All water is accounted for, in whole units | The water at the start, plus rain and seepage, always equals what's stored plus what's been discharged. Each plot's water changes by exactly its rain, its seepage, and what crossed its borders or left by the gate. No plot holds less than none, and no order moves water. | laws, polder, game |
+| A mill stalls when the lift exceeds its limit | It stalls exactly when the lift is over 100 cm as its turn comes, and then nothing goes up across its border. Even the last unit that it pumps climbs no more than that. Otherwise it pumps just when it's unbraked, is within a point of the wind, and has water to draw and room to pour. | laws, mill |
+| The gate lets water out only when the sea is lower | Water leaves exactly when the sea is lower than the gate basin and the basin isn't empty. The gate never lets water in, or drains the basin below the sea. | laws, flow |
+| Sunken land never rises | No hour raises any ground, and no order changes its height. Every fourth hour, all parched peat sinks a centimeter, the town's too, and no other land does. Each harvest records how far each plot has fallen. | plot, polder, game |
+| Water doesn't run uphill | What isn't pumped runs only downhill, at a third of its head each hour. Where there's no ditch, even beside a mill, it has to top the bank first. | laws |
 
-It's also proved that the flow worked out for a ditch or a bank is never uphill, that a gentle mill
-doesn't pump its own field down to parched, that the purse is never negative, and that a refused
-order changes nothing.
+laws.stet says what water may do in an hour. It has its own numbers, and calls none of the code that
+it judges, so to change such a rule you have to change both.
 
-**Only tested:** how a plot's water gives its level; how much seeps in, runs along a ditch, passes
-the gate or is lifted by a working mill; that sinking turns a ditch round; the weather, the crops,
-the prices, the score and the advice; that each district can be won; saving; and all that the page
-draws and does. Its looks were checked by eye.
+It's also proved that:
+
+- the coming hour's flows, as they're worked out for the mills and arrows, are the ones that happen;
+- a gentle mill doesn't pump its own field down to parched, and a basin never becomes a field again;
+- each hour that leaves the town flooded takes two guilders from that year's harvest, while any is left;
+- the purse is never negative, building and pulling down mills can't make a profit, and a refused
+  order changes nothing.
+
+**Where the proofs stop.** They cover calls that return, and it's only tested that play doesn't panic.
+They take the weather, and the way that each mill faces, as given. They're about one `Game`, and say
+nothing of the page that draws it, runs its clock, or replaces it with a new or saved one.
+
+**Checked when a save is loaded.** A save is refused, and a new game begins, unless:
+
+- its water book adds up, has no negative entry, and starts from the district's own water;
+- its land is the district's, each pair of neighbors has one border, and mills pour into basins;
+- its floods, crops and sinking lie between none and what its hours allow, and its record shows no
+  land rising;
+- its purse holds no more than its start, its harvests and salvage could have brought;
+- no more than 1,000 units of water have come in for each hour played.
+
+Play is proved to meet all but the last, which is tested with a wide margin. A save that's been edited
+within these limits is loaded. Changing a district's survey would have its old saves refused.
+
+**Only tested:** how much passes an open gate or is lifted by a working mill; how a cap swings; which
+plots are neighbors; which orders are accepted, what they build and what they cost; that sinking turns
+a ditch round; the weather, the crops' yield, the score, the records and the advice; that each district
+can be won; saving, and sharing a game between tabs; and all that the page draws and does. Its looks
+were checked by eye.
 
 ## What the brief left open
 
 - A unit of water is a centimeter over one field. Nothing evaporates.
 - Each season is told as one day with two tides, so a year is 96 hours.
+- In an hour the gate opens first, then the borders take turns from the sea inland, and then rain and
+  seepage come in.
 - Parched peat sinks a centimeter every fourth hour. Clay and basins don't sink.
 - Each of the three districts always has the same weather, so its best scores can be compared.
 - Water that rises over a bank spills into the next plot. The sea wall never breaks.
@@ -54,7 +82,7 @@ draws and does. Its looks were checked by eye.
   its eight years.
 - A basin can't be made a field again.
 - Mills and arrows show what will happen in the coming hour, so they answer while the game is paused.
-- Tabs share one game, and a hidden tab pauses it. A save whose water doesn't add up isn't loaded.
+- Tabs share one game, and a hidden tab pauses it.
 
 ## The code
 
