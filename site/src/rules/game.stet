@@ -197,6 +197,9 @@ pub fn Game.refusal(self, given: Order) -> order.Refusal? {
 pub fn Game.give(edit self, given: Order) {
   claim if fails { identical(self, old self) } else { @guilders == old @guilders - given.price() }
 
+  // A basin is never made a field again.
+  claim every id, was in old @polder.plots { @polder.plots[id].began_as(was) }
+
   if @refusal(given) is some(reason) { fail reason }
   wind = @weather().wind.from
   given.carry_out(edit @polder, wind)
