@@ -1,18 +1,18 @@
 import json
-import test_tabs { css, open_tab, wait }
+import test_tabs { css, open_blank_tab, open_tab, wait }
 
 with test_tabs
 
-// The save of a game that has been left alone until an hour before its end.
-fn nearly_over(district: District) -> Text {
+// The save of a game that has been left alone for so many hours.
+fn left_alone(district: District, hours: Int) -> Text {
   var game = Game(district)
-  for _ in 0..767 { game.advance() }
+  for _ in 0..hours { game.advance() }
   json.encode(game)
 }
 
 test "a record that couldn't be saved at the last harvest is saved once there's room" {
   tab = open_tab("/")
-  tab.store(:local, "game", nearly_over(:veenhoek))
+  tab.store(:local, "game", left_alone(:veenhoek, 767))
   tab.set_storage_full(true)
   tab.click("Play")
   wait(1s)
@@ -22,4 +22,28 @@ test "a record that couldn't be saved at the last harvest is saved once there's 
   tab.reload()
   tab.click("New game")
   expect tab.texts(css(".best"))[2] == "Best: ☆☆☆ 3 sacks"
+}
+
+test "every game that was finished is on record, whichever saves failed on the way" {
+  set_time_limit(120s)
+  tab = open_blank_tab()
+
+  // The first game may have ended on an earlier visit, which saved the game but not its record.
+  tab.store(:local, "game", left_alone(:veenhoek, each(767, 768)))
+  tab.set_storage_full(each(false, true))
+  tab.visit("/")
+  tab.press("p")
+  wait(1s)
+  tab.set_storage_full(each(false, true))
+  for target in ["Play again", "Start Molenwaard"] { tab.click(target) }
+  tab.set_storage_full(false)
+  tab.store(:local, "game", left_alone(:molenwaard, 767))
+  tab.set_storage_full(each(false, true))
+  tab.click("Play")
+  wait(1s)
+  tab.set_storage_full(false)
+  for target in ["Play again", "Start Diepmeer"] { tab.click(target) }
+  tab.reload()
+  tab.click("New game")
+  expect tab.texts(css(".best")) == ["Best: ☆☆☆ 215 sacks", "Not finished yet", "Best: ☆☆☆ 3 sacks"]
 }
