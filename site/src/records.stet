@@ -9,21 +9,27 @@ pub data Record { district: District, stars: Int where 0 <= it <= 3, sacks: Int 
 
 pub Record is Json
 
-live saved = storage.slot("records", List<Record>())
+live saved = storage.slot("records", List<Record>(), shows_notice: false)
+
+pub live is_unsaved = @saved.has_failed
 
 pub fn best_in(district: District) -> Record? {
   @saved.value.first_where(record => record.district == district)
 }
 
-pub fn enter(game: Game) {
-  result = score.of(game)
-  record = Record {
-    district: game.district,
-    stars: result.stars(game.district),
-    sacks: result.sacks,
-  }
+// Saves this game's record if it's over, along with any that an earlier save failed to keep.
+pub fn keep(game: Game) {
+  var unsaved = if @saved.has_failed { copy @saved.value } else { List<Record>() }
+  if game.is_over() { unsaved.push(record_of(game)) }
+  if unsaved.is_empty() { return }
+  @saved.change(records => {
+    for record in unsaved { keep_best(edit records, record) }
+  })
+}
 
-  @saved.change(records => keep_best(edit records, record))
+fn record_of(game: Game) -> Record {
+  result = score.of(game)
+  Record { district: game.district, stars: result.stars(game.district), sacks: result.sacks }
 }
 
 // Stars count first, and sacks settle a tie.

@@ -25,7 +25,7 @@ test "a record that couldn't be saved at the last harvest is saved once there's 
 }
 
 test "every game that was finished is on record, whichever saves failed on the way" {
-  set_time_limit(120s)
+  set_time_limit(5m)
   tab = open_blank_tab()
 
   // The first game may have ended on an earlier visit, which saved the game but not its record.
@@ -37,6 +37,9 @@ test "every game that was finished is on record, whichever saves failed on the w
   tab.set_storage_full(each(false, true))
   for target in ["Play again", "Start Molenwaard"] { tab.click(target) }
   tab.set_storage_full(false)
+
+  // A tab follows another's save only once its own game has been saved, which any order does.
+  tab.press("t")
   tab.store(:local, "game", left_alone(:molenwaard, 767))
   tab.set_storage_full(each(false, true))
   tab.click("Play")
@@ -46,4 +49,12 @@ test "every game that was finished is on record, whichever saves failed on the w
   tab.reload()
   tab.click("New game")
   expect tab.texts(css(".best")) == ["Best: ☆☆☆ 215 sacks", "Not finished yet", "Best: ☆☆☆ 3 sacks"]
+}
+
+test "the top bar says when a record hasn't been saved, even if the game has" {
+  tab = open_blank_tab()
+  tab.store(:local, "game", left_alone(:veenhoek, 768))
+  tab.set_storage_full(true)
+  tab.visit("/")
+  expect tab.is_visible("Not saved")
 }

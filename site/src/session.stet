@@ -20,7 +20,7 @@ live saved = storage.slot(
   on.outside_change: follow_other_tab(),
 )
 
-pub live is_unsaved = @saved.has_failed
+pub live is_unsaved = @saved.has_failed or records.is_unsaved
 
 // This is kept apart from the slot, so that play can go on in a browser that won't save.
 pub var game: Game = @saved.value
@@ -69,9 +69,15 @@ fn pass_hour() {
   @game.advance()
   @saved.set(@game)
   news.announce(earlier, @game)
-  if @game.is_over() { records.enter(@game) }
   has_shifted = @weather.wind.from != earlier.weather().wind.from
   if @waits_for_turning and has_shifted and @game.mills_to_turn() > 0 { pause() }
+}
+
+// This also runs as the page opens, in case the game was saved and its record wasn't.
+task keep_records {
+  restart on @game
+
+  records.keep(@game)
 }
 
 task keep_time {
