@@ -67,6 +67,14 @@ test "a save from another tab that can't be loaded doesn't end the game that's b
   expect tab.texts(css("#purse")) == ["185 guilders"]
 }
 
+test "a save that's removed doesn't end the game that's being played" {
+  tab = open_tab("/")
+  for target in ["Basin ƒ25", "Field D1"] { tab.click(target) }
+  tab.store(:local, "game", none)
+  wait(1s)
+  expect tab.texts(css("#purse")) == ["185 guilders"]
+}
+
 test "the game goes on when it can't be saved" {
   tab = open_tab("/")
   tab.set_storage_full(true)
