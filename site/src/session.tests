@@ -1,3 +1,4 @@
+import json
 import test_tabs { css, open_tab, wait }
 
 with test_tabs
@@ -73,6 +74,25 @@ test "a save that's removed doesn't end the game that's being played" {
   tab.store(:local, "game", none)
   wait(1s)
   expect tab.texts(css("#purse")) == ["185 guilders"]
+}
+
+test "a tab goes on with the latest game that can be loaded, whatever happened while it was away" {
+  set_time_limit(120s)
+  (written, purse) = each(
+    (some(json.encode(Game(:diepmeer))), "360 guilders"),
+    (some("not a game"), "185 guilders"),
+    (none, "185 guilders"),
+  )
+  tab = open_tab("/")
+  for target in ["Basin ƒ25", "Field D1"] { tab.click(target) }
+  tab.hide()
+
+  // A tab that the browser has frozen doesn't hear of what's written.
+  tab.store(:local, "game", written, is_heard: each(true, false))
+  tab.show()
+  tab.click("Mill from A1 to the gate basin")
+  tab.reload()
+  expect tab.texts(css("#purse")) == [purse]
 }
 
 test "the game goes on when it can't be saved" {
