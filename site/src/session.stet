@@ -58,10 +58,18 @@ pub fn give(order: Order) {
   @saved.set(@game)
 }
 
-// Whichever tab acted last has the game, so two clocks never run it at once.
+// Whichever tab saved last has the game, so two clocks never run it at once.
 fn follow_other_tab() {
-  @game = @saved.value
+  @game = @saved.found else return
   pause()
+}
+
+// A hidden tab may have been frozen, and so not have heard what the others saved.
+task catch_up {
+  loop {
+    await Window.wait_for(["visibilitychange"])
+    @saved.read_again()
+  }
 }
 
 fn pass_hour() {

@@ -103,6 +103,16 @@ test "the game goes on when it can't be saved" {
   expect tab.texts(css("#date")) == ["Year 1 of 8 · Summer"] and tab.is_visible("Not saved")
 }
 
+test "coming back to a tab doesn't undo play that couldn't be saved" {
+  tab = open_tab("/")
+  for target in ["Basin ƒ25", "Field D1"] { tab.click(target) }
+  tab.set_storage_full(true)
+  for target in ["Basin ƒ25", "Field C1"] { tab.click(target) }
+  tab.hide()
+  tab.show()
+  expect tab.texts(css("#purse")) == ["160 guilders"]
+}
+
 test "the clock stops when the tab is hidden" {
   tab = open_tab("/")
   tab.click("Play")
