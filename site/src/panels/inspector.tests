@@ -63,3 +63,10 @@ test "pulling a mill down gives half its price back" {
   expect tab.texts(css("#purse")) == ["240 guilders"]
   expect tab.count(css(".map .mill")) == 2 and tab.is_visible("Molenwaard")
 }
+
+test "the details go back to the district's when another tab pulls down the chosen mill" {
+  (first, second) = (open_tab("/"), open_tab("/"))
+  first.click(first_mill)
+  for target in [first_mill, "Pull down +ƒ30"] { second.click(target) }
+  expect first.texts(css("#purse, .inspector h2")) == ["240 guilders", "Molenwaard"]
+}
