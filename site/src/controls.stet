@@ -14,6 +14,8 @@ pub table Tool | label: Str | price: Int {
 }
 
 pub var selection = Selection.nothing
+tested claim if @selection is :mill(border) { session.polder.mill_at(border) is not none }
+
 pub var tool: Tool? = none
 
 // The row that the cross section cuts through.
