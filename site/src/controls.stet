@@ -13,7 +13,14 @@ pub table Tool | label: Str | price: Int {
   ditch        | "Ditch"    | ditch_price
 }
 
-pub var selection = Selection.nothing
+var picked = Selection.nothing
+
+// A mill that was picked may since have been pulled down, here or in another tab.
+pub live selection: Selection = match @picked {
+  :mill(border) if session.polder.mill_at(border) is none => :nothing
+  else => @picked
+}
+
 tested claim if @selection is :mill(border) { session.polder.mill_at(border) is not none }
 
 pub var tool: Tool? = none
@@ -27,19 +34,19 @@ pub var anchor: PlotId? = none
 pub fn start(district: District) {
   session.start(district)
   put_tool_away()
-  @selection = :nothing
+  @picked = :nothing
 }
 
 pub fn cut_through(chosen: Row) { @row = chosen }
 
 fn select_plot(id: PlotId) {
-  @selection = :plot(id)
+  @picked = :plot(id)
   if id != grid.gate_basin { @row = grid.row_of(id) }
 }
 
 fn select_mill(index: Int) {
   border = session.polder.borders[index]
-  @selection = :mill(index)
+  @picked = :mill(index)
   @row = grid.row_of(border.landward())
 }
 
@@ -121,6 +128,4 @@ pub fn turn_next_mill() {
   click_mill(next)
 }
 
-pub fn tend(border: Int, chore: Chore) {
-  if give(:tend(border, chore)) and chore == :pull_down { @selection = :nothing }
-}
+pub fn tend(border: Int, chore: Chore) { _ = give(:tend(border, chore)) }
