@@ -10,6 +10,16 @@ test "a mill drains one way only, and a ditch drains both" {
   expect stranded(game.polder) == [11, 16]
 }
 
+test "a ditch that leads up to high land is no way to the gate" {
+  var game = Game(:molenwaard)
+  for border in [0, 1, 8] { game.give(:tend(border, :hire_miller)) }
+  game.give(:build_mill(11, gate_basin))
+
+  // C1's ditches lie at -150, which is above the ground of all eight fields behind it.
+  game.give(:dig_or_dam(12, 11))
+  expect most_pressing(game) == :link_up([12, 13, 14, 15, 17, 18, 19, 20])
+}
+
 test "a well-linked polder is advised to ease off once its mills have parched it" {
   var game = Game(:veenhoek)
   for given in good_plan(:veenhoek)[..7] { game.give(given) }
