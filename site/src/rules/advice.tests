@@ -1,5 +1,7 @@
-import ./mill { Setting }
+import ./mill { Mill, Setting }
 import ./players { good_plan }
+import ./plot { Plot }
+import ./weather { Weather, Wind }
 
 test "a mill drains one way only, and a ditch drains both" {
   var game = Game(:molenwaard)
@@ -63,4 +65,40 @@ test "with every brake on, the fields flood and then the town does" {
   }
 
   expect heard.any(given => given is :drain_floods(_)) and heard.last() == :save_town
+}
+
+type Depth = Int where 30 <= it <= 250
+
+// A mill can drain a field at this depth straight into the gate basin.
+type ShortLift = Int where 30 <= it <= 90
+
+// Row A lies at these depths under water, with a ditch along it. The other rows are high and dry.
+fn flooded_row(depths: [Int]) -> Polder {
+  row = depths.map(depth => Plot(:field, -depth, 0, 80 + depth))
+  var polder =
+    Polder([Plot(:gate_basin, -20, 0, 200)] + row + List.filled(15, Plot(:field, 300, 0, 0)))
+  for id in 1..=5 { polder.place(id, id - 1, :ditch) }
+  polder
+}
+
+test "the fields that are called cut off are those that a long low tide leaves under water" (
+  first: ShortLift,
+  others: [Depth; 4],
+  has_mill: Bool,
+) {
+  var polder = flooded_row([first, others[0], others[1], others[2], others[3]])
+  if has_mill {
+    polder.place(1, gate_basin, :mill(Mill { facing: :west, aim: :west }))
+  }
+
+  cut_off = stranded(polder)
+  low_tide = Weather { wind: Wind { from: :west, force: 5 }, rain: 0, sea: -70 }
+  for _ in 0..400 { _ = polder.pass_hour(low_tide) }
+  for id in 1..=5 {
+    flood = polder.plots[id].level() - polder.plots[id].ground()
+    if flood <= 0 { expect not cut_off.has(id) }
+
+    // A ditch stops running at a head of two centimeters, and there are up to five of them.
+    if flood > 10 { expect cut_off.has(id) }
+  }
 }
