@@ -3,6 +3,7 @@ import ./calendar { season_of }
 import ./game { Game }
 import ./grid { PlotId, gate_basin, plot_count }
 import ./polder { Polder }
+import ./weather { lowest_tide }
 
 pub type Advice =
   | turn_mills(count: Int)
@@ -30,23 +31,35 @@ pub fn most_pressing(game: Game) -> Advice {
   if season_of(game.hour) == :summer { :prepare_for_storm } else { :all_is_well }
 }
 
-// The plots from which no path of ditches and mills leads to the gate.
+// The plots that no path of ditches and mills could drain to the gate. Land has to drain to below
+// its ground, and a basin to below its rim.
 fn stranded(polder: Polder) -> List<PlotId> {
-  var drained: List<PlotId> = [gate_basin], visited = 0
-  while visited < drained.size {
-    outlet = drained[visited]
-    visited += 1
+  lowest = lowest_levels(polder)
+  var found = List<PlotId>()
+  for id, plot in polder.plots {
+    brim = if plot.is_basin() { plot.rim() } else { plot.ground() }
+    if lowest[id] >= brim { found.push(id) }
+  }
+
+  found
+}
+
+// How far each plot's water could be let down. A mill can empty its plot, unless it stalls, which
+// has its own advice. A ditch only brings the water down to the level beyond it.
+fn lowest_levels(polder: Polder) -> List<Int> {
+  var lowest = List.filled(plot_count, Int.max_value()), outlets: List<PlotId> = [gate_basin]
+  lowest[gate_basin] = lowest_tide
+  while outlets.pop() is some(outlet) {
     for border in polder.borders {
-      if border.source_for(outlet) is some(source) and not drained.has(source) {
-        drained.push(source)
+      source = border.source_for(outlet) else continue
+      bed = polder.plots[source].bed()
+      level = if border.works == :ditch { max(bed, lowest[outlet]) } else { bed }
+      if source != gate_basin and level < lowest[source] {
+        lowest[source] = level
+        outlets.push(source)
       }
     }
   }
 
-  var rest = List<PlotId>()
-  for id in 0..plot_count {
-    if not drained.has(id) { rest.push(id) }
-  }
-
-  rest
+  lowest
 }

@@ -22,6 +22,15 @@ test "a ditch that leads up to high land is no way to the gate" {
   expect most_pressing(game) == :link_up([12, 13, 14, 15, 17, 18, 19, 20])
 }
 
+test "a basin can drain by a ditch to the gate, though the tide never falls below its ground" {
+  var game = Game(:veenhoek)
+  game.give(:dig_or_dam(11, gate_basin))
+  expect stranded(game.polder).has(11)
+  game.give(:make_basin(11))
+  game.give(:dig_or_dam(11, gate_basin))
+  expect not stranded(game.polder).has(11)
+}
+
 test "a well-linked polder is advised to ease off once its mills have parched it" {
   var game = Game(:veenhoek)
   for given in good_plan(:veenhoek)[..7] { game.give(given) }
@@ -39,8 +48,9 @@ test "a well-linked polder is advised to ease off once its mills have parched it
 fn choked(setting: Setting) -> Game {
   var game = Game(:veenhoek)
   for given in good_plan(:veenhoek)[..6] { game.give(given) }
+  game.give(:make_basin(16))
   game.give(:dig_or_dam(16, gate_basin))
-  game.give(:dig_or_dam(1, gate_basin))
+  game.give(:dig_or_dam(1, 6))
   for index, border in copy game.polder.borders {
     if border.mill() is none { continue }
     game.give(:tend(index, :set(if border.to == gate_basin { :braked } else { setting })))
@@ -53,12 +63,15 @@ test "a mill that has filled its basin is reported as stalled" {
   var game = choked(:gentle)
   for _ in 0..11 { game.advance() }
 
-  // The lift is now 101 cm in row C, and only 89 in row B.
+  // The lift is now 101 cm in row C, and only 73 in row B.
   expect most_pressing(game) == :shorten_lift(1)
 }
 
 test "with every brake on, the fields flood and then the town does" {
   var game = choked(:braked), heard = List<Advice>()
+
+  // Row B takes the high fields' water too, so that it floods before the town's hollow does.
+  game.give(:dig_or_dam(2, 7))
   for _ in 0..96 {
     game.advance()
     heard.push(most_pressing(game))

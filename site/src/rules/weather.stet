@@ -11,6 +11,8 @@ pub data Weather { wind: Wind, rain: u8, sea: Int, is_high_tide: Bool = false }
 
 const tide: [Int; 12] = [70, 60, 35, 0, -35, -60, -70, -60, -35, 0, 35, 60]
 
+pub const lowest_tide = tide.min() else panic("the tide has twelve hours")
+
 pub fn at(seed: Int, hour: Hour) -> Weather {
   sea = tide[hour % hours_per_tide] + surge(hour)
   Weather {
