@@ -1,5 +1,5 @@
 import json
-import test_tabs { css, open_blank_tab, wait }
+import test_tabs { css, open_blank_tab, role, wait }
 import ../rules/calendar { Season }
 import ../rules/game { Game }
 import ../rules/players { good_plan, play }
@@ -58,4 +58,14 @@ test "the section draws each field's harvests and its fall, and the table adds t
 
   expect tab.texts(css("#history-8 text")) == ["{total} sacks"]
   expect tab.texts(css("#history-6 text")) == ["Holding basin"]
+}
+
+test "the keyboard can find out what a field yielded in each year" {
+  var game = Game(:molenwaard)
+  for _ in 0..768 { game.advance() }
+  tab = open_game(game)
+  tab.focus("Row B")
+  for _ in 0..2 { tab.press("tab") }
+  wait(1s)
+  expect tab.texts(role(:tooltip)) == ["Sacks from B2, year by year: 15, 11, 0, 0, 0, 0, 0, 0"]
 }
