@@ -1,4 +1,6 @@
+import json
 import test_tabs { css, open_tab, wait }
+import ./rules/game
 
 with test_tabs
 
@@ -41,4 +43,15 @@ test "the board fits a laptop's screen, and a phone's width" {
 test "clicking at random never breaks the page" {
   set_time_limit(5m)
   open_tab("/").run_random_steps(150)
+}
+
+test "the keyboard can reach every tooltip, on the board and in the report" {
+  var game = game.Game(:molenwaard)
+  hours = each(0, 768)
+  for _ in 0..hours { game.advance() }
+  tab = open_tab("/")
+  tab.click("Mill from A1 to the gate basin")
+  tab.store(:local, "game", json.encode(game))
+  expect tab.count(css("[data-tip]")) > 0
+  expect tab.count(css("[data-tip]:not(button, [tabindex='0'])")) == 0
 }
