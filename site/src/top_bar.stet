@@ -29,6 +29,7 @@ view Goals() {
     </li>
     <li
       class.missed={not @so_far.meets(:land, @district)}
+      tabindex="0"
       data-tip="How far the land has fallen, on average"
     >
       <Icon name={icons.arrow_down_to_line}/>"Sunk {@so_far.fall} cm, limit {@district.fall_goal}"

@@ -22,6 +22,7 @@
 .years :is(td, th) { height: auto; padding-block: 1px; background: var(--sheet) }
 
 .sheaf { fill: var(--gold); transform-box: fill-box; transform-origin: bottom; animation: rise 1s ease-out }
+.tally { fill: transparent }
 .shelf { stroke: var(--faint-ink) }
 .old-ground { stroke: var(--red); stroke-width: 0.6; opacity: 0.7 }
 

@@ -8,19 +8,13 @@ const pixels_per_sack = 4
 
 pub view PlotHistory(id: PlotId, scale: Scale) {
   plot = session.polder.plots[id]
-  total = session.game.harvests.sum(harvest => harvest.sacks[id])
+  yields = session.game.harvests.map(harvest => harvest.sacks[id])
+  was_farmed = plot.kind == :field or yields.sum() > 0
 
   <g id="history-{id}" class="history" transform="translate({left_of(id)} 0)">
     for year, harvest in session.game.harvests key year {
       height = harvest.sacks[id] * pixels_per_sack
-      <rect
-        class="sheaf"
-        x={15 + year * 12}
-        y={baseline - height}
-        width="10"
-        height={height}
-        data-tip="Year {year + 1}: {harvest.sacks[id].with_noun("sack", "sacks")}"
-      />
+      <rect class="sheaf" x={15 + year * 12} y={baseline - height} width="10" height={height}/>
       if harvest.sunk[id] < plot.sunk {
         <path
           class="old-ground"
@@ -30,11 +24,25 @@ pub view PlotHistory(id: PlotId, scale: Scale) {
     }
     <path class="shelf" d="M12 {baseline}h100"/>
     <text x={plot_width / 2} y={baseline + 15}>
-      if plot.kind == :field or total > 0 {
-        {total.with_noun("sack", "sacks")}
-      } else {
-        {plot.kind.label}
-      }
+      if was_farmed { {yields.sum().with_noun("sack", "sacks")} } else { {plot.kind.label} }
     </text>
+    if was_farmed { <Tally id={id} yields={yields}/> }
   </g>
+}
+
+// Lies over a plot's bars, and gives their figures to the pointer and the keyboard.
+view Tally(id: PlotId, yields: List<Int>) {
+  figures = yields.map(sacks => "{sacks}").join(", ")
+
+  <rect
+    class="tally"
+    x="10"
+    y="4"
+    width="104"
+    height={baseline + 16}
+    role="img"
+    tabindex="0"
+    aria-label="Harvests of {grid.name(id)}"
+    data-tip="Sacks from {grid.name(id)}, year by year: {figures}"
+  />
 }

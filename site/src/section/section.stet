@@ -11,7 +11,7 @@ pub view CrossSection(row: Row, scale: Scale, children: view()) {
     class="section"
     class.paused={not session.is_running}
     viewBox="0 0 {width} {scale.y(bottom)}"
-    role="img"
+    role="group"
     aria-label="Cross section of row {grid.row_name(row)}"
   >
     <Shore scale={scale}/>
