@@ -88,6 +88,11 @@ pub type Game {
     }
   }
 
+  // Nor can an order skip an hour, forgive a flood or rewrite a harvest.
+  claim every method except [advance] {
+    @hour == old @hour and @flooded_hours == old @flooded_hours and @harvests == old @harvests
+  }
+
 pub Harvest is Json
 pub Game is Json
 
@@ -199,6 +204,9 @@ pub fn Game.give(edit self, given: Order) {
 
   // A basin is never made a field again.
   claim every id, was in old @polder.plots { @polder.plots[id].began_as(was) }
+
+  // No order costs a field its crop, or makes it a basin, unless that's what was asked for.
+  claim every id, was in old @polder.plots { given == :make_basin(id) or @polder.plots[id] == was }
 
   if @refusal(given) is some(reason) { fail reason }
   wind = @weather().wind.from

@@ -69,6 +69,7 @@ pub fn Order.carry_out(self, edit polder: Polder, wind: Point) {
 
   // No order changes any land, but to make a field a basin.
   claim polder.ledger == old polder.ledger
+  claim every id, was in old polder.plots { self == :make_basin(id) or polder.plots[id] == was }
   claim every id, was in old polder.plots {
     now = polder.plots[id]
     now.began_as(was)
