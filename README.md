@@ -12,6 +12,21 @@ only been tried in Chromium. It needs Node 22.15 or later, and two of its tests 
     stet prove          # proves the claims
     stet release        # writes the site to site/dist
 
+## Questions for the owner
+
+- **Should a save outlast a crash?** A browser that's killed can lose the last minute of play. Stet's
+  `:unsent` storage would keep it, but the saves that players have would need moving there.
+- **Should the player be told when a save is refused?** A new game begins without a word. The same
+  goes for the best scores, where one unreadable entry hides them all. The old text is kept in the
+  browser, under `game.unread` or `records.unread`, but the page can't bring it back.
+- **Should Gentle protect every field on a mill's ditches?** It spares only the mill's own field. A
+  higher field can drain into that one and sink, while the advice still says to set a mill to Gentle.
+- **Should a stall be shown more steadily?** A mill at its limit can stall and start from one hour to
+  the next, as the rule says, so its flag and the advice blink.
+- **Should each tab have its own game?** They share one, and the last to save wins. So Play in a second
+  window does nothing while the first is running. A tab that says "Not saved" stops following the
+  others, and its next save replaces theirs.
+
 ## How to play
 
 - **Click a mill** to turn it into the wind. Its panel sets how hard it pumps, or hires a miller.
@@ -44,6 +59,8 @@ It's also proved that:
 - the coming hour's flows, as they're worked out for the mills and arrows, are the ones that happen;
 - a gentle mill doesn't pump its own field down to parched, and a basin never becomes a field again;
 - each hour that leaves the town flooded takes two guilders from that year's harvest, while any is left;
+- no order moves the clock, forgives a flooded hour or changes a past harvest, and none touches a
+  plot or its crop, except the one plot that it makes a basin;
 - the purse is never negative, building and pulling down mills can't make a profit, and a refused
   order changes nothing.
 
@@ -82,7 +99,9 @@ were checked by eye.
   its eight years.
 - A basin can't be made a field again.
 - Mills and arrows show what will happen in the coming hour, so they answer while the game is paused.
-- Tabs share one game, and a hidden tab pauses it.
+- The advice counts a ditch as a way to the gate only if it could drain the land to below its ground.
+- Tabs share one game, and a hidden tab pauses it. An open game goes on if its save is removed.
+- A best score that couldn't be saved is tried again whenever the game changes.
 
 ## The code
 
