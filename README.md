@@ -24,8 +24,8 @@ only been tried in Chromium. It needs Node 22.15 or later, and two of its tests 
 - **Should a stall be shown more steadily?** A mill at its limit can stall and start from one hour to
   the next, as the rule says, so its flag and the advice blink.
 - **Should each tab have its own game?** They share one, and the last to save wins. So Play in a second
-  window does nothing while the first is running. A tab that says "Not saved" stops following the
-  others, and its next save replaces theirs.
+  window can be undone by the first one's clock. A tab whose game couldn't be saved stops following
+  the others, and its next save replaces theirs.
 
 ## How to play
 
