@@ -12,21 +12,6 @@ only been tried in Chromium. It needs Node 22.15 or later, and two of its tests 
     stet prove          # proves the claims
     stet release        # writes the site to site/dist
 
-## Questions for the owner
-
-- **Should a save outlast a crash?** A browser that's killed can lose the last minute of play. Stet's
-  `:unsent` storage would keep it, but the saves that players have would need moving there.
-- **Should the player be told when a save is refused?** A new game begins without a word. The same
-  goes for the best scores, where one unreadable entry hides them all. The old text is kept in the
-  browser, under `game.unread` or `records.unread`, but the page can't bring it back.
-- **Should Gentle protect every field on a mill's ditches?** It spares only the mill's own field. A
-  higher field can drain into that one and sink, while the advice still says to set a mill to Gentle.
-- **Should a stall be shown more steadily?** A mill at its limit can stall and start from one hour to
-  the next, as the rule says, so its flag and the advice blink.
-- **Should each tab have its own game?** They share one, and the last to save wins. So Play in a second
-  window can be undone by the first one's clock. A tab whose game couldn't be saved stops following
-  the others, and its next save replaces theirs.
-
 ## How to play
 
 - **Click a mill** to turn it into the wind. Its panel sets how hard it pumps, or hires a miller.
@@ -36,7 +21,22 @@ only been tried in Chromium. It needs Node 22.15 or later, and two of its tests 
 - **Earn three stars** by bringing in enough sacks, keeping the land's average fall within a limit,
   and never flooding the town. The last two count only if you meet the first.
 
-Help, in the top bar, has the details and the keys. The game is saved in the browser as you play.
+Help, in the top bar, has the details and the keys. The game is saved in the browser as you play,
+with two limits:
+
+- A browser that's killed may lose the last minute of play.
+- Tabs share one game, and the last to save wins.
+
+## The warnings
+
+- **A stall.** A mill is flagged "Stalling" if it stalls in the coming hour, or stalled in any of the
+  last six hours played, and the advice counts the same mills. "Turn me" comes first. The mill's
+  panel, its sails and the cross section show just the coming hour. A new mill or a new game has no
+  past stalls.
+- **A refused save.** When the page opens on a save that it refuses, it says so and begins a new game.
+  The message stays until it's dismissed, and doesn't stop play. A game that's already open goes on
+  without a word. The old text is kept in the browser, under `game.unread`, but the page can't bring
+  it back.
 
 ## The rules, and what's proved
 
@@ -100,7 +100,7 @@ were checked by eye.
 - A basin can't be made a field again.
 - Mills and arrows show what will happen in the coming hour, so they answer while the game is paused.
 - The advice counts a ditch as a way to the gate only if it could drain the land to below its ground.
-- Tabs share one game, and a hidden tab pauses it. An open game goes on if its save is removed.
+- A hidden tab pauses the game. An open game goes on if its save is removed.
 - A best score that couldn't be saved is tried again whenever the game changes.
 
 ## The code
