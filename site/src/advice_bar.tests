@@ -1,4 +1,10 @@
+import json
 import test_tabs { BrowserTab, css, open_tab, wait }
+import ./rules/district { District }
+import ./rules/game { Game }
+import ./rules/order { Order }
+import ./rules/players { random_order }
+import ./rules/sinking_model { culprits, sinking_plots }
 
 with test_tabs
 
@@ -92,4 +98,68 @@ test "sinking is warned of beside other advice, and each mill that causes it is 
   // The mill from B1 is still at Full, but it draws from a basin.
   for target in ["Mill from B2 to B1", "Gentle"] { tab.click(target) }
   expect tab.texts(warning) == ["{sinking} The land has to wait for water to come back."]
+}
+
+// Plays six hours with random orders, and with every mill kept in the wind.
+fn muddle_on(edit game: Game, seed: u16) {
+  for _ in 0..6 {
+    for attempt in 0..3 {
+      given = random_order(game, Int(seed) * 3 + attempt)
+      if game.refusal(given) is none { game.give(given) }
+    }
+
+    for border in 0..game.polder.borders.size {
+      turn = Order.tend(border, :aim(game.weather().wind.from))
+      if game.refusal(turn) is none { game.give(turn) }
+    }
+
+    game.advance()
+  }
+}
+
+fn expect_right_warning(tab: BrowserTab, game: Game) {
+  sinking = sinking_plots(game.polder).map(id => grid.name(id))
+  expect tab.count(warning) == (if sinking.is_empty() { 0 } else { 1 })
+  if sinking.is_empty() { return }
+  expect not tab.has_text(css("#advice"), "All is well")
+  subject = match sinking {
+    [only] => "{only} is"
+    [a, b] => "{a} and {b} are"
+    [a, b, c] => "{a}, {b} and {c} are"
+    else => "{sinking[..3].join(", ")} and {sinking.size - 3} more are"
+  }
+
+  (said, cure) = tab.texts(warning)[0].cut_text(". ")
+  expect said == "{subject} sinking for good"
+  found = culprits(game.polder)
+  if not found.mills.is_empty() {
+    expect found.mills.any(
+      ((from, to)) => cure == "Set the mill from {grid.name(from)} to {grid.name(to)} to Gentle."
+    )
+  } else if not found.ditches.is_empty() {
+    expect found.ditches.any(
+      ((from, to)) => cure == "Dam the ditch between {grid.name(from)} and {grid.name(to)}."
+    )
+  } else {
+    expect cure == "The land has to wait for water to come back."
+  }
+}
+
+test "however the game is played, the page warns of just what's sinking, with the first cure that applies" (
+  district: District,
+  seed: u16,
+) {
+  set_time_limit(5m)
+  var game = Game(district)
+  tab = open_tab("/")
+  for _ in 0..7 {
+    muddle_on(edit game, seed)
+    tab.store(:local, "game", json.encode(game))
+    expect_right_warning(tab, game)
+
+    // A tool's prompt takes the place of the advice, but not of the warning.
+    tab.press("d")
+    expect_right_warning(tab, game)
+    tab.press("escape")
+  }
 }
