@@ -29,6 +29,14 @@ with two limits:
 
 ## The warnings
 
+- **Sinking peat.** While any peat is sinking, a warning under the advice or a tool's prompt names the
+  plots, three at most, and the page never says "All is well". It gives one cure, the first of these
+  that applies to any sinking plot. "Joined" means by one ditch or a run of them.
+  1. Set a mill to Gentle, if it's at Full and draws from that plot or from one joined to it, and not
+     from a basin. Gentle spares only the mill's own plot.
+  2. Dam a ditch, if it leads from that plot, or a parched one joined to it, to a plot that isn't
+     parched and whose water stands lower. A basin never counts as parched, however empty it is.
+  3. Wait for water to come back.
 - **A stall.** A mill is flagged "Stalling" if it stalls in the coming hour, or stalled in any of the
   last six hours played, and the advice counts the same mills. "Turn me" comes first. The mill's
   panel, its sails and the cross section show just the coming hour. A new mill or a new game has no
@@ -62,7 +70,10 @@ It's also proved that:
 - no order moves the clock, forgives a flooded hour or changes a past harvest, and none touches a
   plot or its crop, except the one plot that it makes a basin;
 - the purse is never negative, building and pulling down mills can't make a profit, and a refused
-  order changes nothing.
+  order changes nothing;
+- the warning names just the peat that's sinking, there's one whenever any is, and the advice is never
+  that all is well then. A mill that it names is at Full, and a ditch that it names is there to be
+  dammed. That it picks the right cure is only tested, against a slow model.
 
 **Where the proofs stop.** They cover calls that return, and it's only tested that play doesn't panic.
 They take the weather, and the way that each mill faces, as given. They're about one `Game`, and say
@@ -82,7 +93,7 @@ within these limits is loaded. Changing a district's survey would have its old s
 
 **Only tested:** how much passes an open gate or is lifted by a working mill; how a cap swings; which
 plots are neighbors; which orders are accepted, what they build and what they cost; that sinking turns
-a ditch round; the weather, the crops' yield, the score, the records and the advice; that each district
+a ditch round; the weather, the crops' yield, the score, the records and the other advice; that each district
 can be won; saving, and sharing a game between tabs; and all that the page draws and does. Its looks
 were checked by eye.
 

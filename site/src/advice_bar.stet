@@ -1,7 +1,8 @@
-// A line over the map that says what to do next.
+// The lines over the map that say what to do next, and warn of sinking peat.
 import ./controls { Tool }
 import ./rules/advice { Advice }
 import ./rules/grid { PlotId }
+import ./rules/sinking { Warning }
 import ./session
 
 pub view AdviceBar() {
@@ -12,6 +13,9 @@ pub view AdviceBar() {
     } else {
       <p id="advice">{counsel(advice.most_pressing(session.game), session.is_playing)}</p>
     }
+  </div>
+  <div class="warning-bar">
+    if sinking.warning(session.polder) is some(warning) { <p id="warning">{warn(warning)}</p> }
   </div>
 }
 
@@ -27,25 +31,35 @@ fn prompt(tool: Tool, anchor: PlotId?) -> Text {
 }
 
 fn counsel(pressing: Advice, is_playing: Bool) -> Text {
+  nudge = if is_playing { "" } else { " Press Play to let the tides run." }
   match pressing {
     :turn_mills(count) =>
       "{count.with_noun("mill is", "mills are")} off the wind. Click a mill to turn it."
     :link_up(plots) => "Water can't reach the gate from {some_names(plots)}. Lift it there with mills, by way of a basin if it's deep."
     :save_town => "The town is under water, and the repairs will come out of the harvest."
     :drain_floods(count) => "{count.with_noun("field is", "fields are")} flooded. More mills would clear the water sooner."
-    :ease_off(count) => "{count.with_noun("plot is", "plots are")} parched and sinking for good. Set a mill to Gentle to spare the peat."
     :shorten_lift(count) => "{count.with_noun("mill has", "mills have")} stalled. Lower the basin above, or split the lift with another basin and mill."
     :prepare_for_storm =>
       "A storm follows the summer. Dry fields have room for its rain, but dry peat sinks."
-    :all_is_well => if is_playing {
-      "All is well."
-    } else {
-      "All is well. Press Play to let the tides run."
-    }
+    :only_sinking => "Only the peat needs watching.{nudge}"
+    :all_is_well => "All is well.{nudge}"
   }
 }
 
+fn warn(warning: Warning) -> Text {
+  verb = if warning.plots.size == 1 { "is" } else { "are" }
+  cure = match warning.cure {
+    :set_gentle(from, to) => "Set the mill from {grid.name(from)} to {grid.name(to)} to Gentle."
+    :dam(from, to) => "Dam the ditch between {grid.name(from)} and {grid.name(to)}."
+    :wait => "The land has to wait for water to come back."
+  }
+
+  "{some_names(warning.plots)} {verb} sinking for good. {cure}"
+}
+
 fn some_names(plots: [PlotId]) -> Text {
-  names = plots[..min(3, plots.size)].map(id => grid.name(id)).join(", ")
-  if plots.size > 3 { "{names} and {plots.size - 3} more" } else { names }
+  var names = plots[..min(3, plots.size)].map(id => grid.name(id))
+  if plots.size > 3 { names.push("{plots.size - 3} more") }
+  last = names.pop() else panic("there's a plot to name")
+  if names.is_empty() { last } else { "{names.join(", ")} and {last}" }
 }

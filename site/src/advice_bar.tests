@@ -101,10 +101,10 @@ test "sinking is warned of beside other advice, and each mill that causes it is 
 }
 
 // Plays six hours with random orders, and with every mill kept in the wind.
-fn muddle_on(edit game: Game, seed: u16) {
+fn muddle_on(edit game: Game, seed: Int) {
   for _ in 0..6 {
     for attempt in 0..3 {
-      given = random_order(game, Int(seed) * 3 + attempt)
+      given = random_order(game, seed * 3 + attempt)
       if game.refusal(given) is none { game.give(given) }
     }
 
@@ -145,12 +145,10 @@ fn expect_right_warning(tab: BrowserTab, game: Game) {
   }
 }
 
-test "however the game is played, the page warns of just what's sinking, with the first cure that applies" (
-  district: District,
-  seed: u16,
-) {
+test "however the game is played, the page warns of just what's sinking, with the first cure that applies" {
   set_time_limit(5m)
-  var game = Game(district)
+  seed = each(0..4)
+  var game = Game(each(District.all))
   tab = open_tab("/")
   for _ in 0..7 {
     muddle_on(edit game, seed)
@@ -162,4 +160,31 @@ test "however the game is played, the page warns of just what's sinking, with th
     expect_right_warning(tab, game)
     tab.press("escape")
   }
+}
+
+test "the map stays put as the longest warning comes and goes, on a laptop or a phone" {
+  set_time_limit(5m)
+  moist = json.encode(Game(:molenwaard))
+
+  // The gate basin takes 25 units from each of the 20 plots, so that the water still adds up.
+  parched = moist.replace(`"water":45`, `"water":20`).replace(`"water":200`, `"water":700`)
+  tab = open_tab("/")
+  for width in [1280, 1201, 1001, 601, 390, 375, 320] {
+    tab.resize(width, 800)
+    tab.store(:local, "game", moist)
+    expect tab.count(warning) == 0
+    place = tab.bounding_box(css(".scene"))
+    tab.store(:local, "game", parched)
+    expect tab.texts(warning) == [
+      "A1, A2, A3 and 15 more are sinking for good. Set the mill from A1 to the gate basin to Gentle.",
+    ]
+    expect tab.bounding_box(css(".scene")) == place
+    expect not tab.bounding_box(warning).overlaps(place)
+  }
+}
+
+test "Help says how far Gentle goes" {
+  tab = open_tab("/")
+  tab.click("Help")
+  expect tab.has_text(css("dialog"), "Gentle spares only the mill's own plot")
 }

@@ -84,6 +84,17 @@ h2, h3 { font-family: var(--font-heading) }
   &.prompting { background: #fbe9b7; font-weight: 600 }
 }
 
+/* It keeps room for the longest warning even while there's none. In a wider font, the warning would
+   hang over the sky, and still not move the map. */
+.warning-bar {
+  z-index: 1;
+  display: grid;
+  height: 26px;
+  line-height: 1.25;
+
+  p { align-content: center; padding: 2px 14px; background: #fbe0d8; color: #8c2015 }
+}
+
 .toolbar {
   position: absolute;
   z-index: 1;

@@ -1,5 +1,9 @@
 /* On a narrow screen the panels stack, and the map pans sideways so that it stays big enough to tap. */
 
+@media (max-width: 1200px) {
+  .warning-bar { height: 42px }
+}
+
 @media (max-width: 1000px) {
   .board, .report {
     display: flex;
@@ -40,4 +44,8 @@
   .toolbar button { padding-inline: 9px }
   .wind-vane { top: 6px; right: 6px; font-size: 12px }
   .wind-vane svg { width: 64px }
+}
+
+@media (max-width: 374px) {
+  .warning-bar { height: 58px }
 }

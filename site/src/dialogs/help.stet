@@ -21,7 +21,7 @@ pub view Help(on.close) {
         "The gate opens by itself when the sea is lower than the gate basin. A storm can hold the sea up, so leave room in your basins."
       </Topic>
       <Topic title="Mind the peat">
-        "A moist field yields 12 sacks a year and a parched one 20, but parched peat sinks for good, and ▼ counts the centimeters. Soggy land yields 4, and a flood rots the crop."
+        "A moist field yields 12 sacks a year and a parched one 20, but parched peat sinks for good, and ▼ counts the centimeters. Soggy land yields 4, and a flood rots the crop. Gentle spares only the mill's own plot, so a higher one can still drain down a ditch and sink."
       </Topic>
       <Topic title="Read the ditches">
         "White arrows show where water is running. A ditch turns violet when sinking has reversed its slope. Dig to share a mill, or dam to keep water in."

@@ -1,7 +1,8 @@
-// What most needs the player's attention.
+// What most needs the player's attention, apart from sinking peat, which has a warning of its own.
 import ./calendar { season_of }
 import ./game { Game }
 import ./grid { PlotId, gate_basin, plot_count }
+import ./plot { shrinkage }
 import ./polder { Polder }
 import ./weather { lowest_tide }
 
@@ -10,25 +11,29 @@ pub type Advice =
   | link_up(List<PlotId>)
   | save_town
   | drain_floods(count: Int)
-  | ease_off(count: Int)
   | shorten_lift(count: Int)
   | prepare_for_storm
+  | only_sinking
   | all_is_well
 
 pub fn most_pressing(game: Game) -> Advice {
+  // All is never well while peat is sinking.
+  claim if result == :all_is_well {
+    every plot in game.polder.plots { shrinkage(plot, plot.water) == 0 }
+  }
+
   polder = game.polder
   unturned = game.mills_to_turn()
   if unturned > 0 { return :turn_mills(unturned) }
   cut_off = stranded(polder)
   if not cut_off.is_empty() { return :link_up(cut_off) }
   if polder.is_town_flooded() { return :save_town }
-  shrinking = polder.plots.count(plot => plot.is_shrinking())
-  if shrinking > 0 { return :ease_off(shrinking) }
   stalled = game.outlook().count(crossing => crossing.work == :stalled)
   if stalled > 0 { return :shorten_lift(stalled) }
   flooded = polder.plots.count(plot => plot.kind == :field and plot.wetness() == :flooded)
   if flooded > 0 { return :drain_floods(flooded) }
-  if season_of(game.hour) == :summer { :prepare_for_storm } else { :all_is_well }
+  if season_of(game.hour) == :summer { return :prepare_for_storm }
+  if polder.plots.any(plot => plot.is_shrinking()) { :only_sinking } else { :all_is_well }
 }
 
 // The plots that no path of ditches and mills could drain to the gate. Land has to drain to below

@@ -1,6 +1,7 @@
 import ./mill { Mill, Setting }
 import ./players { good_plan }
 import ./plot { Plot }
+import ./sinking
 import ./weather { Weather, Wind }
 
 test "a mill drains one way only, and a ditch drains both" {
@@ -31,7 +32,7 @@ test "a basin can drain by a ditch to the gate, though the tide never falls belo
   expect not stranded(game.polder).has(11)
 }
 
-test "a well-linked polder is advised to ease off once its mills have parched it" {
+test "a well-linked polder is well until its mills have parched it" {
   var game = Game(:veenhoek)
   for given in good_plan(:veenhoek)[..7] { game.give(given) }
   expect most_pressing(game) == :link_up([16])
@@ -40,7 +41,8 @@ test "a well-linked polder is advised to ease off once its mills have parched it
   game.give(:dig_or_dam(2, 7))
   expect most_pressing(game) == :all_is_well
   for _ in 0..8 { game.advance() }
-  expect most_pressing(game) is :ease_off(_)
+  expect most_pressing(game) == :only_sinking
+  expect sinking.warning(game.polder)?.cure is some(:set_gentle(_, _))
 }
 
 // Links all of Veenhoek to the gate. The two upper mills are braked, and the lower ones set as

@@ -69,9 +69,9 @@ pub fn Plot.wetness(self) -> Wetness {
 }
 
 // A basin is lined with clay, so its peat doesn't dry out.
-pub fn Plot.is_shrinking(self) -> Bool {
-  not @is_basin() and @wetness() == :parched and @peat() > 0
-}
+pub fn Plot.is_parched(self) -> Bool { not @is_basin() and @wetness() == :parched }
+
+pub fn Plot.is_shrinking(self) -> Bool { @is_parched() and @peat() > 0 }
 
 pub fn Plot.fill(edit self, units: Int) {
   proved require units >= 0
