@@ -58,3 +58,26 @@ test "the top bar says when a record hasn't been saved, even if the game has" {
   tab.visit("/")
   expect tab.is_visible("Not saved")
 }
+
+const good_entry = `{"district":"diepmeer","stars":3,"sacks":1450}`
+
+test "a bad best score is dropped, and the good one beside it is shown and kept" {
+  set_time_limit(120s)
+  bad_entry = each(
+    `{"district":"veenhoek","stars":9,"sacks":3}`,
+    `{"district":"veenhoek","stars":0,"sacks":-3}`,
+  )
+  tab = open_blank_tab()
+  tab.store(:local, "records", "[{good_entry},{bad_entry}]")
+  tab.store(:local, "game", left_alone(:molenwaard, 767))
+  tab.visit("/")
+  tab.click("New game")
+  expect tab.texts(css(".best"))
+    == ["Not finished yet", "Best: ★★★ 1,450 sacks", "Not finished yet"]
+  for target in ["Go back", "Play"] { tab.click(target) }
+  wait(1s)
+  tab.reload()
+  tab.click("New game")
+  expect tab.texts(css(".best"))
+    == ["Best: ☆☆☆ 215 sacks", "Best: ★★★ 1,450 sacks", "Not finished yet"]
+}
