@@ -81,3 +81,40 @@ test "a bad best score is dropped, and the good one beside it is shown and kept"
   expect tab.texts(css(".best"))
     == ["Best: ☆☆☆ 215 sacks", "Best: ★★★ 1,450 sacks", "Not finished yet"]
 }
+
+const bad_entries: List<Text> = [
+  // Out of range, and good enough by their stars to keep a real score from being saved.
+  `{"district":"molenwaard","stars":4,"sacks":1500}`,
+  `{"district":"molenwaard","stars":3,"sacks":-1}`,
+  `{"district":"molenwaard","stars":3,"sacks":99999999999999999999}`,
+  `{"district":"diepmeer","stars":-1,"sacks":1500}`,
+
+  // JSON, but not a record.
+  `{"district":"atlantis","stars":3,"sacks":1500}`,
+  `{"district":"molenwaard","stars":"3","sacks":1.5}`,
+  `{"district":"molenwaard","stars":3}`,
+  `[{"district":"molenwaard","stars":3,"sacks":1500}]`,
+  `null`,
+
+  // Not even JSON.
+  `{"district":"molenwaard","stars":NaN,"sacks":1500}`,
+  `{"district":"molenwaard","stars":3,"sacks":15`,
+  `{"district":"molenw`,
+  `]}`,
+  "",
+]
+
+test "whatever is wrong with an entry, and wherever it stands, just the good scores are shown and saved" {
+  set_time_limit(5m)
+  bad = each(bad_entries)
+  no_sacks = `{"district":"veenhoek","stars":0,"sacks":0}`
+  tab = open_blank_tab()
+  tab.store(:local, "records", "[{bad},{good_entry},{bad},{no_sacks},{bad}]")
+  tab.store(:local, "game", left_alone(:molenwaard, 768))
+  tab.visit("/")
+  tab.click("New game")
+  expect tab.texts(css(".best"))
+    == ["Best: ☆☆☆ 215 sacks", "Best: ★★★ 1,450 sacks", "Best: ☆☆☆ 0 sacks"]
+  finished = `{"district":"molenwaard","stars":0,"sacks":215}`
+  expect tab.stored(:local, "records") == "[{good_entry},{no_sacks},{finished}]"
+}
