@@ -45,6 +45,8 @@ with two limits:
   The message stays until it's dismissed, and doesn't stop play. A game that's already open goes on
   without a word. The old text is kept in the browser, under `game.unread`, but the page can't bring
   it back.
+- **A bad best score.** Each entry is judged alone. One that can't be read, or has negative sacks, is
+  dropped without a word, and the others are shown and kept.
 
 ## The rules, and what's proved
 

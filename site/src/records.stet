@@ -9,9 +9,31 @@ pub data Record { district: District, stars: Int where 0 <= it <= 3, sacks: Int 
 
 pub Record is Json
 
-live saved = storage.slot("records", List<Record>(), shows_notice: false)
+live saved = storage.slot("records", List<Record>(), from_text: from_save, shows_notice: false)
 
 pub live is_unsaved = @saved.has_failed
+
+// If the list can't be read whole, each entry is judged alone, so that a bad one costs no others.
+fn from_save(text: Str) -> List<Record>? {
+  readable = json.try_decode<List<Record>>(text)
+    else entries_in(text).filter_map(entry => json.try_decode<Record>(entry))
+  readable.filter(record => record.sacks >= 0)
+}
+
+fn entries_in(text: Str) -> List<Text> {
+  if json.try_decode<List<json.RawJson>>(text) is some(entries) {
+    return entries.map(entry => entry.json())
+  }
+
+  // An entry has broken the list's syntax. A record has no braces inside it, so those still mark it
+  // out.
+  var found = List<Text>()
+  for piece in text.split('{') {
+    if piece.cut('}') is (fields, some(_)) { found.push("\{{fields}}") }
+  }
+
+  found
+}
 
 pub fn best_in(district: District) -> Record? {
   @saved.value.first_where(record => record.district == district)

@@ -118,3 +118,11 @@ test "whatever is wrong with an entry, and wherever it stands, just the good sco
   finished = `{"district":"molenwaard","stars":0,"sacks":215}`
   expect tab.stored(:local, "records") == "[{good_entry},{no_sacks},{finished}]"
 }
+
+test "no text in place of an entry costs a good score, or lets in negative sacks" (damage: Text) {
+  good = Record { district: :diepmeer, stars: 3, sacks: 1450 }
+  for text in ["[{good_entry},{damage}]", "[{damage},{good_entry}]"] {
+    kept = from_save(text) else []
+    expect kept.has(good) and kept.all(record => record.sacks >= 0)
+  }
+}
