@@ -1,5 +1,6 @@
 // The game that's being played, and the clock that drives it.
 import storage
+import widgets/toasts
 import ./news
 import ./records
 import ./rules/calendar { last_hour, season_of }
@@ -62,6 +63,17 @@ pub fn give(order: Order) {
 fn follow_other_tab() {
   @game = @saved.found else return
   pause()
+}
+
+// This runs only as the page opens, since a game that's open goes on whatever becomes of its save.
+task report_refused_save {
+  if @saved.is_unreadable {
+    toasts.show(
+      "The saved game couldn't be read, so a new one has begun.",
+      kind: :warning,
+      duration: 0s,
+    )
+  }
 }
 
 // A hidden tab may have been frozen, and so not have heard what the others saved.

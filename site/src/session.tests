@@ -1,5 +1,5 @@
 import json
-import test_tabs { css, open_tab, wait }
+import test_tabs { css, open_blank_tab, open_tab, wait }
 
 with test_tabs
 
@@ -58,6 +58,45 @@ test "a saved game with more water than the page can draw isn't loaded" {
   tab.store(:local, "game", rained.replace(`"water":200`, `"water":9223372036854775200`))
   tab.reload()
   expect tab.texts(css("#purse")) == ["210 guilders"]
+}
+
+const refusal = "The saved game couldn't be read, so a new one has begun."
+
+test "a refused save is reported until that's dismissed, and not once the new game is saved" {
+  tab = open_blank_tab()
+  forged = json.encode(Game(:diepmeer)).replace(`"opening":1100`, `"opening":1101`)
+  tab.store(:local, "game", each("not a game", "", forged))
+  tab.visit("/")
+  expect tab.texts(css("#purse, .inspector h2")) == ["210 guilders", "Molenwaard"]
+  wait(1m)
+  expect tab.is_visible(refusal)
+  tab.click("Dismiss")
+  wait(1s)
+  expect not tab.is_visible(refusal)
+  for target in ["Basin ƒ25", "Field D1"] { tab.click(target) }
+  tab.reload()
+  expect tab.texts(css("#purse")) == ["185 guilders"] and not tab.is_visible(refusal)
+}
+
+test "play goes on while a refused save is being reported, and doesn't clear the report" {
+  tab = open_blank_tab()
+  tab.store(:local, "game", "not a game")
+  tab.visit("/")
+  for target in ["Basin ƒ25", "Field D1", "Play"] { tab.click(target) }
+  wait(20s)
+  expect tab.texts(css("#date, #purse")) == ["Year 1 of 8 · Summer", "185 guilders"]
+  expect tab.is_visible(refusal)
+}
+
+test "no refusal is reported on a first visit, or when a game that's open goes on" {
+  tab = open_tab("/")
+  expect not tab.is_visible(refusal)
+  for target in ["Basin ƒ25", "Field D1"] { tab.click(target) }
+  tab.hide()
+  tab.store(:local, "game", "not a game", is_heard: each(true, false))
+  tab.show()
+  wait(1s)
+  expect tab.texts(css("#purse")) == ["185 guilders"] and not tab.is_visible(refusal)
 }
 
 test "a save from another tab that can't be loaded doesn't end the game that's being played" {
