@@ -40,7 +40,7 @@ with two limits:
 - **A stall.** A mill is flagged "Stalling" if it stalls in the coming hour, or stalled in any of the
   last six hours played, and the advice counts the same mills. "Turn me" comes first. The mill's
   panel, its sails and the cross section show just the coming hour. A new mill or a new game has no
-  past stalls.
+  past stalls. They're saved with the game, so that every tab flags the same mills.
 - **A refused save.** When the page opens on a save that it refuses, it says so and begins a new game.
   The message stays until it's dismissed, and doesn't stop play. A game that's already open goes on
   without a word. The old text is kept in the browser, under `game.unread`, but the page can't bring
@@ -73,6 +73,7 @@ It's also proved that:
   plot or its crop, except the one plot that it makes a basin;
 - the purse is never negative, building and pulling down mills can't make a profit, and a refused
   order changes nothing;
+- only a mill that's standing has past stalls, so a new one starts with none;
 - the warning names just the peat that's sinking, there's one whenever any is, and the advice is never
   that all is well then. A mill that it names is at Full, and a ditch that it names is there to be
   dammed. That it picks the right cure is only tested, against a slow model.
@@ -87,6 +88,7 @@ nothing of the page that draws it, runs its clock, or replaces it with a new or 
 - its land is the district's, each pair of neighbors has one border, and mills pour into basins;
 - its floods, crops and sinking lie between none and what its hours allow, and its record shows no
   land rising;
+- its past stalls are those of mills that stand, in hours that have been played;
 - its purse holds no more than its start, its harvests and salvage could have brought;
 - no more than 1,000 units of water have come in for each hour played.
 
@@ -95,9 +97,9 @@ within these limits is loaded. Changing a district's survey would have its old s
 
 **Only tested:** how much passes an open gate or is lifted by a working mill; how a cap swings; which
 plots are neighbors; which orders are accepted, what they build and what they cost; that sinking turns
-a ditch round; the weather, the crops' yield, the score, the records and the other advice; that each district
-can be won; saving, and sharing a game between tabs; and all that the page draws and does. Its looks
-were checked by eye.
+a ditch round; the weather, the crops' yield, the score, the records, which mills are flagged as
+stalling, and the other advice; that each district can be won; saving, the message on a refused save,
+and sharing a game between tabs; and all that the page draws and does. Its looks were checked by eye.
 
 ## What the brief left open
 

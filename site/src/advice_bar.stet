@@ -38,7 +38,7 @@ fn counsel(pressing: Advice, is_playing: Bool) -> Text {
     :link_up(plots) => "Water can't reach the gate from {some_names(plots)}. Lift it there with mills, by way of a basin if it's deep."
     :save_town => "The town is under water, and the repairs will come out of the harvest."
     :drain_floods(count) => "{count.with_noun("field is", "fields are")} flooded. More mills would clear the water sooner."
-    :shorten_lift(count) => "{count.with_noun("mill has", "mills have")} stalled. Lower the basin above, or split the lift with another basin and mill."
+    :shorten_lift(count) => "{count.with_noun("mill is", "mills are")} stalling. Lower the basin above, or split the lift with another basin and mill."
     :prepare_for_storm =>
       "A storm follows the summer. Dry fields have room for its rain, but dry peat sinks."
     :only_sinking => "Only the peat needs watching.{nudge}"

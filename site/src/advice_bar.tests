@@ -3,7 +3,7 @@ import test_tabs { BrowserTab, css, open_tab, wait }
 import ./rules/district { District }
 import ./rules/game { Game }
 import ./rules/order { Order }
-import ./rules/players { random_order }
+import ./rules/players { good_plan, random_order }
 import ./rules/sinking_model { culprits, sinking_plots }
 
 with test_tabs
@@ -160,6 +160,18 @@ test "however the game is played, the page warns of just what's sinking, with th
     expect_right_warning(tab, game)
     tab.press("escape")
   }
+}
+
+test "the advice counts the mills that are flagged as stalling" {
+  set_time_limit(120s)
+  var game = Game(:molenwaard)
+  for given in good_plan(:molenwaard) { game.give(given) }
+  tab = open_tab("/")
+  tab.store(:local, "game", json.encode(game))
+  for target in first_mills + ["Mill from B1 to the gate basin", "Braked"] { tab.click(target) }
+  play_for(tab, 11)
+  flagged = tab.count(css(".flag"), showing: "Stalling")
+  expect flagged > 1 and tab.has_text(css("#advice"), "{flagged} mills are stalling.")
 }
 
 test "the map stays put as the longest warning comes and goes, on a laptop or a phone" {

@@ -32,6 +32,7 @@ pub var waits_for_turning = false
 pub live polder = @game.polder
 pub live weather = @game.weather()
 pub live outlook = @game.outlook()
+pub live stalling_mills = @game.stalling_mills()
 
 // A finished game goes on showing its last autumn.
 pub live shown_hour = min(@game.hour, last_hour - 1)

@@ -1,4 +1,4 @@
-import test_tabs { css, open_tab, wait }
+import test_tabs { BrowserTab, css, open_tab, wait }
 
 with test_tabs
 
@@ -59,8 +59,63 @@ test "a mill stalls when nothing empties its basin, and starts again when the ne
 
   // The rain keeps raising the field's water, so the stall doesn't last until that has stopped.
   wait(13s)
-  expect tab.has_text(lower, "Stalled") and tab.is_visible("Stalled: the lift is over 100 cm.")
+  expect tab.has_text(lower, "Stalling") and tab.is_visible("Stalled: the lift is over 100 cm.")
   expect tab.count(css(".mill-side .stalled")) == 1
-  for target in [upper, "Full"] { tab.click(target) }
-  expect not tab.has_text(lower, "Stalled")
+  for target in [upper, "Full", lower] { tab.click(target) }
+  expect not tab.has_text(css("#work"), "Stalled") and tab.count(css(".mill-side .stalled")) == 0
+}
+
+const outer_mill = "Mill from A1 to the gate basin"
+
+// Starts the clock on Molenwaard with a miller at each mill, and with the mill from A1 chosen.
+fn play_with_millers() -> BrowserTab {
+  tab = open_tab("/")
+  for mill in ["Mill from B2 to B1", "Mill from B1 to the gate basin", outer_mill] {
+    for target in [mill, "Hire a miller ƒ40"] { tab.click(target) }
+  }
+
+  tab.click("Play")
+  wait(100ms)
+  tab
+}
+
+test "a stall is flagged for six hours more, but the panel, sails and section show the coming hour" {
+  set_time_limit(120s)
+  tab = play_with_millers()
+  for hour in 0..=56 {
+    is_stalled = hour is 13 | 15 | 56
+    expect tab.has_text(outer_mill, "Stalling") == (is_stalled or 13 <= hour <= 21)
+    expect tab.has_text(css("#work"), "Stalled") == is_stalled
+    expect tab.count(css(".mill-side .stalled")) == (if is_stalled { 1 } else { 0 })
+    expect tab.count(css(".mill.chosen.turning")) == tab.count(css("#work", showing: "Lifting"))
+    wait(800ms)
+  }
+}
+
+test "a mill that's built where one had stalled has no past stalls, and nor has a new game's" {
+  set_time_limit(120s)
+  tab = play_with_millers()
+  wait(800ms * 16)
+  tab.click("Pause")
+  expect tab.texts(css(".flag")) == ["Stalling"]
+  steps: List<Text> = each(
+    ["Pull down +ƒ30", "Mill ƒ60", "Field A1", "Gate basin"],
+    ["New game", "Start Molenwaard", outer_mill],
+  )
+  for target in steps { tab.click(target) }
+  expect not tab.has_text(outer_mill, "Stalling") and not tab.has_text(outer_mill, "Turn me")
+}
+
+test "another tab flags the same past stalls, unless the mill needs turning" {
+  set_time_limit(120s)
+  first = open_tab("/")
+  second = open_tab("/")
+  (lower, upper) = ("Mill from B2 to B1", "Mill from B1 to the gate basin")
+  for target in [upper, "Braked", lower, "Play"] { first.click(target) }
+  wait(13s)
+  for target in [upper, "Full", lower] { second.click(target) }
+  expect not second.has_text(css("#work"), "Stalled")
+  expect first.has_text(lower, "Stalling") and second.has_text(lower, "Stalling")
+  second.click("Face north")
+  expect first.has_text(lower, "Turn me") and not first.has_text(lower, "Stalling")
 }

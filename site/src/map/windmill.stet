@@ -35,8 +35,8 @@ pub view Windmill(index: Int, border: Border, mill: Mill, work: Work) {
       if not @faces_away { <Sails facing={mill.facing}/> }
       if mill.needs_turning(session.weather.wind) {
         <Flag text="Turn me" tone="warning" drop={17}/>
-      } else if work == :stalled {
-        <Flag text="Stalled" tone="danger" drop={17}/>
+      } else if session.stalling_mills.has(index) {
+        <Flag text="Stalling" tone="danger" drop={17}/>
       }
     </g>
   </g>

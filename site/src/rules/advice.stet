@@ -28,8 +28,8 @@ pub fn most_pressing(game: Game) -> Advice {
   cut_off = stranded(polder)
   if not cut_off.is_empty() { return :link_up(cut_off) }
   if polder.is_town_flooded() { return :save_town }
-  stalled = game.outlook().count(crossing => crossing.work == :stalled)
-  if stalled > 0 { return :shorten_lift(stalled) }
+  stalling = game.stalling_mills().size
+  if stalling > 0 { return :shorten_lift(stalling) }
   flooded = polder.plots.count(plot => plot.kind == :field and plot.wetness() == :flooded)
   if flooded > 0 { return :drain_floods(flooded) }
   if season_of(game.hour) == :summer { return :prepare_for_storm }

@@ -69,6 +69,21 @@ test "a mill that has filled its basin is reported as stalled" {
   expect most_pressing(game) == :shorten_lift(1)
 }
 
+test "the advice goes on counting a mill that stalled a moment ago" {
+  var game = choked(:gentle)
+  for _ in 0..12 { game.advance() }
+
+  // The wind has just shifted. Taking the brakes off then lowers the basin that was too high.
+  for index, border in copy game.polder.borders {
+    if border.mill() is none { continue }
+    game.give(:tend(index, :aim(game.weather().wind.from)))
+    if border.to == gate_basin { game.give(:tend(index, :set(:full))) }
+  }
+
+  expect game.outlook().all(crossing => crossing.work != :stalled)
+  expect most_pressing(game) == :shorten_lift(1)
+}
+
 test "with every brake on, the fields flood and then the town does" {
   var game = choked(:braked), heard = List<Advice>()
 

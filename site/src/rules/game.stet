@@ -11,6 +11,9 @@ import ./weather { Weather }
 
 const hours_to_sink_a_centimeter = 4
 
+// A mill at its limit stalls and starts from hour to hour, so a stall is shown for this long after.
+const hours_to_show_a_stall = 6
+
 // In guilders. A sack sells for one.
 pub const repairs_per_flooded_hour = 2
 
@@ -56,6 +59,9 @@ pub type Game {
 
   // The hours that the town has been under water this year.
   pub readonly flooded_hours: Int = 0,
+
+  // For each mill that has stalled, by its border, the hour in which it last did.
+  last_stalls: Map<Int, Hour> = Map(),
 }
   claim @guilders >= 0
   claim @harvests.size == @hour / hours_per_year
@@ -75,6 +81,9 @@ pub type Game {
       and plot.sunk <= @hour / hours_to_sink_a_centimeter
   }
   claim every harvest in @harvests { harvest.fits_in_a_year() }
+
+  // Only a mill that's standing has past stalls, so a new one starts with none.
+  claim every border, hour in @last_stalls { @polder.mill_at(border) is not none and hour < @hour }
 
   // Sunken land never rises, in play or in the record.
   // allow(slow-guard): There are at most eight harvests, of 21 plots.
@@ -133,6 +142,17 @@ pub fn Game.outlook(self) -> List<Crossing> {
   trial.pass_hour(@weather())
 }
 
+// The borders whose mills stall in the coming hour, or have lately.
+pub fn Game.stalling_mills(self) -> List<Int> {
+  var found = List<Int>()
+  for border, crossing in @outlook() {
+    has_lately = @last_stalls.get(border) is some(hour) and @hour - hour <= hours_to_show_a_stall
+    if crossing.work == :stalled or has_lately { found.push(border) }
+  }
+
+  found
+}
+
 spec fn is_town_under_water(plots: [Plot]) -> Bool {
   any plot in plots { plot.kind == :town and plot.water > 80 }
 }
@@ -176,7 +196,8 @@ pub fn Game.advance(edit self) {
   }
 
   if @is_over() { return }
-  _ = @polder.pass_hour(@weather())
+  crossings = @polder.pass_hour(@weather())
+  note_stalls(edit @last_stalls, crossings, @hour)
   @polder.grow_crops()
   if @polder.is_town_flooded() { @flooded_hours += 1 }
   @hour += 1
@@ -190,6 +211,17 @@ pub fn Game.advance(edit self) {
     @guilders += harvest.earnings()
     @harvests.push(harvest)
     @flooded_hours = 0
+  }
+}
+
+fn note_stalls(edit last_stalls: Map<Int, Hour>, crossings: [Crossing], now: Hour) {
+  claim every border, hour in last_stalls {
+    (old last_stalls).get(border) == hour
+      or (hour == now and crossings.get(border)?.work == some(:stalled))
+  }
+
+  for border, crossing in crossings {
+    if crossing.work == :stalled { last_stalls[border] = now }
   }
 }
 
@@ -212,4 +244,5 @@ pub fn Game.give(edit self, given: Order) {
   wind = @weather().wind.from
   given.carry_out(edit @polder, wind)
   @guilders -= given.price()
+  if given is :tend(border, :pull_down) { _ = @last_stalls.swap_remove(border) }
 }

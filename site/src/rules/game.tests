@@ -85,6 +85,30 @@ test "no orders make the game panic or lose water" (district: District, orders: 
   expect game.polder.stored() == 1100 + ledger.rain + ledger.seepage - ledger.discharge
 }
 
+test "the mills that are stalling are those that a plain record of every hour gives" (
+  district: District,
+  seed: u16,
+) {
+  set_time_limit(120s)
+  var game = Game(district), history = List.filled(35, List<Bool>())
+  for _ in 0..96 {
+    given = random_order(game, seed)
+    if game.refusal(given) is none { game.give(given) }
+    var expected = List<Int>()
+    for border, crossing in game.outlook() {
+      edit stalls = history[border]
+      if crossing.work is none { stalls.clear() }
+      stalls.push(crossing.work == :stalled)
+
+      // These are the coming hour and the six before it.
+      if stalls[max(0, stalls.size - 7)..].has(true) { expected.push(border) }
+    }
+
+    expect game.stalling_mills() == expected
+    game.advance()
+  }
+}
+
 // Whether a game still loads, once some of its saved text has been replaced.
 fn loads(game: Game, genuine: Str, forged: Str) -> Bool {
   text = json.encode(game)
@@ -145,6 +169,14 @@ test "a save isn't loaded if a harvest is impossible, or shows that land has ris
   // A1 had fallen 13, 21, 24 and 25 cm at its harvests, and has now fallen 26.
   expect [-1, 0, 21, 22].filter(sunk => loads(game, "[0,13,6,", "[0,{sunk},6,")) == [0, 21]
   expect [23, 24, 26, 27].filter(sunk => loads(game, "[0,25,17,", "[0,{sunk},17,")) == [24, 26]
+}
+
+test "a save isn't loaded if it has a stall where there's no mill, or in an hour that's to come" {
+  var game = Game(:molenwaard)
+  pass_hours(edit game, 4)
+  stalls = ["[0,3]", "[0,4]", "[0,-1]", "[2,3]", "[-1,3]", "[35,3]"]
+  expect stalls.filter(stall => loads(game, `"last_stalls":[]`, "\"last_stalls\":[{stall}]"))
+    == ["[0,3]"]
 }
 
 test "a save isn't loaded if its land isn't its district's" {

@@ -30,6 +30,14 @@ pub fn plots_in(row: Row) -> List<PlotId> {
 // Every pair of neighbors, nearest the sea first, so that water makes room for what follows it.
 pub const neighbors: List<(PlotId, PlotId)> = list_neighbors()
 
+pub proof fn no_pair_is_repeated() {
+  claim every index, pair in neighbors {
+    every other_index, other in neighbors {
+      index == other_index or (other != pair and other != (pair.1, pair.0))
+    }
+  }
+}
+
 fn list_neighbors() -> List<(PlotId, PlotId)> {
   var pairs = List<(PlotId, PlotId)>()
   for column in 0..columns {

@@ -78,6 +78,13 @@ pub fn Order.carry_out(self, edit polder: Polder, wind: Point) {
       and now.growth <= was.growth
   }
 
+  // A mill stands until it's pulled down.
+  claim every index, was in old polder.borders {
+    was.works is not :mill(_)
+      or self == :tend(index, :pull_down)
+      or polder.borders[index].works is :mill(_)
+  }
+
   // No order adds more salvage than it costs, or pays out more than it takes away.
   claim salvage * (polder.mill_count() - old polder.mill_count()) <= @price()
 

@@ -63,6 +63,9 @@ pub fn Polder.stored(self) -> Int { @plots.sum(plot => plot.water) }
 pub spec fn Polder.mill_count(self) -> Int { @borders.count(border => border.works is :mill(_)) }
 
 pub fn Polder.border_between(self, a: PlotId, b: PlotId) -> Int? {
+  claim every index, border in @borders { border.joins(a, b) == (result == index) }
+
+  proof grid.no_pair_is_repeated()
   @borders.find_where(border => border.joins(a, b))
 }
 
@@ -89,6 +92,9 @@ pub fn Polder.reversed_ditches(self) -> List<Border> {
 
 pub fn Polder.place(edit self, from: PlotId, to: PlotId, works: Works) {
   proved require works is not :mill(_) or @plots[to].is_basin()
+  claim every index, was in old @borders {
+    @borders[index] == (if was.joins(from, to) { Border { from, to, works } } else { was })
+  }
 
   index = @border_between(from, to) else panic("only neighbors have a border")
   @borders[index] = Border { from, to, works }
@@ -99,6 +105,7 @@ pub fn Polder.make_basin(edit self, id: PlotId) {
   claim @plots[id].kind == :basin
   claim every other, was in old @plots { other == id or @plots[other] == was }
   claim @ledger == old @ledger
+  claim every index, was in old @borders { was.works == :ditch or @borders[index] == was }
 
   @plots[id].make_basin()
   for edit border in @borders {
@@ -109,6 +116,13 @@ pub fn Polder.make_basin(edit self, id: PlotId) {
 // Moves an hour's water, and returns what crossed each border.
 pub fn Polder.pass_hour(edit self, weather: Weather) -> List<Crossing> {
   claim laws.is_lawful_hour(old self, self, weather, result)
+  claim every index, was in old @borders {
+    (@borders[index].works is :mill(_)) == (was.works is :mill(_))
+  }
+
+  claim every index, crossing in result {
+    crossing.work is none or @borders[index].works is :mill(_)
+  }
 
   // The books can't be balanced by inventing rain, or by rewriting what's already in them.
   claim @ledger.rain == old @ledger.rain + old @plots.sum(plot => weather.rain * plot.kind.area)
