@@ -47,19 +47,16 @@ fn counsel(pressing: Advice, is_playing: Bool) -> Text {
 }
 
 fn warn(warning: Warning) -> Text {
-  verb = if warning.plots.size == 1 { "is" } else { "are" }
   cure = match warning.cure {
     :set_gentle(from, to) => "Set the mill from {grid.name(from)} to {grid.name(to)} to Gentle."
     :dam(from, to) => "Dam the ditch between {grid.name(from)} and {grid.name(to)}."
     :wait => "The land has to wait for water to come back."
   }
 
-  "{some_names(warning.plots)} {verb} sinking for good. {cure}"
+  "Sinking for good: {some_names(warning.plots)}. {cure}"
 }
 
 fn some_names(plots: [PlotId]) -> Text {
-  var names = plots[..min(3, plots.size)].map(id => grid.name(id))
-  if plots.size > 3 { names.push("{plots.size - 3} more") }
-  last = names.pop() else panic("there's a plot to name")
-  if names.is_empty() { last } else { "{names.join(", ")} and {last}" }
+  names = plots[..min(3, plots.size)].map(id => grid.name(id)).join(", ")
+  if plots.size > 3 { "{names} and {plots.size - 3} more" } else { names }
 }

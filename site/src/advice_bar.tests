@@ -62,15 +62,15 @@ test "a field that drains away from gentle mills is cured by a dam, and then by 
   // C1 is parched too, but it's clay.
   expect tab.texts(lines) == [
     "Only the peat needs watching. Press Play to let the tides run.",
-    "A3 is sinking for good. Dam the ditch between A3 and B3.",
+    "Sinking for good: A3. Dam the ditch between A3 and B3.",
   ]
   for target in ["Ditch ƒ5", "Field A3"] { tab.click(target) }
   expect tab.texts(css(".inspector dd"))[0] == "18 units"
   expect tab.texts(lines)
-    == ["Now click a neighbor of A3.", "A3 is sinking for good. Dam the ditch between A3 and B3."]
+    == ["Now click a neighbor of A3.", "Sinking for good: A3. Dam the ditch between A3 and B3."]
   tab.click("Field B3")
   expect tab.texts(warning)
-    == ["A3 is sinking for good. The land has to wait for water to come back."]
+    == ["Sinking for good: A3. The land has to wait for water to come back."]
   play_for(tab, 2)
   expect tab.count(warning) == 0
 }
@@ -82,7 +82,7 @@ test "sinking is warned of beside other advice, and each mill that causes it is 
   }
 
   play_for(tab, 4)
-  sinking = "A1 and B2 are sinking for good."
+  sinking = "Sinking for good: A1, B2."
   expect tab.texts(lines) == [
     "Water can't reach the gate from C1, C2, C3 and 7 more. Lift it there with mills, by way of a basin if it's deep.",
     "{sinking} Set the mill from A1 to the gate basin to Gentle.",
@@ -122,15 +122,13 @@ fn expect_right_warning(tab: BrowserTab, game: Game) {
   expect tab.count(warning) == (if sinking.is_empty() { 0 } else { 1 })
   if sinking.is_empty() { return }
   expect not tab.has_text(css("#advice"), "All is well")
-  subject = match sinking {
-    [only] => "{only} is"
-    [a, b] => "{a} and {b} are"
-    [a, b, c] => "{a}, {b} and {c} are"
-    else => "{sinking[..3].join(", ")} and {sinking.size - 3} more are"
+  names = match sinking {
+    [a, b, c, _, ..] => "{a}, {b}, {c} and {sinking.size - 3} more"
+    else => sinking.join(", ")
   }
 
   (said, cure) = tab.texts(warning)[0].cut_text(". ")
-  expect said == "{subject} sinking for good"
+  expect said == "Sinking for good: {names}"
   found = culprits(game.polder)
   if not found.mills.is_empty() {
     expect found.mills.any(
@@ -188,7 +186,7 @@ test "the map stays put as the longest warning comes and goes, on a laptop or a 
     place = tab.bounding_box(css(".scene"))
     tab.store(:local, "game", parched)
     expect tab.texts(warning) == [
-      "A1, A2, A3 and 15 more are sinking for good. Set the mill from A1 to the gate basin to Gentle.",
+      "Sinking for good: A1, A2, A3 and 15 more. Set the mill from A1 to the gate basin to Gentle.",
     ]
     expect tab.bounding_box(css(".scene")) == place
     expect not tab.bounding_box(warning).overlaps(place)
