@@ -5,7 +5,7 @@ parched peat sinks for good, and a mill can only lift water one meter. After eig
 section shows your harvests and how far the land fell.
 
 It's a web page of HTML and SVG, written in Stet. Stet's pages are experimental, and this one has
-only been tried in Chromium. It needs Node 22.15 or later, and two of its tests need Chromium.
+only been tried in Chromium. It needs Node 22.15 or later, and three of its tests need Chromium.
 
     stet run --watch    # serves the page, and prints its address
     stet test           # runs the tests
@@ -73,7 +73,7 @@ It's also proved that:
   plot or its crop, except the one plot that it makes a basin;
 - the purse is never negative, building and pulling down mills can't make a profit, and a refused
   order changes nothing;
-- only a mill that's standing has past stalls, so a new one starts with none;
+- only a mill that's standing has past stalls, so none is left for a new one to inherit;
 - the warning names just the peat that's sinking, there's one whenever any is, and the advice is never
   that all is well then. A mill that it names is at Full, and a ditch that it names is there to be
   dammed. That it picks the right cure is only tested, against a slow model.
