@@ -17,6 +17,8 @@ only been tried in Chromium. It needs Node 22.15 or later, and three of its test
 - **Click a mill** to turn it into the wind. Its panel sets how hard it pumps, or hires a miller.
 - **Build** mills, holding basins and ditches until every field has a way to the gate basin. A mill
   has to pour into a basin. The sea gate opens by itself at low tide.
+- **Plan each field's crop** in its panel, or pick a crop under the map and click one field after
+  another.
 - **Press Play.** A game takes about ten minutes at 1×, and you can build while it's paused.
 - **Earn three stars** by bringing in enough sacks, keeping the land's average fall within a limit,
   and never flooding the town. The last two count only if you meet the first.
@@ -26,6 +28,36 @@ with two limits:
 
 - A browser that's killed may lose the last minute of play.
 - Tabs share one game, and the last to save wins.
+
+## Crops
+
+This is growth in an hour. It never falls below zero, and 24 makes a sack, which sells for a guilder.
+
+| Crop | Seed, per field per year | Parched | Moist | Soggy | Flooded |
+|-|-|-|-|-|-|
+| Grain | free | 5 | 3 | 1 | −4 |
+| Hay | ƒ2 | 1 | 2 | 4 | 1 |
+| Tulips | ƒ20 | 8 | 5 | −8 | drowned |
+
+Drowned tulips lose all their growth, and grow no more that year. Crops never move water or land.
+
+- **Plans.** Every field has a plan, at first grain, which lasts from year to year. Changing it is
+  free until the game ends. A field that's made a basin loses its crop and plan, with no refund.
+- **Sowing.** Seed is bought and sown as each year's first hour is played, and a later change waits for
+  next year. Fields are served from A1 to A5, then B1, and on to D5. One whose seed the purse can't pay
+  for gets grain and keeps its plan, later ones are still served, and a message counts those that went
+  short. While a sowing remains, the page shows what the plans would cost, marked if that's more than
+  the purse.
+- **After each harvest** the game pauses, unless its checkbox is cleared. Like the other checkbox and
+  the speed, that choice lasts until the page is reloaded.
+- **Until the sowing** nothing is growing, and a field's panel says so. The map shows last year's crop
+  faintly, or grain in year 1, and marks a plan that differs from it.
+- **Last year's comparison.** Once a whole year has been played, a field's panel gives the sacks that
+  each crop would have yielded there. Seed isn't taken off.
+- **Goals.** Molenwaard needs 1,850 sacks, Diepmeer 1,700 and Veenhoek 1,800.
+- **A game that was saved before there were crops** has grain growing and planned everywhere, and keeps
+  its goal of 1,300, 1,400 or 1,450 sacks. It has no comparison until it has played a year from sowing
+  to harvest. Best scores are ranked by stars and then sacks, whichever goal they were played for.
 
 ## The warnings
 
