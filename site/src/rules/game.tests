@@ -1,6 +1,6 @@
 import ./calendar { Season }
 import ./order { Refusal }
-import ./players { good_plan, play, random_order }
+import ./players { good_plan, play, play_until, random_order, save_from_before_crops }
 
 fn pass_hours(edit game: Game, hours: Int) {
   for _ in 0..hours { game.advance() }
@@ -145,6 +145,32 @@ test "a game that the first version saved still loads, and can be played to its 
   expect game.district == :veenhoek and game.hour == 450
   pass_hours(edit game, 318)
   expect game.is_over()
+}
+
+test "a game that was saved before there were crops ends as it would have then" {
+  var game = from_save(save_from_before_crops()) else panic("an old save has to load")
+  play_until(edit game, 768)
+  expect game.harvests.sum(harvest => harvest.sacks.sum()) == 1468 and game.guilders == 1473
+}
+
+// The figures are those of the last version without crops.
+test "with grain alone, random orders give the harvests and the purse that they always did" {
+  set_time_limit(120s)
+  (district, sacks, purse_by_hour) = each(
+    (District.molenwaard, [161, 144, 105, 79, 11, 9, 8, 5], 16937),
+    (District.diepmeer, [49, 29, 0, 0, 0, 0, 0, 0], 13365),
+    (District.veenhoek, [108, 8, 0, 0, 0, 0, 0, 0], 15194),
+  )
+  var game = Game(district), purses = 0
+  for given in good_plan(district)[..4] { game.give(given) }
+  while not game.is_over() {
+    given = random_order(game, 7)
+    if game.refusal(given) is none { game.give(given) }
+    play_until(edit game, game.hour + 1)
+    purses += game.guilders
+  }
+
+  expect game.harvests.map(harvest => harvest.sacks.sum()) == sacks and purses == purse_by_hour
 }
 
 test "a save can't have more flooding, growth or sinking than its hours allow, or less than none" {

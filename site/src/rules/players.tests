@@ -18,17 +18,32 @@ pub fn play(district: District, plan: [Order], full_in: [Season]) -> Game {
       built += 1
     }
 
-    tend_mills(edit game, if full_in.has(season_of(game.hour)) { :full } else { :gentle })
-    for _ in 0..12 { game.advance() }
+    play_until(edit game, game.hour + 12, full_in)
   }
 
   game
 }
 
+// The wind shifts only every twelfth hour, so the mills are tended then.
+pub fn play_until(edit game: Game, hour: Int, full_in: [Season] = [:storm, :autumn]) {
+  while game.hour < hour {
+    if game.hour % 12 == 0 {
+      tend_mills(edit game, if full_in.has(season_of(game.hour)) { :full } else { :gentle })
+    }
+
+    game.advance()
+  }
+}
+
+// The last version without crops wrote this, after 100 hours of Molenwaard's good plan.
+const before_crops: [u8] = embed "before_crops_save.json"
+
+pub fn save_from_before_crops() -> Text { before_crops.utf8_lossy() }
+
 fn tend_mills(edit game: Game, setting: Setting) {
   for border in 0..game.polder.borders.size {
-    if game.polder.mill_at(border) is none { continue }
-    game.give(:tend(border, :aim(game.weather().wind.from)))
+    mill = game.polder.mill_at(border) else continue
+    if not mill.has_miller { game.give(:tend(border, :aim(game.weather().wind.from))) }
     game.give(:tend(border, :set(setting)))
   }
 }
