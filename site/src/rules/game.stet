@@ -1,11 +1,12 @@
 // A game of eight years: the passing of time, the harvests, and what the player may order.
 import json { Json }
 import ./calendar { Hour, hours_per_year, last_hour }
+import ./crop { Crop, growth_per_sack }
 import ./district { District }
 import ./grid { gate_basin, plot_count }
 import ./laws
 import ./order { Order }
-import ./plot { Plot, Wetness, shrinkage }
+import ./plot { Plot, shrinkage }
 import ./polder { Crossing, Polder, nothing_rose }
 import ./weather { Weather }
 
@@ -17,12 +18,41 @@ const hours_to_show_a_stall = 6
 // In guilders. A sack sells for one.
 pub const repairs_per_flooded_hour = 2
 
-// What a field yields if it's parched all year.
-const most_sacks = 20
+// What a field yielded, and what each of the crops would have.
+pub data Yield { crop: Crop, grain: Int, hay: Int, tulips: Int }
+
+pub fn Yield.sacks_of(self, chosen: Crop) -> Int {
+  match chosen {
+    :grain => @grain
+    :hay => @hay
+    :tulips => @tulips
+  }
+}
+
+fn yield_of(plot: Plot) -> Yield? {
+  if plot.kind != :field { return none }
+  Yield {
+    crop: plot.crop,
+    grain: plot.sacks_of(:grain),
+    hay: plot.sacks_of(:hay),
+    tulips: plot.sacks_of(:tulips),
+  }
+}
 
 // A year's record. The lists have an entry for each plot, and `sunk` counts from the game's start.
-pub data Harvest { sacks: List<Int>, sunk: List<Int>, flooded_hours: Int }
-  where sacks.size == plot_count and sunk.size == plot_count
+pub data Harvest {
+  sacks: List<Int>,
+  sunk: List<Int>,
+  flooded_hours: Int,
+
+  // In guilders.
+  seed: Int = 0,
+
+  // This is empty if the year began before there was a choice of crops.
+  yields: List<Yield?> = [],
+} where sacks.size == plot_count and sunk.size == plot_count
+
+pub fn Harvest.yield_at(self, id: Int) -> Yield? { try @yields.get(id) }
 
 // Repairs to the town come out of the harvest, and can take all of it.
 pub fn Harvest.earnings(self) -> Int {
@@ -32,7 +62,25 @@ pub fn Harvest.earnings(self) -> Int {
 }
 
 spec fn Harvest.fits_in_a_year(self) -> Bool {
-  0 <= @flooded_hours <= hours_per_year and every sacks in @sacks { 0 <= sacks <= most_sacks }
+  0 <= @flooded_hours <= hours_per_year
+    and 0 <= @seed <= most_seed
+    and (@yields.is_empty() or @yields.size == plot_count)
+    and every id, sacks in @sacks {
+      if @yield_at(id) is some(found) {
+        sacks == found.sacks_of(found.crop)
+          and could_yield(:grain, found.grain)
+          and could_yield(:hay, found.hay)
+          and could_yield(:tulips, found.tulips)
+      } else {
+        could_yield(:grain, sacks) and (@yields.is_empty() or sacks == 0)
+      }
+    }
+}
+
+const most_seed = plot_count * Crop.tulips.seed
+
+spec fn could_yield(grown: Crop, sacks: Int) -> Bool {
+  0 <= sacks <= hours_per_year * grown.best_gain() / growth_per_sack
 }
 
 spec fn only_deepens(harvests: [Harvest], plots: [Plot]) -> Bool {
@@ -62,6 +110,10 @@ pub type Game {
 
   // For each mill that has stalled, by its border, the hour in which it last did.
   last_stalls: Map<Int, Hour> = Map(),
+
+  // What this year's seed cost. It's none until the sowing, and all through a year that began
+  // before there was a choice of crops.
+  seed_paid: Int? = none,
 }
   claim @guilders >= 0
   claim @harvests.size == @hour / hours_per_year
@@ -77,10 +129,16 @@ pub type Game {
   // Floods, crops and sinking all take time.
   claim 0 <= @flooded_hours <= @hour % hours_per_year
   claim every plot in @polder.plots {
-    plot.growth <= @hour % hours_per_year * Wetness.parched.growth
-      and plot.sunk <= @hour / hours_to_sink_a_centimeter
+    plot.fits_in(@hour % hours_per_year) and plot.sunk <= @hour / hours_to_sink_a_centimeter
   }
   claim every harvest in @harvests { harvest.fits_in_a_year() }
+
+  // Only grain grows without a sowing.
+  claim if @seed_paid is some(paid) {
+    0 <= paid <= most_seed and @hour % hours_per_year > 0
+  } else {
+    @hour % hours_per_year == 0 or every plot in @polder.plots { plot.crop == :grain }
+  }
 
   // Only a mill that's standing has past stalls, so a new one starts with none.
   claim every border, hour in @last_stalls { @polder.mill_at(border) is not none and hour < @hour }
@@ -99,9 +157,13 @@ pub type Game {
 
   // Nor can an order skip an hour, forgive a flood or rewrite a harvest.
   claim every method except [advance] {
-    @hour == old @hour and @flooded_hours == old @flooded_hours and @harvests == old @harvests
+    @hour == old @hour
+      and @flooded_hours == old @flooded_hours
+      and @harvests == old @harvests
+      and @seed_paid == old @seed_paid
   }
 
+pub Yield is Json
 pub Harvest is Json
 pub Game is Json
 
@@ -120,6 +182,13 @@ pub fn from_save(text: Str) -> Game? {
 }
 
 pub fn Game.is_over(self) -> Bool { @hour == last_hour }
+
+// Nothing grows from the start of a year until its first hour is played.
+pub fn Game.is_between_years(self) -> Bool { @hour % hours_per_year == 0 }
+
+pub fn Game.has_sowing_left(self) -> Bool { @hour <= last_hour - hours_per_year }
+
+pub fn Game.last_yield(self, id: Int) -> Yield? { (try @harvests.last()).yield_at(id) }
 
 pub fn Game.weather(self) -> Weather { weather.at(@district.seed, @hour) }
 
@@ -177,6 +246,9 @@ pub fn Game.advance(edit self) {
     now.sunk == was.sunk + (if is_time_to_sink { shrinkage(was, now.water) } else { 0 })
   }
 
+  // Seed is paid for in a year's first hour, and in no other.
+  spec is_sowing_time = not old @is_over() and old @hour % 96 == 0
+
   // A year ends with one more harvest in the record, which is sold to pay for that year's floods.
   spec is_harvest_time = not old @is_over() and (old @hour + 1) % 96 == 0
   spec year = old @harvests.size
@@ -186,7 +258,8 @@ pub fn Game.advance(edit self) {
       and @guilders == old @guilders + max(0, harvest.sacks.sum() - 2 * harvest.flooded_hours)
       and every id, plot in @polder.plots { harvest.sunk[id] == plot.sunk }
   } else {
-    @harvests == old @harvests and @guilders == old @guilders
+    seed = if is_sowing_time { @polder.plots.sum(plot => plot.crop.seed) } else { 0 }
+    @harvests == old @harvests and @guilders == old @guilders - seed
   }
 
   // Each hour that leaves the town under water is counted, and no other is.
@@ -198,19 +271,33 @@ pub fn Game.advance(edit self) {
   if @is_over() { return }
   crossings = @polder.pass_hour(@weather())
   note_stalls(edit @last_stalls, crossings, @hour)
+  if @hour % hours_per_year == 0 {
+    paid = @polder.sow(@guilders)
+    @guilders -= paid
+    @seed_paid = paid
+  }
+
   @polder.grow_crops()
   if @polder.is_town_flooded() { @flooded_hours += 1 }
   @hour += 1
   if @hour % hours_to_sink_a_centimeter == 0 { @polder.shrink_dry_peat() }
   if @hour % hours_per_year == 0 {
     sunk = @polder.plots.map(plot => plot.sunk)
-    harvest = Harvest { sacks: @polder.reap(), sunk, flooded_hours: @flooded_hours }
+    yields: List<Yield?> = if @seed_paid is none { [] } else { @polder.plots.map(yield_of) }
+    harvest = Harvest {
+      sacks: @polder.reap(),
+      sunk,
+      flooded_hours: @flooded_hours,
+      seed: @seed_paid else 0,
+      yields,
+    }
 
     // Without this step, the proof needs a long search.
     prove harvest.fits_in_a_year()
     @guilders += harvest.earnings()
     @harvests.push(harvest)
     @flooded_hours = 0
+    @seed_paid = none
   }
 }
 
@@ -237,8 +324,11 @@ pub fn Game.give(edit self, given: Order) {
   // A basin is never made a field again.
   claim every id, was in old @polder.plots { @polder.plots[id].began_as(was) }
 
-  // No order costs a field its crop, or makes it a basin, unless that's what was asked for.
-  claim every id, was in old @polder.plots { given == :make_basin(id) or @polder.plots[id] == was }
+  // No order swaps or revives a crop. None costs a field its crop or its plan, or makes it a basin,
+  // unless that's what was asked for.
+  claim if succeeds {
+    every id, was in old @polder.plots { given.leaves(id, was, @polder.plots[id]) }
+  }
 
   if @refusal(given) is some(reason) { fail reason }
   wind = @weather().wind.from

@@ -1,6 +1,8 @@
 import ./calendar { Season }
 import ./order { Refusal }
-import ./players { good_plan, play, play_until, random_order, save_from_before_crops }
+import ./players {
+  good_plan, mixed_farm, play, play_until, random_order, random_plan, save_from_before_crops,
+}
 
 fn pass_hours(edit game: Game, hours: Int) {
   for _ in 0..hours { game.advance() }
@@ -12,7 +14,7 @@ test "the harvest comes in after 96 hours, and is sold" {
   expect game.harvests.is_empty() and game.guilders == 210
   game.advance()
   expect game.guilders == 210 + game.harvests[0].sacks.sum() and game.guilders > 210
-  expect game.polder.plots.all(plot => plot.growth == 0)
+  expect game.polder.plots.all(plot => plot.grain == 0 and plot.hay == 0 and plot.tulips == 0)
 }
 
 test "repairs come out of the harvest, but never leave a debt" {
@@ -57,6 +59,7 @@ test "an order that can't be carried out says why" {
   expect game.refusal(:build_mill(17, 16)) == :needs_basin
   expect game.refusal(:dig_or_dam(6, 7)) == :mill_in_the_way
   expect game.refusal(:make_basin(2)) == :not_a_field
+  for id in [0, 2, 6] { expect game.refusal(:plan(id, :hay)) == :nowhere_to_sow }
   expect game.refusal(:tend(99, :pull_down)) == :no_mill
   game.give(:tend(0, :hire_miller))
   expect game.refusal(:tend(0, :hire_miller)) == :has_miller
@@ -65,6 +68,7 @@ test "an order that can't be carried out says why" {
   expect game.give(:build_mill(11, 6)) fails Refusal.too_dear
   pass_hours(edit game, 768)
   expect game.refusal(:tend(0, :pull_down)) == :game_over
+  expect game.refusal(:plan(1, :hay)) == :game_over
 }
 
 test "pumping flat out brings big harvests at first, and smaller ones than care does in the end" {
@@ -190,11 +194,55 @@ test "a save can't have more flooding, growth or sinking than its hours allow, o
 test "a save isn't loaded if a harvest is impossible, or shows that land has risen" {
   game = first_version_game()
   expect [-1, 0, 20, 21].filter(sacks => loads(game, "[0,16,14,", "[0,{sacks},14,")) == [0, 20]
-  expect [-1, 96, 97].filter(hours => loads(game, `hours":0}]`, "hours\":{hours}\}]")) == [96]
+  ending = `,"seed":0,"yields":[]}]`
+  expect [-1, 96, 97].filter(hours => loads(game, "hours\":0{ending}", "hours\":{hours}{ending}"))
+    == [96]
 
   // A1 had fallen 13, 21, 24 and 25 cm at its harvests, and has now fallen 26.
   expect [-1, 0, 21, 22].filter(sunk => loads(game, "[0,13,6,", "[0,{sunk},6,")) == [0, 21]
   expect [23, 24, 26, 27].filter(sunk => loads(game, "[0,25,17,", "[0,{sunk},17,")) == [24, 26]
+}
+
+test "a save can't have more hay or tulips than its hours allow, or a crop that wasn't sown" {
+  var game = Game(:molenwaard)
+  game.give(:plan(1, :tulips))
+  pass_hours(edit game, 4)
+  expect [-1, 0, 16, 17].filter(growth => loads(game, `"hay":8`, "\"hay\":{growth}")) == [0, 16]
+  expect [-1, 0, 32, 33].filter(growth => loads(game, `"tulips":20`, "\"tulips\":{growth}"))
+    == [0, 32]
+  expect not loads(game, `20,"has_flooded":false`, `20,"has_flooded":true`)
+  expect not loads(game, `,"seed_paid":20`, "")
+  expect not loads(game, `"seed_paid":20`, `"seed_paid":-1`)
+
+  // These reach the town and the basins.
+  expect not loads(game, `"crop":"grain"`, `"crop":"hay"`)
+  expect not loads(game, `"plan":"grain"`, `"plan":"hay"`)
+}
+
+test "a save isn't loaded if a comparison is impossible, or isn't what was harvested" {
+  var game = mixed_farm()
+  play_until(edit game, 96)
+  found = game.last_yield(1) else panic("A1 is a field")
+  forgeries = [
+    Yield { ..found, grain: 13 },
+    Yield { ..found, crop: :hay },
+    Yield { ..found, hay: -1 },
+    Yield { ..found, hay: 17 },
+    Yield { ..found, tulips: 33 },
+    Yield { ..found, hay: 16, tulips: 32 },
+  ]
+  expect forgeries.filter(forged => loads(game, json.encode(found), json.encode(forged)))
+    == [forgeries[5]]
+  expect [-1, 4, 421].filter(seed => loads(game, `"seed":4`, "\"seed\":{seed}")) == [4]
+}
+
+test "a game that was saved before there were crops has grain, and compares only whole years" {
+  var game = from_save(save_from_before_crops()) else panic("an old save has to load")
+  expect game.polder.plots.all(plot => plot.crop == :grain and plot.plan == :grain)
+  for hour in [100, 192, 287, 288] {
+    play_until(edit game, hour)
+    expect (game.last_yield(1) is none) == (hour < 288) and from_save(json.encode(game)) == game
+  }
 }
 
 test "a save isn't loaded if it has a stall where there's no mill, or in an hour that's to come" {
@@ -264,8 +312,10 @@ test "a whole game of random orders never panics, and loads as it was saved" (
   set_time_limit(120s)
   var game = Game(district)
   while not game.is_over() {
-    given = random_order(game, seed)
-    if game.refusal(given) is none { game.give(given) }
+    for given in [random_order(game, seed), random_plan(game, seed)] {
+      if game.refusal(given) is none { game.give(given) }
+    }
+
     game.advance()
 
     // These are the hours when the crops are tallest, and when they've just been cut.

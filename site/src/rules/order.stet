@@ -1,8 +1,10 @@
 // The things that a player can have done, and what each costs.
 import ./border { Works }
 import ./compass { Point }
+import ./crop { Crop }
 import ./grid { PlotId }
 import ./mill { Mill, Setting }
+import ./plot { Plot }
 import ./polder { Polder }
 
 pub const mill_price = 60
@@ -16,6 +18,7 @@ pub type Order =
   | build_mill(from: PlotId, to: PlotId)
   | dig_or_dam(a: PlotId, b: PlotId)
   | make_basin(PlotId)
+  | plan(PlotId, Crop)
   | tend(border: Int, chore: Chore)
 
 pub type Chore = aim(Point) | set(Setting) | hire_miller | pull_down
@@ -27,6 +30,7 @@ pub table Refusal | message: Str {
   mill_in_the_way | "A mill already stands there."
   needs_basin     | "A mill has to pour into a basin. Make one next to the plot first."
   not_a_field     | "Only a field can become a basin."
+  nowhere_to_sow  | "Only a field can grow a crop."
   no_mill         | "There's no mill there."
   has_miller      | "That mill's miller already keeps it in the wind."
 }
@@ -38,7 +42,7 @@ pub fn Order.price(self) -> Int {
     :make_basin(_) => basin_price
     :tend(_, :hire_miller) => miller_price
     :tend(_, :pull_down) => -salvage
-    :tend(_, :aim(_) | :set(_)) => 0
+    :tend(_, :aim(_) | :set(_)) | :plan(_, _) => 0
   }
 }
 
@@ -51,6 +55,7 @@ pub fn Order.refusal(self, polder: Polder) -> Refusal? {
     }
     :dig_or_dam(a, b) => border_refusal(polder, a, b)
     :make_basin(id) => if polder.plots[id].kind == :field { none } else { :not_a_field }
+    :plan(id, _) => if polder.plots[id].kind == :field { none } else { :nowhere_to_sow }
     :tend(index, chore) => {
       mill = polder.mill_at(index) else return :no_mill
       if mill.has_miller and chore is :hire_miller | :aim(_) { :has_miller } else { none }
@@ -63,19 +68,27 @@ fn border_refusal(polder: Polder, a: PlotId, b: PlotId) -> Refusal? {
   if polder.borders[index].works is :mill(_) { :mill_in_the_way } else { none }
 }
 
+// What an order may do to a plot. A field that's made a basin loses its crop, and a plan changes
+// nothing but the plan.
+pub spec fn Order.leaves(self, id: Int, was: Plot, now: Plot) -> Bool {
+  match self {
+    :make_basin(chosen) if chosen == id => now.kind == :basin and now == now.land()
+    :plan(chosen, planned) if chosen == id =>
+      now.plan == planned and now.has_crop_of(was) and now.land() == was.land()
+    else => now == was
+  }
+}
+
 // A new mill is built facing the wind.
 pub fn Order.carry_out(self, edit polder: Polder, wind: Point) {
   proved require @refusal(polder) is none
 
   // No order changes any land, but to make a field a basin.
   claim polder.ledger == old polder.ledger
-  claim every id, was in old polder.plots { self == :make_basin(id) or polder.plots[id] == was }
+  claim every id, was in old polder.plots { @leaves(id, was, polder.plots[id]) }
   claim every id, was in old polder.plots {
     now = polder.plots[id]
-    now.began_as(was)
-      and now.water == was.water
-      and now.sunk == was.sunk
-      and now.growth <= was.growth
+    now.began_as(was) and now.water == was.water and now.sunk == was.sunk
   }
 
   // A mill stands until it's pulled down.
@@ -92,6 +105,7 @@ pub fn Order.carry_out(self, edit polder: Polder, wind: Point) {
     :build_mill(from, to) => polder.place(from, to, :mill(Mill { facing: wind, aim: wind }))
     :dig_or_dam(a, b) => polder.place(a, b, if polder.has_ditch(a, b) { :bank } else { :ditch })
     :make_basin(id) => polder.make_basin(id)
+    :plan(id, chosen) => polder.set_plan(id, chosen)
     :tend(index, chore) => {
       border = polder.borders[index]
       polder.place(border.from, border.to, tended(border.works, chore))

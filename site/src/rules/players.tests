@@ -2,6 +2,7 @@
 import random
 import ./calendar { Season, season_of }
 import ./compass { Point }
+import ./crop { Crop }
 import ./district { District }
 import ./game { Game }
 import ./grid { PlotId, gate_basin }
@@ -82,4 +83,19 @@ pub fn random_order(game: Game, seed: Int) -> Order {
     27..=29 => :tend(index, :aim(Point.all[dice.below(8)]))
     else => :tend(index, :aim(game.weather().wind.from))
   }
+}
+
+pub fn random_plan(game: Game, seed: Int) -> Order {
+  var dice = random.stream(seed + 1, game.hour)
+  :plan(dice.below(grid.plot_count), Crop.all[dice.below(3)])
+}
+
+pub fn plans(crop: Crop, fields: [PlotId]) -> List<Order> { fields.map(id => Order.plan(id, crop)) }
+
+// Molenwaard's good plan, with tulips on the high fields and hay on the four lowest.
+pub fn mixed_farm() -> Game {
+  var game = Game(:molenwaard)
+  tulips = plans(:tulips, [1, 3, 4, 5, 7, 8, 9, 10, 11])
+  for given in good_plan(:molenwaard) + tulips + plans(:hay, [14, 15, 19, 20]) { game.give(given) }
+  game
 }

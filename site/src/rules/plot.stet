@@ -1,6 +1,7 @@
 // One piece of land, and the water on it. Heights are whole centimeters above mean sea level, so
 // most are negative. A unit of water is one centimeter over one field.
 import json { Json }
+import ./crop { Crop, gain, growth_per_sack }
 
 // A plot's water stands on a bed this far under the ground, which is also how deep its ditches are.
 pub const soil_depth = 80
@@ -16,15 +17,12 @@ pub table Kind | label: Str      | bank: Int | area: Int {
   gate_basin   | "Gate basin"    | 60        | 4
 }
 
-// `growth` is what a crop gains in an hour. Dry land grows the most, which is the game's trap.
-pub table Wetness | label: Str | growth: Int {
-  parched         | "Parched"  | 5
-  moist           | "Moist"    | 3
-  soggy           | "Soggy"    | 1
-  flooded         | "Flooded"  | -4
+pub table Wetness | label: Str {
+  parched         | "Parched"
+  moist           | "Moist"
+  soggy           | "Soggy"
+  flooded         | "Flooded"
 }
-
-const growth_per_sack = 24
 
 pub type Plot {
   pub readonly kind: Kind,
@@ -32,11 +30,27 @@ pub type Plot {
   pub readonly first_peat: Int,
   pub readonly sunk: Int = 0,
   pub readonly water: Int,
-  pub readonly growth: Int = 0,
+
+  // What was last sown here, and what will be next.
+  pub readonly crop: Crop = :grain,
+  pub readonly plan: Crop = :grain,
+
+  // A field follows the year's growth of all three crops, so that they can be compared. Only the
+  // one that was sown is reaped.
+  pub readonly grain: Int = 0,
+  pub readonly hay: Int = 0,
+  pub readonly tulips: Int = 0,
+
+  // Whether the field has been flooded this year, which is the end of any tulips.
+  pub readonly has_flooded: Bool = false,
 }
   claim @water >= 0
   claim 0 <= @sunk <= @first_peat
-  claim if @kind == :field { @growth >= 0 } else { @growth == 0 }
+  claim @grain >= 0 and @hay >= 0 and @tulips >= 0
+  claim if @has_flooded { @tulips == 0 }
+
+  // Only fields have crops and plans.
+  claim if @kind != :field { @is_bare() and @crop == :grain and @plan == :grain }
 
   // Only shrinking changes the height of the ground.
   claim every method {
@@ -45,7 +59,9 @@ pub type Plot {
   claim every method except [shrink] { @sunk == old @sunk }
 
 pub Kind is Json
-pub Plot is Json
+
+// Grain was once the only crop.
+pub Plot is Json { grain as "growth" }
 
 pub fn Plot.new(kind: Kind, ground: Int, peat: Size, water: Size) -> Plot {
   Plot { kind, first_ground: ground, first_peat: peat, water }
@@ -57,7 +73,30 @@ pub fn Plot.bed(self) -> Int { @ground() - soil_depth }
 pub fn Plot.rim(self) -> Int { @ground() + @kind.bank }
 pub fn Plot.level(self) -> Int { @bed() + @water / @kind.area }
 pub fn Plot.is_basin(self) -> Bool { @kind is :basin | :gate_basin }
-pub fn Plot.sacks(self) -> Int { @growth / growth_per_sack }
+
+pub fn Plot.growth_of(self, chosen: Crop) -> Int {
+  match chosen {
+    :grain => @grain
+    :hay => @hay
+    :tulips => @tulips
+  }
+}
+
+pub fn Plot.sacks_of(self, chosen: Crop) -> Int { @growth_of(chosen) / growth_per_sack }
+pub fn Plot.sacks(self) -> Int { @sacks_of(@crop) }
+pub fn Plot.is_drowned(self) -> Bool { @crop == :tulips and @has_flooded }
+
+pub spec fn Plot.is_bare(self) -> Bool {
+  @grain == 0 and @hay == 0 and @tulips == 0 and not @has_flooded
+}
+
+// Whether so many hours could have brought this much growth.
+pub spec fn Plot.fits_in(self, hours: Int) -> Bool {
+  @grain <= hours * Crop.grain.best_gain()
+    and @hay <= hours * Crop.hay.best_gain()
+    and @tulips <= hours * Crop.tulips.best_gain()
+    and (hours > 0 or not @has_flooded)
+}
 
 // The units that it would take to fill the plot to its rim.
 pub fn Plot.room(self) -> Int { max(0, (soil_depth + @kind.bank) * @kind.area - @water) }
@@ -92,6 +131,25 @@ pub spec fn Plot.began_as(self, first: Plot) -> Bool {
     and (@kind == first.kind or (@kind == :basin and first.kind == :field))
 }
 
+// The plot as it would be if nothing had ever been planned or grown there.
+pub spec fn Plot.land(self) -> Plot {
+  Plot {
+    kind: @kind,
+    first_ground: @first_ground,
+    first_peat: @first_peat,
+    sunk: @sunk,
+    water: @water,
+  }
+}
+
+pub spec fn Plot.has_crop_of(self, other: Plot) -> Bool {
+  @crop == other.crop
+    and @grain == other.grain
+    and @hay == other.hay
+    and @tulips == other.tulips
+    and @has_flooded == other.has_flooded
+}
+
 // The centimeters that a step of shrinking takes from a plot, if it holds this much water.
 pub spec fn shrinkage(plot: Plot, water: Int) -> Int {
   if plot.kind is :field | :town and water < 25 and plot.sunk < plot.first_peat { 1 } else { 0 }
@@ -105,16 +163,39 @@ pub fn Plot.shrink(edit self) {
   if @is_shrinking() { @sunk += 1 }
 }
 
-pub fn Plot.grow(edit self) {
-  if @kind == :field { @growth = max(0, @growth + @wetness().growth) }
+pub fn Plot.set_plan(edit self, chosen: Crop) {
+  proved require @kind == :field
+
+  @plan = chosen
 }
 
-pub fn Plot.clear_crop(edit self) { @growth = 0 }
+// Grain's seed is free, so there's always something to sow.
+pub fn Plot.sow(edit self, purse: Int) {
+  @crop = if @plan.seed <= purse { @plan } else { :grain }
+}
+
+pub fn Plot.grow(edit self) {
+  if @kind != :field { return }
+  wetness = @wetness()
+  if wetness == :flooded { @has_flooded = true }
+  @grain = max(0, @grain + gain(:grain, wetness))
+  @hay = max(0, @hay + gain(:hay, wetness))
+  @tulips = if @has_flooded { 0 } else { max(0, @tulips + gain(:tulips, wetness)) }
+}
+
+pub fn Plot.clear_crop(edit self) {
+  @grain = 0
+  @hay = 0
+  @tulips = 0
+  @has_flooded = false
+}
 
 // The ground and its water stay as they are, and a ring dike goes up round them.
 pub fn Plot.make_basin(edit self) {
+  @clear_crop()
+  @crop = :grain
+  @plan = :grain
   @kind = :basin
-  @growth = 0
 }
 
 // The further a plot's water lies under the sea, the more the sea pushes up into it.

@@ -1,11 +1,12 @@
 // All the land behind the sea wall, with its ditches, its mills and its water.
 import json { Json }
 import ./border { Border, Works }
+import ./crop { Crop }
 import ./flow
 import ./grid { PlotId, gate_basin, plot_count }
 import ./laws { pool_of, pools_of }
 import ./mill { Mill, Work, lift }
-import ./plot { Plot, Wetness, shrinkage }
+import ./plot { Plot, shrinkage }
 import ./weather { Weather, Wind }
 
 // Every unit that has come or gone. `opening` is the water that was stored at the start.
@@ -37,8 +38,11 @@ pub type Polder {
   claim every method { nothing_rose(old @plots, @plots) }
 
   // A game's claims about its crops and its purse rely on these.
-  claim every method except [make_basin, grow_crops, reap] {
-    every id, was in old @plots { @plots[id].growth == was.growth }
+  claim every method except [make_basin, sow, grow_crops, reap] {
+    every id, was in old @plots { @plots[id].has_crop_of(was) }
+  }
+  claim every method except [make_basin, set_plan] {
+    every id, was in old @plots { @plots[id].plan == was.plan }
   }
   claim every method except [place] { @mill_count() == old @mill_count() }
 
@@ -255,8 +259,29 @@ pub fn Polder.shrink_dry_peat(edit self) {
   for edit plot in @plots { plot.shrink() }
 }
 
+pub fn Polder.set_plan(edit self, id: PlotId, chosen: Crop) {
+  proved require @plots[id].kind == :field
+
+  @plots[id].set_plan(chosen)
+}
+
+pub fn Polder.cost_of_plans(self) -> Int { @plots.sum(plot => plot.plan.seed) }
+
+// Serves the fields in order, and returns what their seed cost.
+pub fn Polder.sow(edit self, purse: Int) -> Int {
+  proved require purse >= 0
+  claim 0 <= result <= purse
+
+  var spent = 0
+  for edit plot in @plots {
+    plot.sow(purse - spent)
+    spent += plot.crop.seed
+  }
+
+  spent
+}
+
 pub fn Polder.grow_crops(edit self) {
-  claim every id, was in old @plots { @plots[id].growth <= was.growth + Wetness.parched.growth }
   claim @ledger == old @ledger
 
   for edit plot in @plots { plot.grow() }
@@ -265,7 +290,7 @@ pub fn Polder.grow_crops(edit self) {
 // Returns the sacks that came from each plot.
 pub fn Polder.reap(edit self) -> List<Int> {
   claim result.size == plot_count
-  claim every id, was in old @plots { result[id] == was.sacks() and @plots[id].growth == 0 }
+  claim every id, was in old @plots { result[id] == was.sacks() and @plots[id].is_bare() }
   claim @ledger == old @ledger
 
   sacks = @plots.map(plot => plot.sacks())
