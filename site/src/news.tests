@@ -8,13 +8,13 @@ test "a harvest is announced, paid for and counted toward the goal" {
   for _ in 0..96 { game.advance() }
   (sacks, fall) = (game.harvests[0].sacks.sum(), score.of(game).fall)
   tab = open_tab("/")
-  expect tab.texts(css(".goals li")) == ["0 of 1,300 sacks", "Sunk 0 cm, limit 15", "Town dry"]
+  expect tab.texts(css(".goals li")) == ["0 of 1,850 sacks", "Sunk 0 cm, limit 15", "Town dry"]
   tab.click("Play")
   wait(77s)
   expect tab.is_visible("Harvest 1: {sacks} sacks, which earned ƒ{sacks}.")
   expect tab.texts(css("#purse")) == ["{210 + sacks} guilders"]
   expect tab.texts(css(".goals li"))
-    == ["{sacks} of 1,300 sacks", "Sunk {fall} cm, limit 15", "Town dry"]
+    == ["{sacks} of 1,850 sacks", "Sunk {fall} cm, limit 15", "Town dry"]
 }
 
 test "a ditch that sinking has turned round is announced and marked" {

@@ -51,7 +51,7 @@ pub fn keep(game: Game) {
 
 fn record_of(game: Game) -> Record {
   result = score.of(game)
-  Record { district: game.district, stars: result.stars(game.district), sacks: result.sacks }
+  Record { district: game.district, stars: result.stars(game), sacks: result.sacks }
 }
 
 // Stars count first, and sacks settle a tie.

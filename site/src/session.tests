@@ -1,5 +1,6 @@
 import json
 import test_tabs { css, open_blank_tab, open_tab, wait }
+import ./rules/players { save_from_before_crops }
 
 with test_tabs
 
@@ -58,6 +59,22 @@ test "a saved game with more water than the page can draw isn't loaded" {
   tab.store(:local, "game", rained.replace(`"water":200`, `"water":9223372036854775200`))
   tab.reload()
   expect tab.texts(css("#purse")) == ["210 guilders"]
+}
+
+test "a game from before there were crops loads without a word, and keeps its goal" {
+  tab = open_blank_tab()
+  tab.store(:local, "game", save_from_before_crops())
+  tab.visit("/")
+  for _ in 0..2 {
+    expect tab.texts(css(".goals li"))[0] == "194 of 1,300 sacks" and tab.count(css(".toast")) == 0
+    tab.click("Play")
+    wait(1s)
+    tab.reload()
+  }
+
+  for target in ["New game", "Start Molenwaard"] { tab.click(target) }
+  tab.reload()
+  expect tab.texts(css(".goals li"))[0] == "0 of 1,850 sacks"
 }
 
 const refusal = "The saved game couldn't be read, so a new one has begun."

@@ -20,23 +20,22 @@ pub view TopBar(children: view()) {
 
 view Goals() {
   live so_far = score.of(session.game)
-  live district = session.game.district
 
   <ul class="goals" aria-label="Goals">
-    <li class.met={@so_far.meets(:harvest, @district)}>
+    <li class.met={@so_far.meets(:harvest, session.game)}>
       <Icon name={icons.wheat}/>
-      "{@so_far.sacks.with_commas()} of {@district.sacks_goal.with_commas()} sacks"
+      "{@so_far.sacks.with_commas()} of {session.game.sacks_goal().with_commas()} sacks"
     </li>
     <li
-      class.missed={not @so_far.meets(:land, @district)}
+      class.missed={not @so_far.meets(:land, session.game)}
       tabindex="0"
       data-tip="How far the land has fallen, on average"
     >
-      <Icon name={icons.arrow_down_to_line}/>"Sunk {@so_far.fall} cm, limit {@district.fall_goal}"
+      <Icon name={icons.arrow_down_to_line}/>"Sunk {@so_far.fall} cm, limit {session.game.district.fall_goal}"
     </li>
-    <li class.missed={not @so_far.meets(:town, @district)}>
+    <li class.missed={not @so_far.meets(:town, session.game)}>
       <Icon name={icons.house}/>
-      if @so_far.meets(:town, @district) { "Town dry" } else { "Town has flooded" }
+      if @so_far.meets(:town, session.game) { "Town dry" } else { "Town has flooded" }
     </li>
   </ul>
 }

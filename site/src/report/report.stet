@@ -3,7 +3,7 @@ import icons { Icon }
 import ../controls
 import ../map/map { PolderMap }
 import ../panels/water_book { WaterBook }
-import ../rules/district { District }
+import ../rules/game { Game }
 import ../rules/grid
 import ../rules/score { Goal, Score }
 import ../section/row_tabs { RowTabs }
@@ -18,7 +18,7 @@ const tall = Scale { top: 290, pixels_per_meter: 60 }
 
 pub view Report(children: view()) {
   live result = score.of(session.game)
-  live district = session.game.district
+  live stars = @result.stars(session.game)
 
   <main class="report">
     <section class="panel cut">
@@ -39,19 +39,17 @@ pub view Report(children: view()) {
     <section class="panel years"><YearTable/></section>
     <aside>
       <section class="panel verdict" tabindex="-1" autofocus>
-        <p class="muted">"{@district.label}, after eight storms"</p>
-        <h2>{verdict(@result, @district)}</h2>
-        <p class="stars" role="img" aria-label="{@result.stars(@district)} of 3 stars">
-          {words.stars(@result.stars(@district))}
-        </p>
+        <p class="muted">"{session.game.district.label}, after eight storms"</p>
+        <h2>{verdict(@result, session.game)}</h2>
+        <p class="stars" role="img" aria-label="{@stars} of 3 stars">{words.stars(@stars)}</p>
         for goal in Goal.all {
-          is_met = @result.meets(goal, @district)
+          is_met = @result.meets(goal, session.game)
           <p class="outcome" class.met={is_met} class.missed={not is_met}>
             if is_met { <Icon name={icons.check}/> } else { <Icon name={icons.x}/> }
-            {outcome(goal, @result, @district)}
+            {outcome(goal, @result, session.game)}
           </p>
         }
-        if @result.stars(@district) == 0 {
+        if @stars == 0 {
           <p class="muted">"Stars are given once the town is fed."</p>
         }
         <Scars/>
@@ -74,8 +72,8 @@ view Scars() {
   }
 }
 
-fn verdict(result: Score, district: District) -> Text {
-  match (result.meets(:harvest, district), result.meets(:land, district)) {
+fn verdict(result: Score, game: Game) -> Text {
+  match (result.meets(:harvest, game), result.meets(:land, game)) {
     (true, true) => "Full barns, and land left for your grandchildren"
     (true, false) => "Full barns, paid for with the land itself"
     (false, true) => "The land stands, but the barns are short"
@@ -83,11 +81,12 @@ fn verdict(result: Score, district: District) -> Text {
   }
 }
 
-fn outcome(goal: Goal, result: Score, district: District) -> Text {
+fn outcome(goal: Goal, result: Score, game: Game) -> Text {
   match goal {
     :harvest =>
-      "{result.sacks.with_commas()} of the {district.sacks_goal.with_commas()} sacks needed."
-    :land => "The land fell {result.fall} cm on average, against a limit of {district.fall_goal}."
+      "{result.sacks.with_commas()} of the {game.sacks_goal().with_commas()} sacks needed."
+    :land =>
+      "The land fell {result.fall} cm on average, against a limit of {game.district.fall_goal}."
     :town if result.flooded_hours == 0 => "The town never flooded."
     :town => "The town was flooded for {result.flooded_hours.with_noun("hour", "hours")}."
   }

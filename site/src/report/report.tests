@@ -2,7 +2,7 @@ import json
 import test_tabs { css, open_blank_tab, role, wait }
 import ../rules/calendar { Season }
 import ../rules/game { Game }
-import ../rules/players { good_plan, play }
+import ../rules/players { good_plan, play, with_old_goal }
 
 with test_tabs
 
@@ -22,7 +22,7 @@ test "the report comes with the last harvest, and the clock stops" {
   wait(10s)
   expect tab.is_visible("The land stands, but the barns are short") and tab.is_visible("☆☆☆")
   expect tab.texts(css(".outcome")) == [
-    "3 of the 1,450 sacks needed.",
+    "3 of the 1,800 sacks needed.",
     "The land fell 0 cm on average, against a limit of 10.",
     "The town was flooded for 712 hours.",
   ]
@@ -32,7 +32,7 @@ test "the report comes with the last harvest, and the clock stops" {
 
 test "the section draws each field's harvests and its fall, and the table adds them up" {
   set_time_limit(120s)
-  game = play(:molenwaard, good_plan(:molenwaard), Season.all)
+  game = with_old_goal(play(:molenwaard, good_plan(:molenwaard), Season.all))
   tab = open_game(game)
   expect tab.is_visible("Full barns, paid for with the land itself") and tab.is_visible("★★☆")
   reversed = game.polder.reversed_ditches().size

@@ -7,12 +7,19 @@ import ./polder { Polder }
 
 // The goals are the sacks to bring in, and the centimeters that the land may fall on average.
 pub table District | label: Str   | seed: Int | guilders: Size | sacks_goal: Int | fall_goal: Int {
-  molenwaard       | "Molenwaard" | 1612      | 210            | 1300            | 15
-  diepmeer         | "Diepmeer"   | 1635      | 360            | 1400            | 12
-  veenhoek         | "Veenhoek"   | 1675      | 350            | 1450            | 10
+  molenwaard       | "Molenwaard" | 1612      | 210            | 1850            | 15
+  diepmeer         | "Diepmeer"   | 1635      | 360            | 1700            | 12
+  veenhoek         | "Veenhoek"   | 1675      | 350            | 1800            | 10
 }
 
 pub District is Json
+
+// The sacks that were needed while grain was the only crop.
+pub table old_sacks_goal(district: District) -> Int {
+  :molenwaard => 1300
+  :diepmeer   => 1400
+  :veenhoek   => 1450
+}
 
 pub table blurb(district: District) -> Str {
   :molenwaard => "Three mills are already standing. The southern fields need a chain like the one in row B."

@@ -2,7 +2,7 @@
 import json { Json }
 import ./calendar { Hour, hours_per_year, last_hour }
 import ./crop { Crop, growth_per_sack }
-import ./district { District }
+import ./district { District, old_sacks_goal }
 import ./grid { gate_basin, plot_count }
 import ./laws
 import ./order { Order }
@@ -114,6 +114,9 @@ pub type Game {
   // What this year's seed cost. It's none until the sowing, and all through a year that began
   // before there was a choice of crops.
   seed_paid: Int? = none,
+
+  // A save that doesn't say is from before there was a choice of crops.
+  has_old_goal: Bool = true,
 }
   claim @guilders >= 0
   claim @harvests.size == @hour / hours_per_year
@@ -148,6 +151,9 @@ pub type Game {
   claim only_deepens(@harvests, @polder.plots)
   claim every method { nothing_rose(old @polder.plots, @polder.plots) }
 
+  // A game keeps its goal to its end.
+  claim every method { @sacks_goal() == old @sacks_goal() }
+
   // Only the passing of an hour moves water or ground. No order does.
   claim every method except [advance] {
     @polder.ledger == old @polder.ledger and every id, was in old @polder.plots {
@@ -168,7 +174,7 @@ pub Harvest is Json
 pub Game is Json
 
 pub fn Game.new(district: District) -> Game {
-  Game { district, polder: district.polder(), guilders: district.guilders }
+  Game { district, polder: district.polder(), guilders: district.guilders, has_old_goal: false }
 }
 
 // The worst hour of a storm brings less than a fifth of this.
@@ -182,6 +188,10 @@ pub fn from_save(text: Str) -> Game? {
 }
 
 pub fn Game.is_over(self) -> Bool { @hour == last_hour }
+
+pub fn Game.sacks_goal(self) -> Int {
+  if @has_old_goal { old_sacks_goal(@district) } else { @district.sacks_goal }
+}
 
 // Nothing grows from the start of a year until its first hour is played.
 pub fn Game.is_between_years(self) -> Bool { @hour % hours_per_year == 0 }

@@ -1,17 +1,24 @@
 // Simple players, which tests use to play whole games.
+import json
 import random
 import ./calendar { Season, season_of }
 import ./compass { Point }
 import ./crop { Crop }
 import ./district { District }
-import ./game { Game }
+import ./game { Game, from_save }
 import ./grid { PlotId, gate_basin }
 import ./mill { Setting }
 import ./order { Order }
 
 // Builds what's in the plan as the money comes in, and keeps every mill in the wind. The mills run
-// at full in the given seasons, and gently in the others.
-pub fn play(district: District, plan: [Order], full_in: [Season]) -> Game {
+// at full in the given seasons, and gently in the others. With `chooses_crops`, once all is built,
+// each field gets the crop that would have done best there last year.
+pub fn play(
+  district: District,
+  plan: [Order],
+  full_in: [Season],
+  chooses_crops: Bool = false,
+) -> Game {
   var game = Game(district), built = 0
   while not game.is_over() {
     while built < plan.size and plan[built].price() <= game.guilders {
@@ -19,10 +26,19 @@ pub fn play(district: District, plan: [Order], full_in: [Season]) -> Game {
       built += 1
     }
 
+    if chooses_crops and built == plan.size { plan_best_crops(edit game) }
     play_until(edit game, game.hour + 12, full_in)
   }
 
   game
+}
+
+fn plan_best_crops(edit game: Game) {
+  for id, plot in copy game.polder.plots {
+    found = game.last_yield(id) else continue
+    best = Crop.all.max_by(crop => found.sacks_of(crop)) else continue
+    if plot.kind == :field { game.give(:plan(id, best)) }
+  }
 }
 
 // The wind shifts only every twelfth hour, so the mills are tended then.
@@ -91,6 +107,12 @@ pub fn random_plan(game: Game, seed: Int) -> Order {
 }
 
 pub fn plans(crop: Crop, fields: [PlotId]) -> List<Order> { fields.map(id => Order.plan(id, crop)) }
+
+// A new game as it was saved before there were crops, which has the goal of those days.
+pub fn with_old_goal(game: Game) -> Game {
+  text = json.encode(game).replace(`,"has_old_goal":false`, "")
+  from_save(text) else panic("an old save has to load")
+}
 
 // Molenwaard's good plan, with tulips on the high fields and hay on the four lowest.
 pub fn mixed_farm() -> Game {

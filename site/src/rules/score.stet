@@ -1,5 +1,4 @@
 // How a game measures up to its three goals.
-import ./district { District }
 import ./game { Game }
 import ./grid { columns, rows }
 
@@ -19,15 +18,15 @@ pub fn of(game: Game) -> Score {
 // The gate basin isn't land, so it doesn't count.
 pub fn average_fall(sunk: [Int]) -> Int { sunk.sum().ceil_div(rows * columns) }
 
-pub fn Score.meets(self, goal: Goal, district: District) -> Bool {
+pub fn Score.meets(self, goal: Goal, game: Game) -> Bool {
   match goal {
-    :harvest => @sacks >= district.sacks_goal
-    :land => @fall <= district.fall_goal
+    :harvest => @sacks >= game.sacks_goal()
+    :land => @fall <= game.district.fall_goal
     :town => @flooded_hours == 0
   }
 }
 
 // Drowned land doesn't sink, so the other goals count only once the harvest's is met.
-pub fn Score.stars(self, district: District) -> Int {
-  if @meets(:harvest, district) { Goal.all.count(goal => @meets(goal, district)) } else { 0 }
+pub fn Score.stars(self, game: Game) -> Int {
+  if @meets(:harvest, game) { Goal.all.count(goal => @meets(goal, game)) } else { 0 }
 }

@@ -1,13 +1,20 @@
 import ./calendar { Season }
-import ./players { good_plan, play }
+import ./district { District }
+import ./players { good_plan, play, with_old_goal }
 
 test "a goal is met by reaching it exactly" {
-  exact = Score { sacks: 1300, fall: 15, flooded_hours: 0 }
-  expect exact.stars(:molenwaard) == 3
-  expect Score { ..exact, fall: 16 }.stars(:molenwaard) == 2
-  expect Score { ..exact, flooded_hours: 1 }.stars(:molenwaard) == 2
-  expect Score { ..exact, sacks: 1299 }.stars(:molenwaard) == 0
+  (game, sacks) = each((Game(:molenwaard), 1850), (with_old_goal(Game(:molenwaard)), 1300))
+  exact = Score { sacks, fall: 15, flooded_hours: 0 }
+  expect exact.stars(game) == 3
+  expect Score { ..exact, fall: 16 }.stars(game) == 2
+  expect Score { ..exact, flooded_hours: 1 }.stars(game) == 2
+  expect Score { ..exact, sacks: sacks - 1 }.stars(game) == 0
 }
+
+expect District.all.map(district => Game(district).sacks_goal()) == [1850, 1700, 1800]
+
+expect District.all.map(district => with_old_goal(Game(district)).sacks_goal())
+  == [1300, 1400, 1450]
 
 expect [average_fall([0]), average_fall([1]), average_fall([15, 25]), average_fall([41])]
   == [0, 1, 2, 3]
@@ -23,11 +30,21 @@ test "a flood counts against the town at once, and isn't counted again at the ha
   expect flooded_hours == 44
 }
 
-test "every district can be won, but not by always pumping, or by always holding back" {
+test "every district can be won by choosing crops, but not with grain alone or one setting" {
+  set_time_limit(120s)
+  district = each(District.all)
+  (plan, game) = (good_plan(district), Game(district))
+  expect of(play(district, plan, [:storm, :autumn], chooses_crops: true)).stars(game) == 3
+  expect not of(play(district, plan, [:storm, :autumn])).meets(:harvest, game)
+  expect not of(play(district, plan, Season.all, chooses_crops: true)).meets(:land, game)
+  expect not of(play(district, plan, [], chooses_crops: true)).meets(:harvest, game)
+}
+
+test "every old goal can be met with grain, but not by always pumping, or by always holding back" {
   set_time_limit(120s)
   district = each(District.molenwaard, District.diepmeer, District.veenhoek)
-  plan = good_plan(district)
-  expect of(play(district, plan, [:storm, :autumn])).stars(district) == 3
-  expect not of(play(district, plan, Season.all)).meets(:land, district)
-  expect not of(play(district, plan, [])).meets(:harvest, district)
+  (plan, game) = (good_plan(district), with_old_goal(Game(district)))
+  expect of(play(district, plan, [:storm, :autumn])).stars(game) == 3
+  expect not of(play(district, plan, Season.all)).meets(:land, game)
+  expect not of(play(district, plan, [])).meets(:harvest, game)
 }
