@@ -1,5 +1,6 @@
 // What the player has picked out on the map, and what their clicks there do.
 import widgets/toasts
+import ./rules/crop { Crop }
 import ./rules/district { District }
 import ./rules/grid { PlotId, Row, plot_count }
 import ./rules/order { Chore, Order, Refusal, basin_price, ditch_price, mill_price }
@@ -129,3 +130,5 @@ pub fn turn_next_mill() {
 }
 
 pub fn tend(border: Int, chore: Chore) { _ = give(:tend(border, chore)) }
+
+pub fn plan(id: PlotId, crop: Crop) { _ = give(:plan(id, crop)) }

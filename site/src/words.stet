@@ -1,5 +1,6 @@
 // How the page names things.
 import ./rules/border { Border }
+import ./rules/crop { Crop }
 import ./rules/grid { PlotId }
 import ./rules/mill { Work, max_lift }
 import ./rules/plot { Plot }
@@ -15,6 +16,10 @@ pub fn plot_name(id: PlotId, plot: Plot) -> Text {
 
 pub fn mill_name(border: Border) -> Text {
   "Mill from {grid.name(border.from)} to {grid.name(border.to)}"
+}
+
+pub fn seed_label(crop: Crop) -> Text {
+  if crop.seed == 0 { crop.label } else { "{crop.label} ƒ{crop.seed}" }
 }
 
 pub fn work(done: Work) -> Text {

@@ -48,6 +48,17 @@
   }
 }
 
+.plan {
+  display: flex;
+  align-items: center;
+  gap: 10px;
+
+  > span { color: var(--faint-ink) }
+  .segmented button { flex: auto; padding-inline: 4px }
+}
+
+#last-year { line-height: 1.3 }
+
 .chores {
   display: flex;
   align-items: center;

@@ -1,10 +1,12 @@
 // The details of whatever is picked out on the map.
 import ../controls
+import ../rules/crop { gain }
 import ../rules/district { blurb }
 import ../rules/grid { PlotId }
 import ../rules/plot { Plot }
 import ../session
 import ../words
+import ./crop_panel { CropPanel }
 import ./mill_panel { MillPanel }
 
 pub view Inspector() {
@@ -39,7 +41,9 @@ view PlotPanel(id: PlotId, plot: Plot) {
   if plot.is_basin() {
     <p>"It has room for {plot.room().with_noun("more unit", "more units")}."</p>
   } else {
-    <p><strong>"{plot.wetness().label}. "</strong>{prospects(plot)}</p>
+    <p id="prospects">
+      <strong>"{plot.wetness().label}. "</strong>{prospects(plot, session.game.is_between_years())}
+    </p>
     <div class="gauge wetness"><span style.left="{min(100, plot.water)}%"></span></div>
   }
   <dl class="figures">
@@ -58,20 +62,36 @@ view PlotPanel(id: PlotId, plot: Plot) {
       </div>
     }
     if plot.kind == :field {
-      <div><dt>"Crop so far"</dt><dd>{plot.sacks().with_noun("sack", "sacks")}</dd></div>
+      <div>
+        <dt>"Crop"</dt><dd id="crop">{crop_so_far(plot, session.game.is_between_years())}</dd>
+      </div>
     }
   </dl>
+  if plot.kind == :field { <CropPanel id={id} plot={plot}/> }
 }
 
-fn prospects(plot: Plot) -> Text {
+fn crop_so_far(plot: Plot, is_bare: Bool) -> Text {
+  if is_bare { return "Not sown yet" }
+  if plot.is_drowned() { return "{plot.crop.label}, drowned" }
+  "{plot.crop.label}, {plot.sacks().with_noun("sack", "sacks")} so far"
+}
+
+table pace(hourly_gain: Int) -> Str {
+  5..=8  => "racing ahead"
+  3 or 4 => "growing well"
+  2      => "growing slowly"
+  1      => "barely growing"
+  else   => "rotting"
+}
+
+fn prospects(plot: Plot, is_bare: Bool) -> Text {
   effect = match (plot.kind, plot.wetness()) {
     (:town, :flooded) => "Repairs will come out of the harvest."
     (:town, _) => "The streets are above water."
-    (_, :parched) => "The crop is racing ahead."
-    (_, :moist) => "The crop is growing well."
-    (_, :soggy) => "The crop is barely growing."
-    (_, :flooded) => "The crop is rotting."
+    (_, _) if is_bare => "Nothing grows until the sowing."
+    (_, _) if plot.is_drowned() => "The tulips have drowned."
+    (_, wetness) => "The crop is {pace(gain(plot.crop, wetness))}."
   }
 
-  if plot.is_shrinking() { "{effect} But the peat is shrinking." } else { effect }
+  if plot.is_shrinking() { "{effect} Meanwhile the peat is shrinking." } else { effect }
 }

@@ -9,7 +9,7 @@ test "a field, a clay field and the basins each show their own figures" {
   figures = css(".inspector dd")
   tab.click("Field D5")
   expect tab.texts(figures)
-    == ["45 units", "−219 cm", "−184 cm", "0 cm", "176 cm of peat", "0 sacks"]
+    == ["45 units", "−219 cm", "−184 cm", "0 cm", "176 cm of peat", "Not sown yet"]
   tab.click("Field C1")
   expect tab.is_visible("Clay, which can't sink")
   tab.press_in("Gate basin", "enter")

@@ -1,0 +1,124 @@
+import json
+import test_tabs { BrowserTab, css, open_blank_tab, open_tab, wait }
+import ../rules/game { Game, from_save }
+import ../rules/order { Order }
+import ../rules/players { plans, play_until, save_from_before_crops }
+import ../rules/plot { Wetness }
+
+with test_tabs
+
+const state = css("#prospects, #crop, .plan [aria-pressed=true]")
+const last_year = css("#last-year")
+
+fn open_field(game: Game, name: Str) -> BrowserTab {
+  tab = open_blank_tab()
+  tab.store(:local, "game", json.encode(game))
+  tab.visit("/")
+  tab.click("Field {name}")
+  tab
+}
+
+fn with_millers(orders: [Order]) -> Game {
+  var game = Game(:molenwaard)
+  for border in [0, 1, 8] { game.give(:tend(border, :hire_miller)) }
+  for given in orders { game.give(given) }
+  game
+}
+
+fn wait_until(edit game: Game, hour: Int) {
+  while game.hour < hour { game.advance() }
+}
+
+test "a plan is free, is sown in the year's first hour, and doesn't swap the crop after that" {
+  tab = open_tab("/")
+  for target in ["Field D5", "Plan Hay ƒ2", "Field A1", "Plan Tulips ƒ20"] { tab.click(target) }
+  expect tab.texts(state)
+    == ["Moist. Nothing grows until the sowing.", "Not sown yet", "Tulips ƒ20"]
+  expect tab.texts(css("#purse")) == ["210 guilders"]
+  for target in ["Town A2", "Holding basin B1", "Gate basin"] {
+    tab.click(target)
+    expect tab.count(css(".plan, #crop")) == 0
+  }
+
+  tab.click("Play")
+  wait(900ms)
+  for target in ["Pause", "Field A1", "Plan Grain"] { tab.click(target) }
+  expect tab.texts(state) == ["Moist. The crop is racing ahead.", "Tulips, 0 sacks so far", "Grain"]
+  expect tab.texts(css("#purse")) == ["188 guilders"] and tab.count(last_year) == 0
+}
+
+test "a field compares last year's three crops, before and after a reload" {
+  set_time_limit(120s)
+  var game = with_millers(plans(:tulips, [1, 3, 4, 5, 7]) + plans(:hay, [20]))
+  wait_until(edit game, 96)
+  tab = open_field(game, "A1")
+  for _ in 0..2 {
+    for (name, said) in [
+      ("A1", "tulips gave 30 sacks. Grain would have given 18, hay 4 and tulips 30."),
+      ("B2", "grain gave 19 sacks. Grain would have given 19, hay 4 and tulips 31."),
+      ("D5", "hay gave 10 sacks. Grain would have given 0, hay 10 and tulips 0."),
+    ] {
+      tab.click("Field {name}")
+      expect tab.texts(last_year) == ["Last year's {said}"]
+    }
+
+    for target in ["Field B2", "Plan Tulips ƒ20"] { tab.click(target) }
+    tab.reload()
+  }
+}
+
+test "drowned tulips stay drowned, though the field dries, the plan changes or the page reloads" {
+  set_time_limit(120s)
+  var game = with_millers(plans(:tulips, [4]))
+  for border in [0, 1, 8] { game.give(:tend(border, :set(:braked))) }
+  wait_until(edit game, 60)
+  for border in [0, 1, 8] { game.give(:tend(border, :set(:full))) }
+  tab = open_field(game, "A4")
+  for (hour, said) in [
+    (61, "Soggy. The crop is rotting."),
+    (62, "Flooded. The tulips have drowned."),
+    (82, "Soggy. The tulips have drowned."),
+    (83, "Moist. The tulips have drowned."),
+  ] {
+    wait_until(edit game, hour)
+    tab.store(:local, "game", json.encode(game))
+    expect tab.texts(css("#prospects")) == [said]
+  }
+
+  tab.click("Plan Hay ƒ2")
+  tab.reload()
+  tab.click("Field A4")
+  expect tab.texts(state) == ["Moist. The tulips have drowned.", "Tulips, drowned", "Hay ƒ2"]
+  tab.click("Play")
+  wait(800ms * 13 + 100ms)
+  expect tab.texts(last_year)
+    == ["Last year's tulips gave 0 sacks. Grain would have given 7, hay 10 and tulips 0."]
+}
+
+test "hay is said to do well in the wet, where grain isn't" {
+  set_time_limit(120s)
+  (plan, words) = each(
+    (Crop.grain, ["growing well", "barely growing", "rotting"]),
+    (Crop.hay, ["growing slowly", "growing well", "barely growing"]),
+  )
+  var game = with_millers(plans(plan, [20]))
+  game.advance()
+  tab = open_field(game, "D5")
+  for index, wetness in [Wetness.moist, :soggy, :flooded] {
+    while game.polder.plots[20].wetness() != wetness { game.advance() }
+    tab.store(:local, "game", json.encode(game))
+    expect tab.texts(css("#prospects")) == ["{wetness.label}. The crop is {words[index]}."]
+  }
+}
+
+test "a game from before there were crops has grain, and a comparison once it has played a whole year" {
+  set_time_limit(120s)
+  var game = from_save(save_from_before_crops()) else panic("an old save has to load")
+  tab = open_field(game, "A1")
+  expect tab.texts(state)[1..] == ["Grain, 0 sacks so far", "Grain"]
+  for (hour, comparisons) in [(192, 0), (288, 1)] {
+    play_until(edit game, hour)
+    tab.store(:local, "game", json.encode(game))
+    expect tab.count(last_year) == comparisons
+  }
+}
