@@ -4,6 +4,11 @@ import ./rules/game { Game }
 import ./rules/grid
 
 pub fn announce(earlier: Game, now: Game) {
+  short = now.polder.plots.count(plot => plot.crop != plot.plan)
+  if earlier.is_between_years() and short > 0 {
+    toasts.show("{short.with_noun("field", "fields")} went short of seed, and got grain instead.")
+  }
+
   if now.harvests.size > earlier.harvests.size and not now.is_over() {
     harvest = now.harvests[earlier.harvests.size]
     sacks = harvest.sacks.sum().with_noun("sack", "sacks")

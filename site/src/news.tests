@@ -1,4 +1,6 @@
+import json
 import test_tabs { becomes_true, css, open_tab, wait }
+import ./rules/players { mixed_farm, plans }
 import ./rules/score
 
 with test_tabs
@@ -47,4 +49,36 @@ test "a harvest that went on repairs is announced with what was left" {
   wait(77s)
   expect tab.is_visible("Harvest 1: 3 sacks, which earned ƒ0 after repairs to the town.")
   expect tab.texts(css("#purse")) == ["350 guilders"]
+}
+
+test "a field that goes short of seed is announced, and gets its seed after the harvest's pause" {
+  set_time_limit(120s)
+  var game = Game(:molenwaard)
+  for border in [0, 1, 8] { game.give(:tend(border, :hire_miller)) }
+  for given in plans(:tulips, [1, 3, 4, 5, 7]) + plans(:hay, [20]) { game.give(given) }
+  tab = open_tab("/")
+  tab.store(:local, "game", json.encode(game))
+  for target in ["Field B2", "Play"] { tab.click(target) }
+  wait(1700ms)
+  figures = css("#purse, #crop, .plan [aria-pressed=true]")
+  expect tab.texts(figures) == ["8 guilders", "Grain, 0 sacks so far", "Tulips ƒ20"]
+  expect tab.count(css(".toast")) == 1
+  expect tab.is_visible("1 field went short of seed, and got grain instead.")
+  wait(76s)
+  expect tab.is_visible("Harvest 1: 189 sacks, which earned ƒ189.")
+  wait(1m)
+  expect tab.texts(figures) == ["197 guilders", "Not sown yet", "Tulips ƒ20"]
+  tab.click("Play")
+  wait(900ms)
+  expect tab.texts(figures) == ["95 guilders", "Tulips, 0 sacks so far", "Tulips ƒ20"]
+  expect tab.count(css(".toast")) == 0
+}
+
+test "the fields that go short are counted, without those that were served after them" {
+  tab = open_tab("/")
+  tab.store(:local, "game", json.encode(mixed_farm()))
+  tab.click("Play")
+  wait(900ms)
+  expect tab.is_visible("11 fields went short of seed, and got grain instead.")
+  expect tab.texts(css("#purse")) == ["1 guilder"]
 }

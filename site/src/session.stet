@@ -28,6 +28,7 @@ pub var game: Game = @saved.value
 pub var is_playing = false
 pub var speed = Speed.slow
 pub var waits_for_turning = false
+pub var waits_after_harvest = true
 
 pub live polder = @game.polder
 pub live weather = @game.weather()
@@ -54,6 +55,8 @@ pub fn play_or_pause() { @is_playing = not @is_playing }
 pub fn set_speed(chosen: Speed) { @speed = chosen }
 
 pub fn set_waits_for_turning(waits: Bool) { @waits_for_turning = waits }
+
+pub fn set_waits_after_harvest(waits: Bool) { @waits_after_harvest = waits }
 
 pub fn give(order: Order) {
   @game.give(order)
@@ -92,6 +95,7 @@ fn pass_hour() {
   news.announce(earlier, @game)
   has_shifted = @weather.wind.from != earlier.weather().wind.from
   if @waits_for_turning and has_shifted and @game.mills_to_turn() > 0 { pause() }
+  if @waits_after_harvest and @game.is_between_years() { pause() }
 }
 
 // This also runs as the page opens, in case the game was saved and its record wasn't.

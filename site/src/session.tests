@@ -189,3 +189,17 @@ test "the clock can wait at each shift of the wind, and then be started again" {
   wait(12s)
   expect tab.is_visible("Pause") and tab.texts(css("#wind")) == ["Fresh breeze from the east"]
 }
+
+test "the clock waits after a harvest, unless it's told not to" {
+  waits = each(true, false)
+  var late = Game(:molenwaard)
+  for _ in 0..94 { late.advance() }
+  tab = open_tab("/")
+  tab.store(:local, "game", json.encode(late))
+  expect tab.is_checked("Pause after each harvest")
+  if not waits { tab.click("Pause after each harvest") }
+  tab.click("Play")
+  wait(4100ms)
+  expect from_save(tab.stored(:local, "game") else "")?.hour == (if waits { 96 } else { 99 })
+  expect tab.is_visible("Play") == waits
+}

@@ -63,6 +63,14 @@ pub view Forecast() {
       />
       "Pause when mills need turning"
     </label>
+    <label>
+      <input
+        type="checkbox"
+        checked={session.waits_after_harvest}
+        on.change={session.set_waits_after_harvest(checked)}
+      />
+      "Pause after each harvest"
+    </label>
   </section>
 }
 
