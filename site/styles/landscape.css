@@ -71,12 +71,21 @@
 .cracks { fill: none; stroke: #5a3414; stroke-width: 1.6 }
 .puddles { fill: var(--water); opacity: 0.85 }
 
-.crop { stroke-linecap: round; stroke-dasharray: 0.1 5.4 }
-.wheat { stroke: #ecc65f }
-.tulips { stroke: #e8564f }
-.cabbage { stroke: #a6d778 }
-.rapeseed { stroke: #f8e744 }
-.flax { stroke: #c3a8ec }
+.grain { --crop: #f7d25c; --stem: #e0b440 }
+.hay { --crop: #b5dc8c; --stem: #33491f }
+.tulips { --crop: #f7798a; --stem: #58b050 }
+
+.plants {
+  stroke-linecap: round;
+  stroke-linejoin: round;
+
+  .heads { fill: var(--crop); stroke: #2b2110; stroke-width: 0.6 }
+  .stems { fill: none; stroke: var(--stem); stroke-width: 1.7 }
+}
+
+.crop.unsown { opacity: 0.7 }
+.crop.drowned .heads { fill: none; stroke: #22262b; stroke-width: 1.4; stroke-dasharray: 2 2.5 }
+.crop.drowned .stems { stroke: #22262b }
 
 @keyframes rain { to { translate: -30px 120px } }
 @keyframes clouds { to { translate: 50px } }

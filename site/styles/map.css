@@ -20,6 +20,13 @@
   &.sinking { stroke: var(--red); stroke-width: 7 }
 }
 
+.plan-mark {
+  pointer-events: none;
+
+  rect { fill: var(--sheet); stroke: var(--ink); stroke-width: 1.2 }
+  .arrow { fill: none; stroke: var(--ink); stroke-width: 2 }
+}
+
 .current path { fill: none; stroke: #fff; pointer-events: none; animation: current 1s linear infinite }
 
 .mill {

@@ -54,6 +54,7 @@
   gap: 10px;
 
   > span { color: var(--faint-ink) }
+  .segmented { flex: 1; width: auto }
   .segmented button { flex: auto; padding-inline: 4px }
 }
 

@@ -24,7 +24,7 @@
   .groundwater { opacity: 0.62 }
   .lost { fill: #f6cdbd; stroke: var(--red); stroke-dasharray: 4 3 }
   .parched .ring { fill: #d9a94f }
-  .stalks { stroke: #d3a22e; stroke-dasharray: 2 4 }
+  .stalks { stroke: color-mix(in srgb, var(--crop), #000 15%); stroke-dasharray: 2 4 }
   .mill-side text { text-anchor: start }
   &.paused .sails { animation-play-state: paused }
   .stalled { fill: var(--red) }

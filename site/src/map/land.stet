@@ -1,11 +1,9 @@
 // The fields, the town and the holding basins.
+import ../plants { Plants }
 import ../rules/grid { PlotId }
 import ../rules/plot { Plot }
 import ../session
 import ./camera { Patch, Place, underside }
-
-// The crops differ only in how they look.
-const crops: [Literal; 7] = ["wheat", "tulips", "cabbage", "rapeseed", "flax", "cabbage", "tulips"]
 
 pub view Land(id: PlotId) {
   live plot = session.polder.plots[id]
@@ -16,11 +14,12 @@ pub view Land(id: PlotId) {
     <g transform={@patch.middle().flat(@plot.ground())}>
       <rect class="turf" x="-50" y="-50" width="100" height="100"/>
       if @plot.kind == :field {
-        <Crop crop={crops[id % crops.size]} sacks={@plot.sacks()}/>
+        <path class="soil" d="M-44-44h37v37h-37zM7-44h37v37H7zM-44 7h37v37h-37zM7 7h37v37H7z"/>
       }
       <Ditches id={id}/>
       if not @plot.is_basin() { <Wetness plot={@plot}/> }
     </g>
+    if @plot.kind == :field { <Crop plot={@plot} middle={@patch.middle()}/> }
     if @plot.is_basin() {
       <Basin patch={@patch.inset(0.05)} plot={@plot}/>
     } else if @plot.wetness() == :flooded {
@@ -48,14 +47,18 @@ pub view Water(patch: Patch, high: Int, low: Int) {
   <path class="water" d={patch.top(high)}/>
 }
 
-// The plants are dots along a line, which swell as the crop grows.
-view Crop(crop: Literal, sacks: Int) {
-  <path class="soil" d="M-44-44h37v37h-37zM7-44h37v37H7zM-44 7h37v37h-37zM7 7h37v37H7z"/>
-  <path
-    class="crop {crop}"
-    stroke-width={3.8 + F64(min(sacks, 14)) * 0.4}
-    d={[-37, -25, -13, 13, 25, 37].map(y => "M-39 {y}h28M11 {y}h28").join("")}
-  />
+// Two plants stand in each quarter of a field, and swell as the crop grows.
+view Crop(plot: Plot, middle: Place) {
+  live feet = [-0.19, 0.33].flat_map(south => [-0.36, -0.15, 0.17, 0.38].map(east => camera.spot(east, south, 0)))
+
+  <g
+    class="crop"
+    class.drowned={plot.is_drowned()}
+    class.unsown={session.game.is_between_years()}
+    transform={middle.at(plot.ground()).translate()}
+  >
+    <Plants crop={plot.crop} feet={@feet} size={0.85 + F64(min(plot.sacks(), 20)) / 50.0}/>
+  </g>
 }
 
 view Ditches(id: PlotId) {

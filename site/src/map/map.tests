@@ -1,4 +1,7 @@
+import json
 import test_tabs { BrowserTab, css, open_tab, wait }
+import ../rules/game { Game }
+import ../rules/players { mixed_farm, play_until }
 
 with test_tabs
 
@@ -63,6 +66,38 @@ test "a mill stalls when nothing empties its basin, and starts again when the ne
   expect tab.count(css(".mill-side .stalled")) == 1
   for target in [upper, "Full", lower] { tab.click(target) }
   expect not tab.has_text(css("#work"), "Stalled") and tab.count(css(".mill-side .stalled")) == 0
+}
+
+test "each crop has a shape of its own, and a plan is marked until it's sown" {
+  set_time_limit(120s)
+  var game = mixed_farm()
+  play_until(edit game, 1)
+  tab = open_tab("/")
+  tab.store(:local, "game", json.encode(game))
+  kinds = [css(".crop .grain"), css(".crop .hay"), css(".crop .tulips"), css(".plan-mark")]
+  expect kinds.map(kind => tab.count(kind)) == [15, 2, 0, 11]
+  expect tab.name_of(css("#plan-7")) == "Tulips planned for B2"
+  expect tab.count(css("#plan-7 .tulips, #plan-20 .hay")) == 2
+  play_until(edit game, 97)
+  tab.store(:local, "game", json.encode(game))
+  expect kinds.map(kind => tab.count(kind)) == [4, 4, 9, 0]
+
+  // None has grown a sack yet, so they're all drawn at one size.
+  shapes = [12, 14, 7].map(id => tab.attribute(css("#land-{id} .heads"), "d") else "")
+  expect Set.of(shapes).size == 3
+  for target in ["Field B2", "Plan Grain"] { tab.click(target) }
+  expect tab.name_of(css(".plan-mark")) == "Grain planned for B2"
+}
+
+test "drowned tulips are drawn dead until the harvest" {
+  var game = Game(:molenwaard)
+  game.give(:plan(20, :tulips))
+  tab = open_tab("/")
+  for (hour, dead) in [(1, 0), (95, 1), (96, 0)] {
+    while game.hour < hour { game.advance() }
+    tab.store(:local, "game", json.encode(game))
+    expect tab.count(css(".crop.drowned")) == dead
+  }
 }
 
 const outer_mill = "Mill from A1 to the gate basin"

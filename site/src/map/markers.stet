@@ -1,5 +1,7 @@
 // What's drawn over the land: a button for each plot, and the way that its water runs.
 import ../controls
+import ../drawing { Spot }
+import ../plants { Plants }
 import ../rules/border { Border }
 import ../rules/grid { PlotId }
 import ../rules/mill { lift, max_lift }
@@ -38,6 +40,24 @@ pub view PlotButton(id: PlotId) {
         if @plot.is_shrinking() { " ▼{@plot.sunk}" }
       </text>
     }
+  </g>
+}
+
+// Marks a field whose plan isn't the crop that's drawn there.
+pub view PlanMark(id: PlotId) {
+  plot = session.polder.plots[id]
+  if plot.plan == plot.crop { return }
+
+  <g
+    id="plan-{id}"
+    class="plan-mark"
+    role="img"
+    aria-label="{plot.plan.label} planned for {grid.name(id)}"
+    transform="{camera.patch_of(id).middle().at(plot.ground()).translate()} translate(0 24)"
+  >
+    <rect x="-21" y="-13" width="42" height="26" rx="8"/>
+    <path class="arrow" d="M-16 0h9m-4-4l4 4-4 4"/>
+    <Plants crop={plot.plan} feet={[Spot { x: 7.0, y: 10.0 }]} size={0.9}/>
   </g>
 }
 

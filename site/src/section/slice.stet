@@ -53,7 +53,7 @@ view Dryland(plot: Plot, scale: Scale) {
       />
     } else {
       <path
-        class="stalks"
+        class="stalks {plot.crop.name}"
         d="M20 {-0.4 * F64(plot.sacks() + 2)}h86"
         stroke-width={0.8 * F64(plot.sacks() + 2)}
       />
