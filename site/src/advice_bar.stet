@@ -1,6 +1,7 @@
 // The lines over the map that say what to do next, and warn of sinking peat.
 import ./controls { Tool }
 import ./rules/advice { Advice }
+import ./rules/game { Game }
 import ./rules/grid { PlotId }
 import ./rules/sinking { Warning }
 import ./session
@@ -8,8 +9,8 @@ import ./session
 pub view AdviceBar() {
   <div class="advice-bar" class.prompting={controls.tool is not none}>
     if controls.tool is some(tool) {
-      <p id="advice">{prompt(tool, controls.anchor)}</p>
-      <button class="small" on.click={controls.put_tool_away()}>"Cancel"</button>
+      <p id="advice">{prompt(tool, controls.anchor, session.game)}</p>
+      <button class="small" on.click={controls.put_tool_away()}>if tool is :plan(_) { "Done" } else { "Cancel" }</button>
     } else {
       <p id="advice">{counsel(advice.most_pressing(session.game), session.is_playing)}</p>
     }
@@ -19,7 +20,7 @@ pub view AdviceBar() {
   </div>
 }
 
-fn prompt(tool: Tool, anchor: PlotId?) -> Text {
+fn prompt(tool: Tool, anchor: PlotId?, game: Game) -> Text {
   match (tool, anchor) {
     (:basin, _) => "Click a field to make it a holding basin. It will never grow a crop again."
     (:mill, none) => "Click the plot that the mill will drain."
@@ -27,7 +28,13 @@ fn prompt(tool: Tool, anchor: PlotId?) -> Text {
     (:ditch, none) =>
       "Click two neighbors, to dig a ditch between them or to dam the one that's there."
     (:ditch, some(id)) => "Now click a neighbor of {grid.name(id)}."
+    (:plan(crop), _) => "Click one field after another to plan {crop.name}. {next_sowing(game)}"
   }
+}
+
+fn next_sowing(game: Game) -> Str {
+  if not game.has_sowing_left() { return "The last sowing is over." }
+  if game.is_between_years() { "Sowing is in the coming hour." } else { "Sowing is next spring." }
 }
 
 fn counsel(pressing: Advice, is_playing: Bool) -> Text {

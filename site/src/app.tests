@@ -1,6 +1,7 @@
 import json
 import test_tabs { css, open_tab, wait }
 import ./rules/game
+import ./rules/players { mixed_farm, play_until }
 
 with test_tabs
 
@@ -38,6 +39,27 @@ test "the board fits a laptop's screen, and a phone's width" {
   expect tab.bounding_box(css(".page")).height == 800.0
   tab.resize(390, 800)
   expect not tab.overflows_horizontally(css("html"))
+}
+
+test "the map stays put as a crop is picked up and fields are planned, on a laptop or a phone" {
+  set_time_limit(5m)
+  var farm = mixed_farm()
+  play_until(edit farm, 175)
+  tab = open_tab("/")
+  tab.store(:local, "game", json.encode(farm))
+  for (width, height) in [(1280, 800), (1366, 650), (601, 700), (320, 568)] {
+    tab.resize(width, height)
+    tab.click("Town A2")
+    size = tab.bounding_box(css(".stage")).height
+
+    // B2's panel is the longest, since its peat is shrinking.
+    for target in ["Tulips ƒ20", "Field B2"] { tab.click(target) }
+    expect tab.has_text(css("#prospects"), "shrinking") and tab.count(css("#last-year")) == 1
+    expect tab.bounding_box(css(".stage")).height == size
+    expect not tab.overflows_horizontally(css("html, .toolbar, .inspector"))
+    if height == 800 { expect tab.bounding_box(css(".page")).height == 800.0 }
+    tab.click("Done")
+  }
 }
 
 test "clicking at random never breaks the page" {

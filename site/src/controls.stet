@@ -5,13 +5,27 @@ import ./rules/district { District }
 import ./rules/grid { PlotId, Row, plot_count }
 import ./rules/order { Chore, Order, Refusal, basin_price, ditch_price, mill_price }
 import ./session
+import ./words
 
 pub type Selection = nothing | plot(PlotId) | mill(border: Int)
 
-pub table Tool | label: Str | price: Int {
-  mill         | "Mill"     | mill_price
-  basin        | "Basin"    | basin_price
-  ditch        | "Ditch"    | ditch_price
+pub type Tool = mill | basin | ditch | plan(Crop)
+
+// What a use of the tool costs there and then. A plan's seed isn't bought until the sowing.
+pub table Tool.price(self) -> Int {
+  :mill    => mill_price
+  :basin   => basin_price
+  :ditch   => ditch_price
+  :plan(_) => 0
+}
+
+pub fn Tool.label(self) -> Text {
+  match self {
+    :mill => "Mill ƒ{@price()}"
+    :basin => "Basin ƒ{@price()}"
+    :ditch => "Ditch ƒ{@price()}"
+    :plan(crop) => words.seed_label(crop)
+  }
 }
 
 var picked = Selection.nothing
@@ -67,6 +81,7 @@ pub fn order_for(id: PlotId) -> Order? {
     :basin => :make_basin(id)
     :mill => :build_mill(try @anchor, id)
     :ditch => :dig_or_dam(try @anchor, id)
+    :plan(crop) => :plan(id, crop)
   }
 }
 
@@ -107,10 +122,11 @@ fn can_take_mill(id: PlotId) -> Bool {
   false
 }
 
-// The tool goes away after one use, so that a stray click doesn't spend anything.
+// The tool goes away after one use, so that a stray click doesn't spend anything. Plans are free,
+// so a crop stays in hand.
 fn build(order: Order, clicked: PlotId) {
   if not give(order) { return }
-  put_tool_away()
+  if order is not :plan(_, _) { put_tool_away() }
   select_plot(clicked)
   if order is :build_mill(from, to) and session.polder.border_between(from, to) is some(border) {
     select_mill(border)

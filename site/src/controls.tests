@@ -1,4 +1,6 @@
-import test_tabs { css, open_tab }
+import json
+import test_tabs { css, open_blank_tab, open_tab, wait }
+import ./rules/game { Game }
 
 with test_tabs
 
@@ -90,4 +92,73 @@ test "an offer warns of a mill that would stall" {
   tab.click("Mill ƒ60")
   tab.click("Field {field}")
   expect tab.texts(css(".offer")) == [offer] and tab.count(css(".offer .danger")) == warnings
+}
+
+const money = css("#purse, #seed-bill")
+
+test "a crop stays in hand from field to field, and only fields take it" {
+  tab = open_tab("/")
+  for target in ["Tulips ƒ20", "Field A1", "Hay ƒ2", "Field D5"] { tab.click(target) }
+  for target in ["Town A2", "Holding basin B1", "Gate basin"] { tab.click(target) }
+  expect tab.count(css(".toast"), showing: "Only a field can grow a crop.") > 0
+  expect tab.is_visible("Click one field after another to plan hay. Sowing is in the coming hour.")
+  expect tab.texts(money) == ["210 guilders", "Plans cost ƒ22"]
+    and tab.count(css(".plan-mark")) == 2
+  tab.click("Play")
+  wait(900ms)
+  for target in ["Pause", "Grain", "Field A1"] { tab.click(target) }
+  expect tab.is_visible("Click one field after another to plan grain. Sowing is next spring.")
+  expect tab.texts(money) == ["188 guilders", "Plans cost ƒ2"]
+  expect tab.texts(css("#crop")) == ["Tulips, 0 sacks so far"]
+  for target in ["Done", "Field D5"] { tab.click(target) }
+  expect tab.texts(money) == ["188 guilders", "Plans cost ƒ2"]
+  for target in ["Basin ƒ25", "Field D5"] { tab.click(target) }
+  expect tab.texts(money) == ["163 guilders", "Plans cost ƒ0"]
+}
+
+test "plans are marked once they cost more than the purse, and can still be made" {
+  tab = open_tab("/")
+  for mill in ["A1 to the gate basin", "B1 to the gate basin", "B2 to B1"] {
+    for target in ["Mill from {mill}", "Hire a miller ƒ40"] { tab.click(target) }
+  }
+
+  tab.click("Hay ƒ2")
+  for field in ["D1", "D2", "D3", "D4", "D5"] { tab.click("Field {field}") }
+  tab.click("Tulips ƒ20")
+  for field in ["A1", "A3", "A4", "A5"] { tab.click("Field {field}") }
+  expect tab.texts(money) == ["90 guilders", "Plans cost ƒ90"] and tab.count(css(".too-much")) == 0
+  for target in ["Field B2", "Grain", "Field D1", "Field D2", "Field D3", "Field D4"] {
+    tab.click(target)
+  }
+
+  expect tab.texts(css(".too-much")) == ["Plans cost ƒ102, more than the purse"]
+  tab.click("Play")
+  wait(900ms)
+  expect tab.texts(css("#purse")) == ["8 guilders"] and tab.is_enabled("Tulips ƒ20")
+  for (crop, ids) in [("tulips", [1, 3, 4, 5]), ("grain", [7]), ("hay", [20])] {
+    for id in ids { expect tab.count(css("#land-{id} .{crop}")) == 1 }
+  }
+}
+
+test "a finger can plan one field after another" {
+  set_time_limit(120s)
+  tab = open_blank_tab()
+  tab.add_touch_screen()
+  tab.visit("/")
+  tab.resize(390, 700)
+  for target in ["Hay ƒ2", "Field C2", "Field D2", "Field D5"] { tab.tap(target) }
+  expect tab.texts(css("#seed-bill")) == ["Plans cost ƒ6"]
+}
+
+test "the plans' cost is shown until the last sowing, and they can be changed after it" {
+  var late = Game(:molenwaard)
+  for _ in 0..672 { late.advance() }
+  tab = open_tab("/")
+  tab.store(:local, "game", json.encode(late))
+  expect tab.count(css("#seed-bill")) == 1
+  tab.click("Play")
+  wait(900ms)
+  for target in ["Hay ƒ2", "Field A1"] { tab.click(target) }
+  expect tab.count(css("#seed-bill")) == 0 and tab.count(css(".plan-mark")) == 1
+  expect tab.has_text(css("#advice"), "The last sowing is over.")
 }

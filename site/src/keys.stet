@@ -11,6 +11,9 @@ pub const commands: List<Command<Shortcut>> = [
   Command { id: :pick(:mill), label: "Mill", keys: "m" },
   Command { id: :pick(:basin), label: "Basin", keys: "b" },
   Command { id: :pick(:ditch), label: "Ditch", keys: "d" },
+  Command { id: :pick(:plan(:grain)), label: "Plan grain", keys: "1" },
+  Command { id: :pick(:plan(:hay)), label: "Plan hay", keys: "2" },
+  Command { id: :pick(:plan(:tulips)), label: "Plan tulips", keys: "3" },
   Command { id: :cancel, label: "Cancel", keys: "escape" },
 ]
 

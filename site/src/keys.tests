@@ -20,6 +20,17 @@ test "the keys play, turn mills and pick tools" {
   expect tab.is_visible("Pause")
 }
 
+test "the keyboard can plan one field after another" {
+  tab = open_tab("/")
+  for (key, cost) in [("3", 40), ("2", 4), ("1", 0)] {
+    tab.press(key)
+    tab.press_in("Field A3", "enter")
+    tab.press("tab")
+    tab.press("space")
+    expect tab.texts(css("#seed-bill, .inspector h2")) == ["Plans cost ƒ{cost}", "Field A4"]
+  }
+}
+
 test "help pauses the game, and keeps the keys from it" {
   tab = open_tab("/")
   for target in ["Play", "Help"] { tab.click(target) }

@@ -24,3 +24,9 @@ pub view Plants(crop: Crop, feet: List<Spot>, size: F64 = 1.0) {
     <path class="stems" d={starts.map(start => start + stems(crop)).join("")}/>
   </g>
 }
+
+pub view CropIcon(crop: Crop) {
+  <svg class="crop-icon" viewBox="-13 -26 26 28" aria-hidden="true">
+    <Plants crop={crop} feet={[Spot { x: 0.0, y: 0.0 }]}/>
+  </svg>
+}

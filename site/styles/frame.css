@@ -98,11 +98,26 @@ h2, h3 { font-family: var(--font-heading) }
 .toolbar {
   position: absolute;
   z-index: 1;
-  bottom: 10px;
-  left: 10px;
+  inset: auto 10px 10px;
   display: flex;
-  gap: 6px;
+  flex-wrap: wrap-reverse;
+  align-items: center;
+  gap: 6px 14px;
+  pointer-events: none;
 
-  button { background: var(--sheet); box-shadow: 0 1px 3px #0004; font-weight: 600 }
+  [role=group] { display: flex; gap: 6px; pointer-events: auto }
+  button { padding-inline: 10px; background: var(--sheet); box-shadow: 0 1px 3px #0004; font-weight: 600 }
   [aria-pressed=true] { background: var(--delft); color: #fff }
+}
+
+.crop-icon { flex: none; width: 19px; height: 20px }
+
+#seed-bill {
+  padding: 2px 10px;
+  border-radius: 99px;
+  background: var(--sheet);
+  font-size: 13px;
+  font-weight: 600;
+
+  &.too-much { background: var(--red); color: #fff }
 }

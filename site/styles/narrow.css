@@ -5,6 +5,8 @@
 }
 
 @media (max-width: 1000px) {
+  :root { --dock: 78px }
+
   .board, .report {
     display: flex;
     flex-direction: column;
@@ -14,9 +16,39 @@
   }
 
   .stage { order: -2 }
-  .inspector, .verdict { flex: none; order: -1 }
+  .inspector, .verdict { flex: none; order: -1; min-height: 0 }
   .pan .scene { min-width: 720px; aspect-ratio: 1.6 }
   .forecast svg { max-width: 420px }
+
+  /* The tools stay along the bottom of the screen, however the page is scrolled. */
+  html { scroll-padding-bottom: var(--dock) }
+  .board { padding-bottom: calc(var(--dock) + 12px) }
+
+  .toolbar {
+    position: fixed;
+    z-index: 2;
+    inset: auto 0 0;
+    display: grid;
+    grid-template: 18px 46px / auto auto;
+    align-content: center;
+    justify-content: center;
+    gap: 3px 10px;
+    height: var(--dock);
+    padding-inline: 6px;
+    border-top: 1px solid var(--rule);
+    background: var(--paper);
+    pointer-events: auto;
+
+    [role=group] { grid-row: 2 }
+  }
+
+  #seed-bill { grid-area: 1 / 1 / 2 / 3; justify-self: center; padding-block: 0; line-height: 18px }
+}
+
+@media (max-width: 740px) {
+  .toolbar { justify-content: stretch }
+  .toolbar [role=group] { gap: 3px }
+  .toolbar button { flex: auto; flex-direction: column; gap: 1px; height: 46px; padding: 0 1px; font-size: 11px }
 }
 
 @media (max-width: 600px) {
@@ -41,7 +73,6 @@
   .report [role=tabpanel] { direction: rtl }
   .report .section { direction: ltr; min-width: 640px }
   .years th, .years th * { height: auto; white-space: normal; text-align: right }
-  .toolbar button { padding-inline: 9px }
   .wind-vane { top: 6px; right: 6px; font-size: 12px }
   .wind-vane svg { width: 64px }
 }

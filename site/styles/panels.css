@@ -14,7 +14,8 @@
   .segmented button { flex: 1 }
 }
 
-.inspector { flex: 1; outline: none }
+/* It has room for a field's longest panel, so that the map doesn't move from click to click. */
+.inspector { flex: 1; min-height: 340px; outline: none }
 
 .first-steps { display: grid; gap: 8px; margin: 0; padding-left: 1.3em }
 

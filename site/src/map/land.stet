@@ -19,12 +19,12 @@ pub view Land(id: PlotId) {
       <Ditches id={id}/>
       if not @plot.is_basin() { <Wetness plot={@plot}/> }
     </g>
-    if @plot.kind == :field { <Crop plot={@plot} middle={@patch.middle()}/> }
     if @plot.is_basin() {
       <Basin patch={@patch.inset(0.05)} plot={@plot}/>
     } else if @plot.wetness() == :flooded {
       <g class="flood"><Water patch={@patch} high={@plot.level()} low={@plot.ground()}/></g>
     }
+    if @plot.kind == :field { <Crop plot={@plot} middle={@patch.middle()}/> }
     if @plot.kind == :town { <Town middle={@patch.middle()} ground={@plot.ground()}/> }
   </g>
 }

@@ -78,7 +78,7 @@ pub view Current(border: Border, run: Int) {
 pub view Offer(id: PlotId) {
   order = controls.order_for(id) else return
 
-  if order.refusal(session.polder) is not none { return }
+  if order is :plan(_, _) or order.refusal(session.polder) is not none { return }
 
   plots = session.polder.plots
   middle = camera.patch_of(id).middle()
