@@ -1,5 +1,5 @@
 import json
-import test_tabs { css, open_tab, wait }
+import test_tabs { css, open_blank_tab, open_tab, wait }
 import ./rules/game
 import ./rules/players { mixed_farm, play_until }
 
@@ -59,6 +59,28 @@ test "the map stays put as a crop is picked up and fields are planned, on a lapt
     expect not tab.overflows_horizontally(css("html, .toolbar, .inspector"))
     if height == 800 { expect tab.bounding_box(css(".page")).height == 800.0 }
     tab.click("Done")
+  }
+}
+
+test "messages cover neither the water book on a laptop nor the tools on a phone" {
+  set_time_limit(5m)
+  tab = open_blank_tab()
+  tab.store(:local, "game", "not a game")
+  tab.visit("/")
+  tab.press("2")
+  for _ in 0..3 { tab.press_in("Town A2", "enter") }
+  for (width, height) in [
+    (1280, 800), (1366, 650), (1001, 700), (844, 390), (390, 800), (320, 568),
+  ] {
+    tab.resize(width, height)
+    for place in ["Help", "Pause after each harvest"] {
+      tab.focus(place)
+      spared = tab.bounding_box(css(if width > 1000 { ".water-book" } else { ".toolbar" }))
+      for message in tab.bounding_boxes(css(".toast")) {
+        expect not message.overlaps(spared)
+        expect message.x >= 0.0 and message.x + message.width <= F64(width)
+      }
+    }
   }
 }
 

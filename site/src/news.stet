@@ -6,7 +6,7 @@ import ./rules/grid
 pub fn announce(earlier: Game, now: Game) {
   short = now.polder.plots.count(plot => plot.crop != plot.plan)
   if earlier.is_between_years() and short > 0 {
-    toasts.show("{short.with_noun("field", "fields")} went short of seed, and got grain instead.")
+    toasts.show("{short.with_noun("field", "fields")} went short of seed, and got grain.")
   }
 
   if now.harvests.size > earlier.harvests.size and not now.is_over() {

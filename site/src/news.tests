@@ -63,7 +63,7 @@ test "a field that goes short of seed is announced, and gets its seed after the 
   figures = css("#purse, #crop, .plan [aria-pressed=true]")
   expect tab.texts(figures) == ["8 guilders", "Grain, 0 sacks so far", "Tulips ƒ20"]
   expect tab.count(css(".toast")) == 1
-  expect tab.is_visible("1 field went short of seed, and got grain instead.")
+  expect tab.is_visible("1 field went short of seed, and got grain.")
   wait(76s)
   expect tab.is_visible("Harvest 1: 189 sacks, which earned ƒ189.")
   wait(1m)
@@ -79,6 +79,6 @@ test "the fields that go short are counted, without those that were served after
   tab.store(:local, "game", json.encode(mixed_farm()))
   tab.click("Play")
   wait(900ms)
-  expect tab.is_visible("11 fields went short of seed, and got grain instead.")
+  expect tab.is_visible("11 fields went short of seed, and got grain.")
   expect tab.texts(css("#purse")) == ["1 guilder"]
 }

@@ -121,3 +121,6 @@ h2, h3 { font-family: var(--font-heading) }
 
   &.too-much { background: var(--red); color: #fff }
 }
+
+/* Messages keep to the left of the panels, so that they don't cover the water book. */
+.toasts { --toasts-inset: auto 330px 16px auto }

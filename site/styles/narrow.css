@@ -20,7 +20,9 @@
   .pan .scene { min-width: 720px; aspect-ratio: 1.6 }
   .forecast svg { max-width: 420px }
 
-  /* The tools stay along the bottom of the screen, however the page is scrolled. */
+  /* The tools stay along the bottom of the screen, however the page is scrolled, and messages
+     stay above them. */
+  .toasts { --toasts-inset: auto 8px calc(var(--dock) + 8px) auto }
   html { scroll-padding-bottom: var(--dock) }
   .board { padding-bottom: calc(var(--dock) + 12px) }
 
