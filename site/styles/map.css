@@ -45,7 +45,8 @@
 .turning .sails, .racing .sails > g { animation-play-state: running }
 .sails { fill: #fff6e0; stroke: #4d3320; stroke-width: 1.2; pointer-events: none }
 
-.offer { cursor: pointer }
+.offer, .mill-flag { cursor: pointer }
+.tether { stroke: var(--ink); stroke-width: 2.5; stroke-linecap: round; pointer-events: none }
 
 .flag {
   text { fill: #fff }

@@ -16,7 +16,7 @@
 .outcome svg { flex: none; margin-top: 3px }
 
 .keepsake { display: flex; flex: 1; min-height: 150px; overflow: hidden; border-radius: 8px }
-.keepsake :is(text, .flag, .plan-mark, .rain) { display: none }
+.keepsake :is(text, .flag, .tether, .plan-mark, .rain) { display: none }
 
 .years { justify-content: center; padding-block: 4px }
 .years :is(td, th) { height: auto; padding-block: 1px; background: var(--sheet) }

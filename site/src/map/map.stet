@@ -2,8 +2,9 @@
 import ../rules/grid { plot_count }
 import ../session
 import ./coast { Coast }
+import ./labels { Labels }
 import ./land { Land }
-import ./markers { Current, Offer, PlanMark, PlotButton }
+import ./markers { Current, Offer, PlotButton }
 import ./windmill { Windmill }
 
 pub view PolderMap() {
@@ -14,7 +15,7 @@ pub view PolderMap() {
       for id in 1..plot_count { <Land id={id}/> }
       for id in 0..plot_count { <PlotButton id={id}/> }
       <Waterworks/>
-      for id in 1..plot_count { <PlanMark id={id}/> }
+      <Labels/>
       for id in 0..plot_count { <Offer id={id}/> }
     </svg>
     <div class="rain" style.opacity="{min(100, Int(session.weather.rain) * 35)}%"></div>

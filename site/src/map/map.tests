@@ -5,6 +5,11 @@ import ../rules/players { mixed_farm, play_until }
 
 with test_tabs
 
+fn has_flag(tab: BrowserTab, mill: Str, text: Str) -> Bool {
+  expect tab.is_visible(mill)
+  tab.texts(css("[data-mill='{mill}']")).has(text)
+}
+
 test "a mill asks to be turned, and works once it has swung into the wind" {
   tab = open_tab("/")
   expect tab.texts(css(".flag")) == ["Turn me", "Turn me", "Turn me"]
@@ -27,7 +32,7 @@ test "the mills ask again when the wind shifts" {
 
   // The other two mills have faced east all along.
   expect tab.count(css(".flag.warning")) == 1
-  expect tab.has_text("Mill from A1 to the gate basin", "Turn me")
+  expect has_flag(tab, "Mill from A1 to the gate basin", "Turn me")
 }
 
 test "a ditch's arrow points downhill" {
@@ -62,7 +67,7 @@ test "a mill stalls when nothing empties its basin, and starts again when the ne
 
   // The rain keeps raising the field's water, so the stall doesn't last until that has stopped.
   wait(13s)
-  expect tab.has_text(lower, "Stalling") and tab.is_visible("Stalled: the lift is over 100 cm.")
+  expect has_flag(tab, lower, "Stalling") and tab.is_visible("Stalled: the lift is over 100 cm.")
   expect tab.count(css(".mill-side .stalled")) == 1
   for target in [upper, "Full", lower] { tab.click(target) }
   expect not tab.has_text(css("#work"), "Stalled") and tab.count(css(".mill-side .stalled")) == 0
@@ -119,7 +124,7 @@ test "a stall is flagged for six hours more, but the panel, sails and section sh
   tab = play_with_millers()
   for hour in 0..=56 {
     is_stalled = hour is 13 | 15 | 56
-    expect tab.has_text(outer_mill, "Stalling") == (is_stalled or 13 <= hour <= 21)
+    expect has_flag(tab, outer_mill, "Stalling") == (is_stalled or 13 <= hour <= 21)
     expect tab.has_text(css("#work"), "Stalled") == is_stalled
     expect tab.count(css(".mill-side .stalled")) == (if is_stalled { 1 } else { 0 })
     expect tab.count(css(".mill.chosen.turning")) == tab.count(css("#work", showing: "Lifting"))
@@ -138,7 +143,7 @@ test "a mill that's built where one had stalled has no past stalls, and nor has 
     ["New game", "Start Molenwaard", outer_mill],
   )
   for target in steps { tab.click(target) }
-  expect not tab.has_text(outer_mill, "Stalling") and not tab.has_text(outer_mill, "Turn me")
+  expect not has_flag(tab, outer_mill, "Stalling") and not has_flag(tab, outer_mill, "Turn me")
 }
 
 test "another tab flags the same past stalls, unless the mill needs turning" {
@@ -150,7 +155,7 @@ test "another tab flags the same past stalls, unless the mill needs turning" {
   wait(13s)
   for target in [upper, "Full", lower] { second.click(target) }
   expect not second.has_text(css("#work"), "Stalled")
-  expect first.has_text(lower, "Stalling") and second.has_text(lower, "Stalling")
+  expect has_flag(first, lower, "Stalling") and has_flag(second, lower, "Stalling")
   second.click("Face north")
-  expect first.has_text(lower, "Turn me") and not first.has_text(lower, "Stalling")
+  expect has_flag(first, lower, "Turn me") and not has_flag(first, lower, "Stalling")
 }

@@ -1,7 +1,5 @@
 // What's drawn over the land: a button for each plot, and the way that its water runs.
 import ../controls
-import ../drawing { Spot }
-import ../plants { Plants }
 import ../rules/border { Border }
 import ../rules/grid { PlotId }
 import ../rules/mill { lift, max_lift }
@@ -25,39 +23,6 @@ pub view PlotButton(id: PlotId) {
     on.keydown.space.prevent={controls.click_plot(id)}
   >
     <path class="outline" d={@patch.inset(0.02).top(@top)}/>
-    if id == grid.gate_basin {
-      <text class="plot-name" transform="{camera.spot(-0.36, 3.2, -50).translate()} rotate(-57)">
-        "Gate basin"
-      </text>
-    } else {
-      <text
-        class="plot-name"
-        class.sinking={@plot.is_shrinking()}
-        y="6"
-        transform={@patch.middle().at(@top).translate()}
-      >
-        {grid.name(id)}
-        if @plot.is_shrinking() { " ▼{@plot.sunk}" }
-      </text>
-    }
-  </g>
-}
-
-// Marks a field whose plan isn't the crop that's drawn there.
-pub view PlanMark(id: PlotId) {
-  plot = session.polder.plots[id]
-  if plot.plan == plot.crop { return }
-
-  <g
-    id="plan-{id}"
-    class="plan-mark"
-    role="img"
-    aria-label="{plot.plan.label} planned for {grid.name(id)}"
-    transform="{camera.patch_of(id).middle().at(plot.ground()).translate()} translate(0 24)"
-  >
-    <rect x="-21" y="-13" width="42" height="26" rx="8"/>
-    <path class="arrow" d="M-16 0h9m-4-4l4 4-4 4"/>
-    <Plants crop={plot.plan} feet={[Spot { x: 7.0, y: 10.0 }]} size={0.9}/>
   </g>
 }
 
@@ -102,10 +67,10 @@ pub view Offer(id: PlotId) {
   </g>
 }
 
-pub view Flag(text: Str, tone: Literal, drop: Int = 0) {
+pub view Flag(text: Str, tone: Literal) {
   half = 9 + text.size * 4
 
-  <g class="flag {tone}" transform="translate(0 {drop})">
+  <g class="flag {tone}">
     <rect x={-half} y="-11" width={2 * half} height="22" rx="11"/>
     <text y="5">{text}</text>
   </g>

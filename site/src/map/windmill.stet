@@ -6,11 +6,11 @@ import ../rules/mill { Mill, Work }
 import ../session
 import ../words
 import ./camera
-import ./markers { Flag }
+import ./layout
 
 pub view Windmill(index: Int, border: Border, mill: Mill, work: Work) {
   live place = camera.between(border.from, border.to)
-  live footing = session.polder.plots[border.to].ground() + 45
+  live footing = layout.footing(session.polder, border)
   live faces_away = camera.step_toward(mill.facing).y < 0.0
 
   <g
@@ -33,11 +33,6 @@ pub view Windmill(index: Int, border: Border, mill: Mill, work: Work) {
       if @faces_away { <Sails facing={mill.facing}/> }
       <Tower has_miller={mill.has_miller}/>
       if not @faces_away { <Sails facing={mill.facing}/> }
-      if mill.needs_turning(session.weather.wind) {
-        <Flag text="Turn me" tone="warning" drop={17}/>
-      } else if session.stalling_mills.has(index) {
-        <Flag text="Stalling" tone="danger" drop={17}/>
-      }
     </g>
   </g>
 }

@@ -1,0 +1,56 @@
+import json
+import test_tabs { BrowserTab, css, open_tab }
+import ../rules/game { Game }
+import ../rules/order { Order }
+import ../rules/players { mixed_farm }
+
+with test_tabs
+
+fn expect_all_readable(tab: BrowserTab) {
+  // Nothing but more writing is drawn after any of it.
+  expect tab.count(css(":is(.plot-name, .plan-mark, .mill-flag) ~ :is(.mill, .current, .land)"))
+    == 0
+  boxes = tab.bounding_boxes(css(".plot-name, .plan-mark rect, .flag"))
+  for index, box in boxes { expect not boxes[..index].any(other => other.overlaps(box)) }
+}
+
+test "where four mills crowd round a basin, all the writing can be read and each mill clicked" {
+  set_time_limit(5m)
+  var game = Game(:diepmeer)
+  orders: List<Order> = [
+    :make_basin(11), :make_basin(12), :build_mill(13, 12), :build_mill(12, 11), :build_mill(11, 0),
+    :build_mill(7, 12),
+  ]
+  for given in orders { game.give(given) }
+  for _ in 0..26 { game.advance() }
+  tab = open_tab("/")
+  for width in [1280, 390] {
+    tab.resize(width, 800)
+    tab.store(:local, "game", json.encode(game))
+    expect tab.texts(css("#name-7")) == ["B2 ▼6"]
+    expect_all_readable(tab)
+    for way in ["C3 to C2", "C2 to C1", "C1 to the gate basin", "B2 to C2"] {
+      flag = css("[data-mill='Mill from {way}']")
+      expect tab.texts(flag) == ["Turn me"]
+      tab.click(css("[aria-label='Mill from {way}'] .thatch"))
+      expect tab.texts(css(".inspector h2")) == ["Mill from {way}"] and tab.count(flag) == 0
+    }
+  }
+}
+
+test "a mill from D1 stands clear of the gate basin's name" {
+  set_time_limit(120s)
+  var game = mixed_farm()
+  for _ in 0..26 { game.advance() }
+  tab = open_tab("/")
+  tab.store(:local, "game", json.encode(game))
+  expect_all_readable(tab)
+  mill = tab.bounding_box("Mill from D1 to the gate basin")
+  expect not mill.overlaps(tab.bounding_box(css("#name-0", text: "Gate basin")))
+}
+
+test "a click on a flag turns its mill" {
+  tab = open_tab("/")
+  tab.click(css("[data-mill='Mill from B2 to B1']"))
+  expect tab.texts(css(".inspector h2")) == ["Mill from B2 to B1"] and tab.count(css(".flag")) == 2
+}
