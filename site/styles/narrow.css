@@ -73,7 +73,8 @@
 
   /* The report's cross section starts scrolled to its right-hand end, where the fields are. */
   .report [role=tabpanel] { direction: rtl }
-  .report .section { direction: ltr; min-width: 640px }
+  .report .section { direction: ltr; min-width: 860px }
+  .years :is(td, th) { min-width: 0; padding-inline: 2px; font-size: 12px }
   .years th, .years th * { height: auto; white-space: normal; text-align: right }
   .wind-vane { top: 6px; right: 6px; font-size: 12px }
   .wind-vane svg { width: 64px }

@@ -21,12 +21,13 @@
 .years { justify-content: center; padding-block: 4px }
 .years :is(td, th) { height: auto; padding-block: 1px; background: var(--sheet) }
 
-.sheaf { fill: var(--gold); transform-box: fill-box; transform-origin: bottom; animation: rise 1s ease-out }
+.section .sown { font-size: 10px; font-weight: 500; text-anchor: start }
+.sheaf { fill: var(--crop); transform-box: fill-box; transform-origin: bottom; animation: rise 1s ease-out }
 .tally { fill: transparent }
 .shelf { stroke: var(--faint-ink) }
 .old-ground { stroke: var(--red); stroke-width: 0.6; opacity: 0.7 }
 
-.key-harvest { --key: var(--gold) }
+.key-harvest { --key: var(--crop) }
 .key-lost { --key: #f6cdbd }
 .key-peat { --key: #5d4030 }
 .key-groundwater { --key: #5d8598 }

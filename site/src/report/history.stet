@@ -1,20 +1,23 @@
 // A plot's eight years, drawn over the cross section: harvests above, and the sinking ground below.
+import ../rules/crop { Crop }
 import ../rules/grid { PlotId }
 import ../section/scale { Scale, left_of, plot_width }
 import ../session
 
-const baseline = 88
-const pixels_per_sack = 4
+// There's room above it for 32 sacks, which is the most that tulips can yield.
+const baseline = 102
+const pixels_per_sack = 3
 
 pub view PlotHistory(id: PlotId, scale: Scale) {
   plot = session.polder.plots[id]
   yields = session.game.harvests.map(harvest => harvest.sacks[id])
-  was_farmed = plot.kind == :field or yields.sum() > 0
+  was_farmed = session.game.harvests.any(harvest => session.game.crop_in(harvest, id) is not none)
 
   <g id="history-{id}" class="history" transform="translate({left_of(id)} 0)">
     for year, harvest in session.game.harvests key year {
-      height = harvest.sacks[id] * pixels_per_sack
-      <rect class="sheaf" x={15 + year * 12} y={baseline - height} width="10" height={height}/>
+      if session.game.crop_in(harvest, id) is some(crop) {
+        <Sheaf crop={crop} sacks={harvest.sacks[id]} left={10 + year * 13}/>
+      }
       if harvest.sunk[id] < plot.sunk {
         <path
           class="old-ground"
@@ -22,23 +25,34 @@ pub view PlotHistory(id: PlotId, scale: Scale) {
         />
       }
     }
-    <path class="shelf" d="M12 {baseline}h100"/>
-    <text x={plot_width / 2} y={baseline + 15}>
+    <path class="shelf" d="M8 {baseline}h107"/>
+    <text class="total" x={plot_width / 2} y={baseline + 15}>
       if was_farmed { {yields.sum().with_noun("sack", "sacks")} } else { {plot.kind.label} }
     </text>
-    if was_farmed { <Tally id={id} yields={yields}/> }
+    if was_farmed { <Tally id={id}/> }
   </g>
 }
 
+// A bar, with its crop's name running up it.
+view Sheaf(crop: Crop, sacks: Int, left: Int) {
+  height = sacks * pixels_per_sack
+
+  <rect class="sheaf {crop.name}" x={left} y={baseline - height} width="12" height={height}/>
+  <text class="sown" transform="translate({left + 9} {baseline - 3}) rotate(-90)">{crop.name}</text>
+}
+
 // Lies over a plot's bars, and gives their figures to the pointer and the keyboard.
-view Tally(id: PlotId, yields: List<Int>) {
-  figures = yields.map(sacks => "{sacks}").join(", ")
+view Tally(id: PlotId) {
+  figures = session.game.harvests.map(harvest => match session.game.crop_in(harvest, id) {
+    some(crop) => "{harvest.sacks[id]} {crop.name}"
+    none => "none"
+  }).join(", ")
 
   <rect
     class="tally"
-    x="10"
+    x="8"
     y="4"
-    width="104"
+    width="107"
     height={baseline + 16}
     role="img"
     tabindex="0"

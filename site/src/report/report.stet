@@ -3,6 +3,7 @@ import icons { Icon }
 import ../controls
 import ../map/map { PolderMap }
 import ../panels/water_book { WaterBook }
+import ../rules/crop { Crop }
 import ../rules/game { Game }
 import ../rules/grid
 import ../rules/score { Goal, Score }
@@ -14,7 +15,7 @@ import ../words
 import ./history { PlotHistory }
 import ./year_table { YearTable }
 
-const tall = Scale { top: 290, pixels_per_meter: 60 }
+const tall = Scale { top: 305, pixels_per_meter: 60 }
 
 pub view Report(children: view()) {
   live result = score.of(session.game)
@@ -29,7 +30,8 @@ pub view Report(children: view()) {
         </CrossSection>
       </RowTabs>
       <p class="legend">
-        <span class="key-harvest">"Each year's harvest"</span>
+        "Each year's harvest:"
+        for crop in Crop.all { <span class="key-harvest {crop.name}">{crop.label}</span> }
         <span class="key-lost">"Land that was lost, with a line for each year"</span>
         <span class="key-peat">"Peat"</span>
         <span class="key-groundwater">"Groundwater"</span>

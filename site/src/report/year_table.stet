@@ -5,13 +5,14 @@ import ../rules/game { Harvest }
 import ../rules/score { average_fall }
 import ../session
 
-pub data YearRow { year: Int, sacks: Int, fall: Int, flooded_hours: Int }
+pub data YearRow { year: Int, sacks: Int, seed: Int, fall: Int, flooded_hours: Int }
 pub YearRow is fields.Fields
 
 fn year_row(year: Int, harvest: Harvest) -> YearRow {
   YearRow {
     year,
     sacks: harvest.sacks.sum(),
+    seed: harvest.seed,
     fall: average_fall(harvest.sunk),
     flooded_hours: harvest.flooded_hours,
   }
@@ -25,6 +26,7 @@ pub view YearTable() {
   live columns = [
     data_table.column("year", "Year"),
     data_table.column("sacks", "Sacks", numeric: true),
+    data_table.column("seed", "Seed (ƒ)", numeric: true),
     data_table.column("fall", "Average fall so far (cm)", numeric: true),
     data_table.column("flooded_hours", "Town flooded (hours)", numeric: true),
   ]

@@ -3,7 +3,7 @@ import json { Json }
 import ./calendar { Hour, hours_per_year, last_hour }
 import ./crop { Crop, growth_per_sack }
 import ./district { District, old_sacks_goal }
-import ./grid { gate_basin, plot_count }
+import ./grid { PlotId, gate_basin, plot_count }
 import ./laws
 import ./order { Order }
 import ./plot { Plot, shrinkage }
@@ -199,6 +199,13 @@ pub fn Game.is_between_years(self) -> Bool { @hour % hours_per_year == 0 }
 pub fn Game.has_sowing_left(self) -> Bool { @hour <= last_hour - hours_per_year }
 
 pub fn Game.last_yield(self, id: Int) -> Yield? { (try @harvests.last()).yield_at(id) }
+
+// The crop that a harvest took from a plot, or none if it wasn't a field then. An old record has
+// only grain, and doesn't say when a basin was made, so there a basin's empty years have no crop.
+pub fn Game.crop_in(self, harvest: Harvest, id: PlotId) -> Crop? {
+  if not harvest.yields.is_empty() { return harvest.yield_at(id)?.crop }
+  if @polder.plots[id].kind == :field or harvest.sacks[id] > 0 { :grain } else { none }
+}
 
 pub fn Game.weather(self) -> Weather { weather.at(@district.seed, @hour) }
 
