@@ -22,3 +22,17 @@
   svg { border-radius: 6px; background: #d9ecf3 }
   .best { font-weight: 600 }
 }
+
+.crops {
+  min-width: 0;
+
+  :is(td, th) { min-width: 0; padding-inline: 3px; background: var(--sheet) }
+}
+
+@media (min-width: 601px) {
+  .crops { grid-column: span 2 }
+}
+
+@media (max-width: 600px) {
+  .crops :is(td, th) { padding-inline: 1px; font-size: 11px }
+}

@@ -2,7 +2,9 @@
 import widgets/dialog
 import widgets/shortcuts
 import ../keys
+import ../rules/crop { growth_per_sack }
 import ../rules/mill { max_lift }
+import ./crop_table { CropTable }
 
 pub view Help(on.close) {
   <dialog.Dialog class="wide-dialog" aria-label="How to play" on.close={on.close()}>
@@ -21,11 +23,22 @@ pub view Help(on.close) {
         "The gate opens by itself when the sea is lower than the gate basin. A storm can hold the sea up, so leave room in your basins."
       </Topic>
       <Topic title="Mind the peat">
-        "A moist field yields 12 sacks a year and a parched one 20, but parched peat sinks for good, and ▼ counts the centimeters. Soggy land yields 4, and a flood rots the crop. Gentle spares only the mill's own plot, so a higher one can still drain down a ditch and sink."
+        "Grain and tulips yield the most on parched land, but parched peat sinks for good, and ▼ counts the centimeters. Gentle spares only the mill's own plot, so a higher one can still drain down a ditch and sink."
       </Topic>
       <Topic title="Read the ditches">
         "White arrows show where water is running. A ditch turns violet when sinking has reversed its slope. Dig to share a mill, or dam to keep water in."
       </Topic>
+      <Topic title="Plan and sow">
+        "Set a field's plan in its panel, or pick a crop and click one field after another. Seed is bought and sown in each year's first hour, from A1 to D5. A field that the purse can't pay for gets grain, and keeps its plan. A white tag on the map shows a plan that differs from the crop."
+      </Topic>
+      <section class="panel crops">
+        <h3>"Choose crops"</h3>
+        <p>
+          "This is growth in an hour, and {growth_per_sack} makes a sack, which sells for ƒ1. Seed is for one field for a year. Drowned tulips lose all their growth, and grow no more that year."
+        </p>
+        <CropTable/>
+        <p>"After a whole year, a field's panel says what each crop would have given there."</p>
+      </section>
       <section class="panel"><h3>"Keys"</h3><shortcuts.Sheet commands={keys.commands}/></section>
     </div>
     <footer><button class="primary" on.click={on.close()}>"Back to the polder"</button></footer>
