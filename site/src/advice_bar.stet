@@ -10,7 +10,9 @@ pub view AdviceBar() {
   <div class="advice-bar" class.prompting={controls.tool is not none}>
     if controls.tool is some(tool) {
       <p id="advice">{prompt(tool, controls.anchor, session.game)}</p>
-      <button class="small" on.click={controls.put_tool_away()}>if tool is :plan(_) { "Done" } else { "Cancel" }</button>
+      <button class="small" on.click={controls.put_tool_away()}>
+        if tool is :plan(_) { "Done" } else { "Cancel" }
+      </button>
     } else {
       <p id="advice">{counsel(advice.most_pressing(session.game), session.is_playing)}</p>
     }

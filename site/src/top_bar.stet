@@ -31,7 +31,8 @@ view Goals() {
       tabindex="0"
       data-tip="How far the land has fallen, on average"
     >
-      <Icon name={icons.arrow_down_to_line}/>"Sunk {@so_far.fall} cm, limit {session.game.district.fall_goal}"
+      <Icon name={icons.arrow_down_to_line}/>
+      "Sunk {@so_far.fall} cm, limit {session.game.district.fall_goal}"
     </li>
     <li class.missed={not @so_far.meets(:town, session.game)}>
       <Icon name={icons.house}/>

@@ -25,8 +25,10 @@ fn crop_row(crop: Crop) -> CropRow {
 
 pub view CropTable() {
   live rows = Crop.all.map(crop_row)
-  live columns = [data_table.column("crop", "Crop", sortable: false), data_table.column("seed", "Seed", sortable: false)]
-    + Wetness.all.map(wetness => data_table.column(wetness.name, wetness.label, sortable: false))
+  live columns = [
+    data_table.column("crop", "Crop", sortable: false),
+    data_table.column("seed", "Seed", sortable: false),
+  ] + Wetness.all.map(wetness => data_table.column(wetness.name, wetness.label, sortable: false))
   live table = data_table.table(@rows, row => row.crop, @columns)
 
   <data_table.Table table={@table} label="Growth in an hour" cards={false}/>

@@ -49,7 +49,9 @@ pub view Water(patch: Patch, high: Int, low: Int) {
 
 // Two plants stand in each quarter of a field, and swell as the crop grows.
 view Crop(plot: Plot, middle: Place) {
-  live feet = [-0.19, 0.33].flat_map(south => [-0.36, -0.15, 0.17, 0.38].map(east => camera.spot(east, south, 0)))
+  live feet = [-0.19, 0.33].flat_map(
+    south => [-0.36, -0.15, 0.17, 0.38].map(east => camera.spot(east, south, 0))
+  )
 
   <g
     class="crop"

@@ -31,7 +31,8 @@ view Welcome() {
       " to the sea gate. Each lifts water just one meter."
     </li>
     <li>
-      <strong>"Choose crops."</strong>" They're sown each spring. Grain is free, hay likes wet land, and costly tulips yield the most but drown in a flood."
+      <strong>"Choose crops."</strong>
+      " They're sown each spring. Grain is free, hay likes wet land, and costly tulips yield the most but drown in a flood."
     </li>
     <li>
       <strong>"Don't overdo it."</strong>" Parched fields yield the most, but they sink for good."

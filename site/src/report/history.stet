@@ -43,10 +43,12 @@ view Sheaf(crop: Crop, sacks: Int, left: Int) {
 
 // Lies over a plot's bars, and gives their figures to the pointer and the keyboard.
 view Tally(id: PlotId) {
-  figures = session.game.harvests.map(harvest => match session.game.crop_in(harvest, id) {
-    some(crop) => "{harvest.sacks[id]} {crop.name}"
-    none => "none"
-  }).join(", ")
+  figures = session.game.harvests
+    .map(harvest => match session.game.crop_in(harvest, id) {
+      some(crop) => "{harvest.sacks[id]} {crop.name}"
+      none => "none"
+    })
+    .join(", ")
 
   <rect
     class="tally"
