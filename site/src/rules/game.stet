@@ -2,6 +2,7 @@
 import json { Json }
 import ./calendar { Hour, hours_per_year, last_hour }
 import ./crop { Crop, growth_per_sack }
+import ./crop_laws
 import ./district { District, old_sacks_goal }
 import ./grid { PlotId, gate_basin, plot_count }
 import ./laws
@@ -265,6 +266,13 @@ pub fn Game.advance(edit self) {
 
   // Seed is paid for in a year's first hour, and in no other.
   spec is_sowing_time = not old @is_over() and old @hour % 96 == 0
+  claim every id, was in old @polder.plots { @polder.plots[id].plan == was.plan }
+  claim if is_sowing_time {
+    crop_laws.is_fair_sowing(@polder.plots, old @guilders)
+      and @seed_paid == crop_laws.seed_cost(@polder.plots)
+  } else {
+    every id, was in old @polder.plots { @polder.plots[id].crop == was.crop }
+  }
 
   // A year ends with one more harvest in the record, which is sold to pay for that year's floods.
   spec is_harvest_time = not old @is_over() and (old @hour + 1) % 96 == 0
@@ -275,9 +283,30 @@ pub fn Game.advance(edit self) {
       and @guilders == old @guilders + max(0, harvest.sacks.sum() - 2 * harvest.flooded_hours)
       and every id, plot in @polder.plots { harvest.sunk[id] == plot.sunk }
   } else {
-    seed = if is_sowing_time { @polder.plots.sum(plot => plot.crop.seed) } else { 0 }
+    seed = if is_sowing_time { crop_laws.seed_cost(@polder.plots) } else { 0 }
     @harvests == old @harvests and @guilders == old @guilders - seed
   }
+
+  // Crops grow by the water that the hour leaves, and what's reaped is what was sown.
+  claim if is_harvest_time {
+    every id, was in old @polder.plots {
+      now = @polder.plots[id]
+      @harvests[year].sacks[id] == crop_laws.sacks(was.crop, was, now) and now.is_bare()
+    }
+  } else if not old @is_over() {
+    every id, was in old @polder.plots { crop_laws.has_grown(was, @polder.plots[id]) }
+  }
+
+  // A year that began with a sowing records what the seed cost, and what each crop would have
+  // given.
+  claim if not is_sowing_time and not is_harvest_time { @seed_paid == old @seed_paid }
+  claim if is_harvest_time and old @seed_paid is some(paid) {
+    @harvests[year].seed == paid and every id, was in old @polder.plots {
+      crop_laws.is_true_yield(@harvests[year].yield_at(id), was, @polder.plots[id])
+    }
+  }
+
+  claim if is_harvest_time and old @seed_paid is none { @harvests[year].yields.is_empty() }
 
   // Each hour that leaves the town under water is counted, and no other is.
   claim if not old @is_over() {
@@ -294,28 +323,52 @@ pub fn Game.advance(edit self) {
     @seed_paid = paid
   }
 
+  spec sown = @polder.plots
+  prove if is_sowing_time { crop_laws.is_fair_sowing(sown, old @guilders) }
   @polder.grow_crops()
   if @polder.is_town_flooded() { @flooded_hours += 1 }
   @hour += 1
   if @hour % hours_to_sink_a_centimeter == 0 { @polder.shrink_dry_peat() }
+  prove every id, was in old @polder.plots { crop_laws.has_grown(was, @polder.plots[id]) }
+  prove every plot in @polder.plots { plot.fits_in(old @hour % hours_per_year + 1) }
+  prove @flooded_hours
+    == old @flooded_hours + (if is_town_under_water(@polder.plots) { 1 } else { 0 })
   if @hour % hours_per_year == 0 {
-    sunk = @polder.plots.map(plot => plot.sunk)
-    yields: List<Yield?> = if @seed_paid is none { [] } else { @polder.plots.map(yield_of) }
-    harvest = Harvest {
-      sacks: @polder.reap(),
-      sunk,
-      flooded_hours: @flooded_hours,
-      seed: @seed_paid else 0,
-      yields,
+    harvest = bring_in(edit @polder, @flooded_hours, @seed_paid)
+    prove every id, was in old @polder.plots {
+      harvest.sacks[id] == crop_laws.sacks(was.crop, was, @polder.plots[id])
     }
 
-    // Without this step, the proof needs a long search.
-    prove harvest.fits_in_a_year()
+    prove @seed_paid is none or every id, was in old @polder.plots {
+      crop_laws.is_true_yield(harvest.yield_at(id), was, @polder.plots[id])
+    }
+
     @guilders += harvest.earnings()
     @harvests.push(harvest)
     @flooded_hours = 0
     @seed_paid = none
   }
+
+  proof crop_laws.sowing_stands(sown, @polder.plots, old @guilders)
+}
+
+fn bring_in(edit polder: Polder, flooded_hours: Int, seed_paid: Int?) -> Harvest {
+  proved require every plot in polder.plots { plot.fits_in(hours_per_year) }
+  proved require 0 <= flooded_hours <= hours_per_year and 0 <= (seed_paid else 0) <= most_seed
+  proved require seed_paid is not none or every plot in polder.plots { plot.crop == :grain }
+  claim result.fits_in_a_year()
+  claim result.flooded_hours == flooded_hours and result.seed == (seed_paid else 0)
+  claim if seed_paid is none { result.yields.is_empty() }
+  claim every plot in polder.plots { plot.is_bare() }
+  claim every id, was in old polder.plots {
+    result.sacks[id] == was.sacks()
+      and result.sunk[id] == was.sunk
+      and (seed_paid is none or result.yield_at(id) == yield_of(was))
+  }
+
+  sunk = polder.plots.map(plot => plot.sunk)
+  yields: List<Yield?> = if seed_paid is none { [] } else { polder.plots.map(yield_of) }
+  Harvest { sacks: polder.reap(), sunk, flooded_hours, seed: seed_paid else 0, yields }
 }
 
 fn note_stalls(edit last_stalls: Map<Int, Hour>, crossings: [Crossing], now: Hour) {

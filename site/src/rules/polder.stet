@@ -2,6 +2,7 @@
 import json { Json }
 import ./border { Border, Works }
 import ./crop { Crop }
+import ./crop_laws
 import ./flow
 import ./grid { PlotId, gate_basin, plot_count }
 import ./laws { pool_of, pools_of }
@@ -270,7 +271,8 @@ pub fn Polder.cost_of_plans(self) -> Int { @plots.sum(plot => plot.plan.seed) }
 // Serves the fields in order, and returns what their seed cost.
 pub fn Polder.sow(edit self, purse: Int) -> Int {
   proved require purse >= 0
-  claim 0 <= result <= purse
+  claim 0 <= result <= purse and result == crop_laws.seed_cost(@plots)
+  claim crop_laws.is_fair_sowing(@plots, purse)
 
   var spent = 0
   for edit plot in @plots {
@@ -282,6 +284,7 @@ pub fn Polder.sow(edit self, purse: Int) -> Int {
 }
 
 pub fn Polder.grow_crops(edit self) {
+  claim every id, was in old @plots { crop_laws.has_grown(was, @plots[id]) }
   claim @ledger == old @ledger
 
   for edit plot in @plots { plot.grow() }
