@@ -1,11 +1,12 @@
 # Below the Sea
 
-A game about keeping sunken fields dry with chains of windmills. Parched fields yield the most, but
-parched peat sinks for good, and a mill can only lift water one meter. After eight storms, a cross
+A game about keeping sunken fields dry with chains of windmills. Parched fields can yield the most,
+but parched peat sinks for good, and a mill can only lift water one meter. After eight storms, a cross
 section shows your harvests and how far the land fell.
 
-It's a web page of HTML and SVG, written in Stet. Stet's pages are experimental, and this one has
-only been tried in Chromium. It needs Node 22.15 or later, and three of its tests need Chromium.
+It's a web page of HTML and SVG, written in Stet. Stet's pages are experimental, and this one has only
+been tried in Chromium. It needs Node 22.15 or later, and the tests of its layout and touch need
+Chromium.
 
     stet run --watch    # serves the page, and prints its address
     stet test           # runs the tests
@@ -17,8 +18,8 @@ only been tried in Chromium. It needs Node 22.15 or later, and three of its test
 - **Click a mill** to turn it into the wind. Its panel sets how hard it pumps, or hires a miller.
 - **Build** mills, holding basins and ditches until every field has a way to the gate basin. A mill
   has to pour into a basin. The sea gate opens by itself at low tide.
-- **Plan each field's crop** in its panel, or pick a crop under the map and click one field after
-  another.
+- **Plan each field's crop** in its panel, or pick a crop beside the building tools (keys 1 to 3)
+  and click one field after another.
 - **Press Play.** A game takes about ten minutes at 1×, and you can build while it's paused.
 - **Earn three stars** by bringing in enough sacks, keeping the land's average fall within a limit,
   and never flooding the town. The last two count only if you meet the first.
@@ -92,9 +93,13 @@ game plays (`Game.advance`) and every order that it takes (`Game.give`).
 | The gate lets water out only when the sea is lower | Water leaves exactly when the sea is lower than the gate basin and the basin isn't empty. The gate never lets water in, or drains the basin below the sea. | laws, flow |
 | Sunken land never rises | No hour raises any ground, and no order changes its height. Every fourth hour, all parched peat sinks a centimeter, the town's too, and no other land does. Each harvest records how far each plot has fallen. | plot, polder, game |
 | Water doesn't run uphill | What isn't pumped runs only downhill, at a third of its head each hour. Where there's no ditch, even beside a mill, it has to top the bank first. | laws |
+| You reap what you sowed | In a year's first hour each field gets its plan if those before it have left enough in the purse, and grain otherwise. The purse falls by just that seed's price, and no other hour buys seed or changes a field's crop. Crops grow by the table above, and a harvest takes the sacks of the crop that was sown. No order swaps a crop or revives drowned tulips. | crop_laws, game |
+| The comparison is true | A year that began with a sowing records each crop's sacks on each field, by the same table. The figure for the crop that grew is what was harvested. A year that began before there were crops records none. | crop_laws, game |
+| Crops never move water or land | The laws on water and sinking above read nothing of a crop, and a mill lifts and the gate lets out the same whatever is planned or growing. That whole games match hour by hour is only tested, as is that grain alone gives the harvests and purse that it used to. | laws, crop_laws |
 
-laws.stet says what water may do in an hour. It has its own numbers, and calls none of the code that
-it judges, so to change such a rule you have to change both.
+laws.stet says what water may do in an hour, and crop_laws.stet says how crops are sown and grow. They
+have their own numbers, and call none of the code that they judge, so to change such a rule you have
+to change both.
 
 It's also proved that:
 
@@ -102,7 +107,9 @@ It's also proved that:
 - a gentle mill doesn't pump its own field down to parched, and a basin never becomes a field again;
 - each hour that leaves the town flooded takes two guilders from that year's harvest, while any is left;
 - no order moves the clock, forgives a flooded hour or changes a past harvest, and none touches a
-  plot or its crop, except the one plot that it makes a basin;
+  plot, its crop or its plan, except the one plot that it makes a basin, or the one plan that it sets;
+- no hour changes a plan, nothing grows anywhere but on a field, and no hour or
+  order changes the sacks that a game needs;
 - the purse is never negative, building and pulling down mills can't make a profit, and a refused
   order changes nothing;
 - only a mill that's standing has past stalls, so none is left for a new one to inherit;
@@ -120,6 +127,8 @@ nothing of the page that draws it, runs its clock, or replaces it with a new or 
 - its land is the district's, each pair of neighbors has one border, and mills pour into basins;
 - its floods, crops and sinking lie between none and what its hours allow, and its record shows no
   land rising;
+- only its fields have crops, only grain grows without a sowing, and each recorded harvest is the
+  figure for the crop that grew;
 - its past stalls are those of mills that stand, in hours that have been played;
 - its purse holds no more than its start, its harvests and salvage could have brought;
 - no more than 1,000 units of water have come in for each hour played.
@@ -129,9 +138,11 @@ within these limits is loaded. Changing a district's survey would have its old s
 
 **Only tested:** how much passes an open gate or is lifted by a working mill; how a cap swings; which
 plots are neighbors; which orders are accepted, what they build and what they cost; that sinking turns
-a ditch round; the weather, the crops' yield, the score, the records, which mills are flagged as
-stalling, and the other advice; that each district can be won; saving, the message on a refused save,
-and sharing a game between tabs; and all that the page draws and does. Its looks were checked by eye.
+a ditch round; the weather, the cost that's shown for the plans, the count of fields that went short,
+the pause after a harvest, which goal an old save gets, the score, the records, which mills are
+flagged as stalling, and the other advice; that each district can be won; saving, the message on a
+refused save, and sharing a game between tabs; and all that the page draws and does. Its looks were
+checked by eye.
 
 ## What the brief left open
 
@@ -146,6 +157,12 @@ and sharing a game between tabs; and all that the page draws and does. Its looks
   its eight years.
 - A basin can't be made a field again.
 - Mills and arrows show what will happen in the coming hour, so they answer while the game is paused.
+- Names, plans' marks and flags are drawn over the mills. A flag stands aside if it would cover other
+  writing, and a line ties it to its mill.
+- On a screen of 1,000 pixels or less the tools stay along the bottom, with messages above them. On a
+  wider one, messages keep to the left of the panels.
+- An old game's record doesn't say when a basin was made, so the report names no crop for such a
+  plot's old years with no sacks.
 - The advice counts a ditch as a way to the gate only if it could drain the land to below its ground.
 - A hidden tab pauses the game. An open game goes on if its save is removed.
 - A best score that couldn't be saved is tried again whenever the game changes.

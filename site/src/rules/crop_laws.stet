@@ -1,5 +1,6 @@
 // How crops are sown and how they grow, for the claims in polder.stet and game.stet. Like
-// laws.stet, it never runs, has its own numbers and calls none of the code that it judges.
+// laws.stet, it never runs. Its rules have their own numbers, and call none of the code that it
+// judges.
 import ./crop { Crop }
 import ./flow
 import ./game { Yield }
@@ -31,8 +32,6 @@ pub proof fn sowing_stands(sown: [Plot], later: [Plot], purse: Int) {
   require every id, plot in sown { later[id].crop == plot.crop and later[id].plan == plot.plan }
   claim seed_cost(later) == seed_cost(sown)
   claim if is_fair_sowing(sown, purse) { is_fair_sowing(later, purse) }
-
-  prove every id in 0..sown.size { seed_cost(later[..id]) == seed_cost(sown[..id]) }
 }
 
 spec fn by_water(water: Int, parched: Int, moist: Int, soggy: Int, flooded: Int) -> Int {

@@ -329,6 +329,8 @@ pub fn Game.advance(edit self) {
   if @polder.is_town_flooded() { @flooded_hours += 1 }
   @hour += 1
   if @hour % hours_to_sink_a_centimeter == 0 { @polder.shrink_dry_peat() }
+
+  // What the hour has done is summed up before the harvest clears it away.
   prove every id, was in old @polder.plots { crop_laws.has_grown(was, @polder.plots[id]) }
   prove every plot in @polder.plots { plot.fits_in(old @hour % hours_per_year + 1) }
   prove @flooded_hours
