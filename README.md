@@ -20,6 +20,7 @@ Chromium.
   has to pour into a basin. The sea gate opens by itself at low tide.
 - **Plan each field's crop** in its panel, or pick a crop beside the building tools (keys 1 to 3)
   and click one field after another.
+- **Undo** a slip with the button beside the tools, or the key U.
 - **Press Play.** A game takes about ten minutes at 1×, and you can build while it's paused.
 - **Earn three stars** by bringing in enough sacks, keeping the land's average fall within a limit,
   and never flooding the town. The last two count only if you meet the first.
@@ -43,7 +44,8 @@ This is growth in an hour. It never falls below zero, and 24 makes a sack, which
 Drowned tulips lose all their growth, and grow no more that year. Crops never move water or land.
 
 - **Plans.** Every field has a plan, at first grain, which lasts from year to year. Changing it is
-  free until the game ends. A field that's made a basin loses its crop and plan, with no refund.
+  free until the game ends. A field that's made a basin loses its crop and plan, with no refund,
+  unless that's undone.
 - **Sowing.** Seed is bought and sown as each year's first hour is played, and a later change waits for
   next year. Fields are served from A1 to A5, then B1, and on to D5. One whose seed the purse can't pay
   for gets grain and keeps its plan, later ones are still served, and a message counts those that went
@@ -59,6 +61,27 @@ Drowned tulips lose all their growth, and grow no more that year. Crops never mo
 - **A game that was saved before there were crops** has grain growing and planned everywhere, and keeps
   its goal of 1,300, 1,400 or 1,450 sacks. It has no comparison until it has played a year from sowing
   to harvest. Best scores are ranked by stars and then sacks, whichever goal they were played for.
+
+## Undo
+
+Undo takes back the last building order: building or pulling down a mill, making a basin, digging or
+damming a ditch, or hiring a miller. Turning or setting a mill, planning a crop and refused orders
+don't count, and leave it on offer.
+
+- **The offer** lasts until 12 more hours have been played. It works once, with no redo, and neither
+  pauses the clock nor winds it back. An undo is saved, but the offer isn't: it ends with a reload, a
+  new game, the last harvest, or another tab taking the game over.
+- **What the order changed is put back,** and so is its price. A basin is a field again, with its
+  crop, its plan and its ditches. A mill that was pulled down returns with its miller, setting, facing
+  and past stalls, and the salvage is handed back.
+- **What the hours did stays done.** Water stays where it has run, a crop hasn't grown while its field
+  was a basin, and a mill stays as its miller turned it.
+- **A basin that stood through a harvest or a sowing** is still made a field again, with its plan and
+  its ditches, but you reap only what you sowed. If it missed the harvest, its crop is lost. If it
+  missed the sowing, it grows grain that year, and no seed is bought. The message says so.
+- **If the purse can't hand back the salvage,** since a sowing has spent it, Undo says so and changes
+  nothing. That's the only order on offer that can't be taken back.
+- An undo drops a half-made order's first click, and leaves the tool in hand.
 
 ## The warnings
 
@@ -155,7 +178,7 @@ checked by eye.
 - Water that rises over a bank spills into the next plot. The sea wall never breaks.
 - A flooded town costs two guilders an hour, out of that year's harvest. The game always runs for
   its eight years.
-- A basin can't be made a field again.
+- Except by Undo, a basin can't be made a field again.
 - Mills and arrows show what will happen in the coming hour, so they answer while the game is paused.
 - Names, plans' marks and flags are drawn over the mills. A flag stands aside if it would cover other
   writing, and a line ties it to its mill.
