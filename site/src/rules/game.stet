@@ -6,6 +6,7 @@ import ./crop_laws
 import ./district { District, old_sacks_goal }
 import ./grid { PlotId, gate_basin, plot_count }
 import ./laws
+import ./mill { Mill }
 import ./order { Order }
 import ./plot { Plot, shrinkage }
 import ./polder { Crossing, Polder, nothing_rose }
@@ -407,4 +408,45 @@ pub fn Game.give(edit self, given: Order) {
   given.carry_out(edit @polder, wind)
   @guilders -= given.price()
   if given is :tend(border, :pull_down) { _ = @last_stalls.swap_remove(border) }
+}
+
+// Whether a harvest has come in since `before`, or a sowing has been made.
+pub fn Game.has_reaped_since(self, before: Game) -> Bool { @harvests.size > before.harvests.size }
+
+pub fn Game.has_sown_since(self, before: Game) -> Bool {
+  @hour.ceil_div(hours_per_year) > before.hour.ceil_div(hours_per_year)
+}
+
+// Takes back the last building order, which was given when the game was `before`.
+pub fn Game.take_back(edit self, given: Order, before: Game) {
+  if @guilders + given.price() < 0 { fail order.Refusal.salvage_spent }
+  match given {
+    :make_basin(id) => @restore_field(id, before)
+    :tend(index, :hire_miller) => @dismiss_miller(index)
+    else => @restore_border(given.border(before.polder) else panic("it was accepted"), before)
+  }
+
+  @guilders += given.price()
+}
+
+// A crop can't be carried into another year, and a field that missed the sowing bought no seed.
+fn Game.restore_field(edit self, id: PlotId, before: Game) {
+  var field = before.polder.plots[id]
+  if @has_reaped_since(before) { field.clear_crop() }
+  if @has_sown_since(before) { field.sow(0) }
+  @polder.restore_field(id, field, before.polder.borders)
+}
+
+// The mill keeps any setting that it's been given since.
+fn Game.dismiss_miller(edit self, index: Int) {
+  border = @polder.borders[index]
+  mill = border.mill() else panic("a mill stands until it's pulled down")
+  @polder.place(border.from, border.to, :mill(Mill { ..mill, has_miller: false }))
+}
+
+fn Game.restore_border(edit self, index: Int, before: Game) {
+  was = before.polder.borders[index]
+  @polder.place(was.from, was.to, was.works)
+  _ = @last_stalls.swap_remove(index)
+  if before.last_stalls.get(index) is some(hour) { @last_stalls[index] = hour }
 }

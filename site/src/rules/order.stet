@@ -33,6 +33,7 @@ pub table Refusal | message: Str {
   nowhere_to_sow  | "Only a field can grow a crop."
   no_mill         | "There's no mill there."
   has_miller      | "That mill's miller already keeps it in the wind."
+  salvage_spent   | "That mill can't be put back, since there aren't enough guilders to hand back its salvage."
 }
 
 pub fn Order.price(self) -> Int {
@@ -43,6 +44,18 @@ pub fn Order.price(self) -> Int {
     :tend(_, :hire_miller) => miller_price
     :tend(_, :pull_down) => -salvage
     :tend(_, :aim(_) | :set(_)) | :plan(_, _) => 0
+  }
+}
+
+// These are the orders that Undo takes back.
+pub fn Order.is_building(self) -> Bool { self is not :plan(_, _) | :tend(_, :aim(_) | :set(_)) }
+
+// The border that this order is for, if it's for one.
+pub fn Order.border(self, polder: Polder) -> Int? {
+  match self {
+    :build_mill(a, b) | :dig_or_dam(a, b) => polder.border_between(a, b)
+    :tend(index, _) => index
+    :make_basin(_) | :plan(_, _) => none
   }
 }
 

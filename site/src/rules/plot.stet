@@ -198,5 +198,17 @@ pub fn Plot.make_basin(edit self) {
   @kind = :basin
 }
 
+// The ring dike comes down, and the plot gets that field's crop and plan. Its water stays.
+pub fn Plot.restore_field(edit self, field: Plot) {
+  self = Plot {
+    ..field,
+    kind: :field,
+    first_ground: @first_ground,
+    first_peat: @first_peat,
+    sunk: @sunk,
+    water: @water,
+  }
+}
+
 // The further a plot's water lies under the sea, the more the sea pushes up into it.
 pub fn Plot.seepage(self, sea: Int) -> Int { max(0, sea - @level()) / 150 }

@@ -39,10 +39,10 @@ pub type Polder {
   claim every method { nothing_rose(old @plots, @plots) }
 
   // A game's claims about its crops and its purse rely on these.
-  claim every method except [make_basin, sow, grow_crops, reap] {
+  claim every method except [make_basin, restore_field, sow, grow_crops, reap] {
     every id, was in old @plots { @plots[id].has_crop_of(was) }
   }
-  claim every method except [make_basin, set_plan] {
+  claim every method except [make_basin, restore_field, set_plan] {
     every id, was in old @plots { @plots[id].plan == was.plan }
   }
   claim every method except [place] { @mill_count() == old @mill_count() }
@@ -115,6 +115,14 @@ pub fn Polder.make_basin(edit self, id: PlotId) {
   @plots[id].make_basin()
   for edit border in @borders {
     if border.touches(id) and border.works == :ditch { border.works = :bank }
+  }
+}
+
+// Makes a basin a field again, and opens the ditches that led to it among the `earlier` borders.
+pub fn Polder.restore_field(edit self, id: PlotId, field: Plot, earlier: [Border]) {
+  @plots[id].restore_field(field)
+  for index, edit border in @borders {
+    if border.touches(id) and earlier[index].works == :ditch { border.works = :ditch }
   }
 }
 
