@@ -1,5 +1,6 @@
 // What the player has picked out on the map, and what their clicks there do.
 import widgets/toasts
+import ./news
 import ./rules/crop { Crop }
 import ./rules/district { District }
 import ./rules/grid { PlotId, Row, plot_count }
@@ -148,3 +149,15 @@ pub fn turn_next_mill() {
 pub fn tend(border: Int, chore: Chore) { _ = give(:tend(border, chore)) }
 
 pub fn plan(id: PlotId, crop: Crop) { _ = give(:plan(id, crop)) }
+
+// A half-made order is dropped, since the basin that it was meant for may have gone.
+pub fn undo() {
+  found = session.undo() catch reason {
+    toasts.show(reason.message)
+    return
+  }
+
+  undone = found else return
+  @anchor = none
+  news.announce_undo(undone, session.game)
+}

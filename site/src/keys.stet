@@ -3,7 +3,7 @@ import widgets/shortcuts { Command }
 import ./controls { Tool }
 import ./session
 
-pub type Shortcut = play_or_pause | turn_next_mill | pick(Tool) | cancel
+pub type Shortcut = play_or_pause | turn_next_mill | pick(Tool) | undo | cancel
 
 pub const commands: List<Command<Shortcut>> = [
   Command { id: :play_or_pause, label: "Play or pause", keys: "p" },
@@ -14,6 +14,7 @@ pub const commands: List<Command<Shortcut>> = [
   Command { id: :pick(:plan(:grain)), label: "Plan grain", keys: "1" },
   Command { id: :pick(:plan(:hay)), label: "Plan hay", keys: "2" },
   Command { id: :pick(:plan(:tulips)), label: "Plan tulips", keys: "3" },
+  Command { id: :undo, label: "Undo", keys: "u" },
   Command { id: :cancel, label: "Cancel", keys: "escape" },
 ]
 
@@ -26,6 +27,7 @@ pub fn press(event: KeyEvent) {
     :play_or_pause => session.play_or_pause()
     :turn_next_mill => controls.turn_next_mill()
     :pick(tool) => controls.toggle_tool(tool)
+    :undo => controls.undo()
     :cancel => controls.put_tool_away()
   }
 }

@@ -1,7 +1,10 @@
-// Announces what an hour brought that the player might otherwise miss.
+// Announces what an hour or an undo brought that the player might otherwise miss.
 import widgets/toasts
 import ./rules/game { Game }
-import ./rules/grid
+import ./rules/grid { PlotId }
+import ./rules/order { Order }
+import ./rules/polder { Polder }
+import ./rules/undo { LastOrder }
 
 pub fn announce(earlier: Game, now: Game) {
   short = now.polder.plots.count(plot => plot.crop != plot.plan)
@@ -27,3 +30,39 @@ pub fn announce(earlier: Game, now: Game) {
     )
   }
 }
+
+pub fn announce_undo(undone: LastOrder, now: Game) {
+  LastOrder { given, before } = undone
+  loss = if given is :make_basin(_) {
+    crop_loss(now.has_reaped_since(before), now.has_sown_since(before))
+  } else {
+    ""
+  }
+
+  toasts.show("{order_name(given, before.polder)} was undone.{loss}")
+}
+
+table crop_loss(missed_harvest: Bool, missed_sowing: Bool) -> Str {
+  false | false => ""
+  true  | false => " The field missed the harvest, so that crop is lost."
+  false | true  => " The field missed the sowing, so it grows grain this year."
+  true  | true  => " The field missed the harvest and the sowing, so it starts again with grain."
+}
+
+fn order_name(given: Order, before: Polder) -> Text {
+  match given {
+    :make_basin(id) => "The basin on {grid.name(id)}"
+    :build_mill(from, to) => "The new {mill_name(from, to)}"
+    :dig_or_dam(a, b) => {
+      works = if before.has_ditch(a, b) { "dam" } else { "ditch" }
+      "The {works} between {grid.name(a)} and {grid.name(b)}"
+    }
+    :tend(index, :hire_miller) =>
+      "Hiring a miller for the {mill_name(before.borders[index].from, before.borders[index].to)}"
+    :tend(index, :pull_down) =>
+      "Pulling down the {mill_name(before.borders[index].from, before.borders[index].to)}"
+    :tend(_, :aim(_) | :set(_)) | :plan(_, _) => panic("only a building order is undone")
+  }
+}
+
+fn mill_name(from: PlotId, to: PlotId) -> Text { "mill from {grid.name(from)} to {grid.name(to)}" }

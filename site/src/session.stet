@@ -7,6 +7,7 @@ import ./rules/calendar { last_hour, season_of }
 import ./rules/district { District }
 import ./rules/game { Game, from_save }
 import ./rules/order { Order }
+import ./rules/undo { LastOrder, UndoableGame }
 
 pub table Speed | label: Str | hour_ms: Int {
   slow          | "1×"       | 800
@@ -24,12 +25,14 @@ live saved = storage.slot(
 pub live is_unsaved = @saved.has_failed or records.is_unsaved
 
 // This is kept apart from the slot, so that play can go on in a browser that won't save.
-pub var game: Game = @saved.value
+var played = UndoableGame(@saved.value)
 pub var is_playing = false
 pub var speed = Speed.slow
 pub var waits_for_turning = false
 pub var waits_after_harvest = true
 
+pub live game = @played.game
+pub live can_undo = @played.on_offer is not none
 pub live polder = @game.polder
 pub live weather = @game.weather()
 pub live outlook = @game.outlook()
@@ -43,7 +46,7 @@ pub live is_running = @is_playing and not @game.is_over()
 pub live has_progress = not @game.is_over() and @game != Game(@game.district)
 
 pub fn start(district: District) {
-  @game = Game(district)
+  @played = UndoableGame(Game(district))
   @saved.set(@game)
   pause()
 }
@@ -59,13 +62,21 @@ pub fn set_waits_for_turning(waits: Bool) { @waits_for_turning = waits }
 pub fn set_waits_after_harvest(waits: Bool) { @waits_after_harvest = waits }
 
 pub fn give(order: Order) {
-  @game.give(order)
+  @played.give(order)
   @saved.set(@game)
+}
+
+// Returns what was undone, or none if nothing was on offer.
+pub fn undo() -> LastOrder? {
+  undone = try @played.undo()
+  @saved.set(@game)
+  undone
 }
 
 // Whichever tab saved last has the game, so two clocks never run it at once.
 fn follow_other_tab() {
-  @game = @saved.found else return
+  found = @saved.found else return
+  @played = UndoableGame(found)
   pause()
 }
 
@@ -90,7 +101,7 @@ task catch_up {
 
 fn pass_hour() {
   earlier = copy @game
-  @game.advance()
+  @played.advance()
   @saved.set(@game)
   news.announce(earlier, @game)
   has_shifted = @weather.wind.from != earlier.weather().wind.from

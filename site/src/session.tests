@@ -203,3 +203,47 @@ test "the clock waits after a harvest, unless it's told not to" {
   expect from_save(tab.stored(:local, "game") else "")?.hour == (if waits { 96 } else { 99 })
   expect tab.is_visible("Play") == waits
 }
+
+test "a new game ends the offer to undo" {
+  tab = open_tab("/")
+  for target in ["Basin ƒ25", "Field D1", "New game", "Start Molenwaard"] { tab.click(target) }
+  tab.press("u")
+  expect tab.is_disabled("Undo") and tab.texts(css("#purse")) == ["210 guilders"]
+}
+
+test "only the tab that last saved can undo, and the other follows it" {
+  first = open_tab("/")
+  for target in ["Basin ƒ25", "Field D1"] { first.click(target) }
+  second = open_tab("/")
+  wait(1s)
+  expect first.is_enabled("Undo") and second.is_disabled("Undo")
+  for target in ["Basin ƒ25", "Field C1"] { second.click(target) }
+  wait(1s)
+  first.press("u")
+  expect first.is_disabled("Undo") and first.texts(css("#purse")) == ["160 guilders"]
+  second.press("u")
+  wait(1s)
+  expect first.is_visible("Field C1") and first.is_visible("Holding basin D1")
+  expect first.is_disabled("Undo") and first.texts(css("#purse")) == ["185 guilders"]
+}
+
+test "a tab that was hidden keeps its offer to undo, unless another has taken the game over" {
+  is_taken_over = each(false, true)
+  tab = open_tab("/")
+  for target in ["Basin ƒ25", "Field D1"] { tab.click(target) }
+  tab.hide()
+  if is_taken_over {
+    tab.store(:local, "game", json.encode(Game(:diepmeer)), is_heard: false)
+  }
+
+  tab.show()
+  expect tab.is_disabled("Undo") == is_taken_over
+}
+
+test "an order can be undone when the game can't be saved" {
+  tab = open_tab("/")
+  for target in ["Basin ƒ25", "Field D1"] { tab.click(target) }
+  tab.set_storage_full(true)
+  for target in ["Basin ƒ25", "Field C1", "Undo"] { tab.click(target) }
+  expect tab.texts(css("#purse")) == ["185 guilders"] and tab.is_visible("Field C1")
+}

@@ -1,4 +1,4 @@
-// The tools for building and for planning crops, and what the plans would cost.
+// Undo, the tools for building and for planning crops, and what the plans would cost.
 import icons { Icon }
 import ./controls { Tool }
 import ./plants { CropIcon }
@@ -8,6 +8,9 @@ import ./session
 pub view Toolbar() {
   <div class="toolbar">
     <div role="group" aria-label="Build">
+      <button disabled={not session.can_undo} on.click={controls.undo()}>
+        <Icon name={icons.undo_2}/>"Undo"
+      </button>
       <ToolButton tool={:mill}><Icon name={icons.fan}/></ToolButton>
       <ToolButton tool={:basin}><Icon name={icons.square_square}/></ToolButton>
       <ToolButton tool={:ditch}><Icon name={icons.shovel}/></ToolButton>
