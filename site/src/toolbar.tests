@@ -1,5 +1,5 @@
 import json
-import test_tabs { BrowserTab, css, open_tab, role, wait }
+import test_tabs { BrowserTab, css, open_blank_tab, open_tab, role, wait }
 import ./rules/game { Game, from_save }
 import ./rules/players { plans }
 
@@ -166,4 +166,43 @@ test "Undo says why a mill can't be put back, and changes nothing" {
     "That mill can't be put back, since there aren't enough guilders to hand back its salvage."
   )
   expect purse(tab) == "20 guilders" and saved_game(tab) == before and tab.is_enabled("Undo")
+}
+
+test "Undo and the six tools are whole on the screen, and its message covers none on a phone" {
+  set_time_limit(5m)
+  tab = open_blank_tab()
+  tab.add_touch_screen()
+  tab.visit("/")
+  for width in [390, 320, 375, 768, 841, 1001, 1280] {
+    tab.resize(width, 800)
+    for target in ["Ditch ƒ5", "Field B2"] { tab.tap(target) }
+    tab.tap(css(".offer", text: "Dam"))
+    expect purse(tab) == "205 guilders" and ditches(tab, 7) == 0
+    tab.tap("Undo")
+    expect purse(tab) == "210 guilders" and ditches(tab, 7) == 1
+    expect tab.is_visible("The dam between B2 and B3 was undone.")
+    expect not tab.overflows_horizontally(css(".toolbar, .toolbar button"))
+    buttons = tab.bounding_boxes(css(".toolbar button"))
+    others = tab.bounding_boxes(css(if width > 1000 { ".toast, .plot-name" } else { ".toast" }))
+    expect buttons.size == 7
+    for index, box in buttons {
+      expect box.x >= 0.0 and box.x + box.width <= F64(width) and box.y + box.height <= 800.0
+      expect box.width >= 30.0 and not (others + buttons[..index]).any(other => other.overlaps(box))
+    }
+
+    tab.tap("Dismiss")
+    wait(1s)
+  }
+}
+
+test "the keys still work once a click on Undo has disabled it" {
+  set_time_limit(120s)
+  tab = open_tab("/")
+  click_all(tab, ["Basin ƒ25", "Field C3"])
+
+  // Asking for a box moves the test to Chromium, which gives a disabled button no keys.
+  expect tab.bounding_box("Undo").width > 0.0
+  tab.click("Undo")
+  tab.press("p")
+  expect tab.is_visible("Pause")
 }

@@ -47,7 +47,7 @@
   #seed-bill { grid-area: 1 / 1 / 2 / 3; justify-self: center; padding-block: 0; line-height: 18px }
 }
 
-@media (max-width: 740px) {
+@media (max-width: 840px) {
   .toolbar { justify-content: stretch }
   .toolbar [role=group] { gap: 3px }
   .toolbar button { flex: auto; flex-direction: column; gap: 1px; height: 46px; padding: 0 1px; font-size: 11px }
@@ -82,4 +82,7 @@
 
 @media (max-width: 374px) {
   .warning-bar { height: 58px }
+  .toolbar { column-gap: 6px; padding-inline: 4px }
+  .toolbar [role=group] { gap: 2px }
+  .toolbar button { font-size: 10px }
 }
