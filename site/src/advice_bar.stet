@@ -24,7 +24,7 @@ pub view AdviceBar() {
 
 fn prompt(tool: Tool, anchor: PlotId?, game: Game) -> Text {
   match (tool, anchor) {
-    (:basin, _) => "Click a field to make it a holding basin. It will never grow a crop again."
+    (:basin, _) => "Click a field to make it a holding basin. Only Undo makes it a field again."
     (:mill, none) => "Click the plot that the mill will drain."
     (:mill, some(id)) => "Now click the basin beside {grid.name(id)} that it will pour into."
     (:ditch, none) =>

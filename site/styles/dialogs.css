@@ -23,6 +23,8 @@
   .best { font-weight: 600 }
 }
 
+.undoing { grid-column: 1 / -1 }
+
 .crops {
   min-width: 0;
 

@@ -4,6 +4,7 @@ import widgets/shortcuts
 import ../keys
 import ../rules/crop { growth_per_sack }
 import ../rules/mill { max_lift }
+import ../rules/undo { hours_to_undo }
 import ./crop_table { CropTable }
 
 pub view Help(on.close) {
@@ -31,6 +32,12 @@ pub view Help(on.close) {
       <Topic title="Plan and sow">
         "Set a field's plan in its panel, or pick a crop and click one field after another. Seed is bought and sown in each year's first hour, from A1 to D5. A field that the purse can't pay for gets grain, and keeps its plan. A white tag on the map shows a plan that differs from the crop."
       </Topic>
+      <section class="panel undoing">
+        <h3>"Undo a slip"</h3>
+        <p>
+          "Undo takes back your last building order, and its price: a mill built or pulled down, a basin, a ditch, a dam or a miller. It works once, until {hours_to_undo} more hours have been played or the page is reloaded, and doesn't wind the clock back. To put a mill back, you hand back its salvage. Nothing else makes a basin a field again, and that field loses its crop if it missed a harvest, and grows grain if it missed a sowing."
+        </p>
+      </section>
       <section class="panel crops">
         <h3>"Choose crops"</h3>
         <p>

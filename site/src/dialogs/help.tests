@@ -14,3 +14,13 @@ test "the first screen and Help explain the crops" {
   ]
   expect tab.has_text(css("dialog"), "Seed is bought and sown in each year's first hour")
 }
+
+test "Help explains Undo and gives its key, which does nothing while Help is open" {
+  tab = open_tab("/")
+  for target in ["Basin ƒ25", "Field C3", "Help"] { tab.click(target) }
+  expect tab.has_text(css(".undoing"), "It works once, until 12 more hours have been played")
+  expect tab.texts(css("dialog dt"))[8] == "Undo" and tab.texts(css("dialog dl dd"))[8] == "U"
+  tab.press("u")
+  tab.click("Back to the polder")
+  expect tab.texts(css("#purse")) == ["185 guilders"] and tab.is_enabled("Undo")
+}
