@@ -1,9 +1,11 @@
 import json
+import random
 import ./crop { Crop }
+import ./district { District }
 import ./game { from_save }
 import ./mill { Mill }
 import ./order { Refusal }
-import ./players { plans }
+import ./players { plans, random_order, random_plan }
 
 const a4 = 4
 
@@ -143,4 +145,54 @@ test "a mill's past stalls go when it's undone, and come back when it's put back
   played.give(:tend(index, :pull_down))
   undo_and_reload(edit played)
   expect played.game == stalled.game
+}
+
+// What stands on the land, leaving out how each mill is turned and set.
+fn buildings(game: Game) -> List<Text> {
+  game.polder.plots.map(plot => "{plot.kind.name}") + game.polder.borders.map(border => {
+    works = match border.works {
+      :bank => "bank"
+      :ditch => "ditch"
+      :mill(mill) => if mill.has_miller { "mill and miller" } else { "mill" }
+    }
+
+    "{works} from {border.from} to {border.to}"
+  })
+}
+
+test "in games played at random, Undo puts back what stood and was paid, and the game still loads" (
+  district: District,
+  seed: u16,
+) {
+  set_time_limit(120s)
+  var played = UndoableGame(Game(district)), dice = random.new(seed)
+  var stood = List<Text>(), paid = 0, hours_left = 0
+  while played.game.hour < 200 {
+    // Few orders would be basins otherwise.
+    order = if dice.below(8) == 0 {
+      Order.make_basin(dice.below(21))
+    } else {
+      random_order(played.game, seed)
+    }
+
+    for given in [order, random_plan(played.game, seed)] {
+      if played.game.refusal(given) is not none { continue }
+      if given.price() != 0 {
+        (stood, paid, hours_left) = (buildings(played.game), given.price(), 12)
+      }
+
+      played.give(given)
+    }
+
+    expect (played.on_offer is not none) == (hours_left > 0)
+    purse = played.game.guilders + paid
+    if hours_left > 0 and purse >= 0 and dice.below(5) == 0 {
+      undo_and_reload(edit played)
+      expect buildings(played.game) == stood and played.game.guilders == purse
+      hours_left = 0
+    }
+
+    played.advance()
+    hours_left -= 1
+  }
 }
