@@ -10,6 +10,7 @@ import ./mill { Mill }
 import ./order { Order }
 import ./plot { Plot, shrinkage }
 import ./polder { Crossing, Polder, nothing_rose }
+import ./undo_laws
 import ./weather { Weather }
 
 const hours_to_sink_a_centimeter = 4
@@ -315,6 +316,11 @@ pub fn Game.advance(edit self) {
     counted == old @flooded_hours + (if is_town_under_water(@polder.plots) { 1 } else { 0 })
   }
 
+  // No hour brings in more money than its harvest has sacks.
+  claim @guilders - old @guilders
+    <= @harvests.sum(harvest => harvest.sacks.sum())
+      - old @harvests.sum(harvest => harvest.sacks.sum())
+
   if @is_over() { return }
   crossings = @polder.pass_hour(@weather())
   note_stalls(edit @last_stalls, crossings, @hour)
@@ -417,36 +423,116 @@ pub fn Game.has_sown_since(self, before: Game) -> Bool {
   @hour.ceil_div(hours_per_year) > before.hour.ceil_div(hours_per_year)
 }
 
+// Whether this game could have come from `before` by that building order, and no later one.
+pub spec fn Game.follows(self, given: Order, before: Game) -> Bool {
+  given.is_building()
+    and given.refusal(before.polder) is none
+    and @district == before.district
+    and before.hour <= @hour
+    and undo_laws.has_only_built(given, before.polder, @polder)
+    and (before.is_between_years() or @has_reaped_since(before) or @seed_paid == before.seed_paid)
+    and worth(@guilders + given.price(), before.polder)
+      <= worth(@district.guilders, @district.polder())
+        + @harvests.sum(harvest => harvest.sacks.sum())
+}
+
+// What an undo leaves of the game that `stood` just before it: that one order is gone, and its
+// price is back.
+pub spec fn Game.has_undone(self, given: Order, before: Game, stood: Game) -> Bool {
+  @guilders == stood.guilders + given.price()
+    and (every id, plot in @polder.plots {
+      if given == :make_basin(id) {
+        undo_laws.is_field_again(before.polder.plots[id], plot, before.hour, @hour)
+      } else {
+        plot == stood.polder.plots[id]
+      }
+    })
+    and every index, was in before.polder.borders {
+      undo_laws.is_border_undone(
+        given,
+        index,
+        was,
+        stood.polder.borders[index],
+        @polder.borders[index],
+      )
+    }
+}
+
 // Takes back the last building order, which was given when the game was `before`.
 pub fn Game.take_back(edit self, given: Order, before: Game) {
+  proved require @follows(given, before)
+  claim fails == (given is :tend(_, :pull_down) and old @guilders < 30)
+  claim if fails { identical(self, old self) } else { @has_undone(given, before, old self) }
+
   if @guilders + given.price() < 0 { fail order.Refusal.salvage_spent }
   match given {
-    :make_basin(id) => @restore_field(id, before)
-    :tend(index, :hire_miller) => @dismiss_miller(index)
-    else => @restore_border(given.border(before.polder) else panic("it was accepted"), before)
+    :make_basin(id) =>
+      @polder.restore_field(id, @field_to_restore(id, before), before.polder.borders)
+    :tend(index, :hire_miller) => {
+      border = @polder.borders[index]
+      mill = border.mill() else panic("a mill stands until it's pulled down")
+      @polder.place(border.from, border.to, :mill(Mill { ..mill, has_miller: false }))
+    }
+    else => {
+      index = given.border(before.polder) else panic("the order was for a border")
+      was = before.polder.borders[index]
+      @polder.place(was.from, was.to, was.works)
+      _ = @last_stalls.swap_remove(index)
+      if before.last_stalls.get(index) is some(hour) { @last_stalls[index] = hour }
+    }
   }
 
+  prove every index, was in before.polder.borders {
+    undo_laws.is_border_undone(
+      given,
+      index,
+      was,
+      old @polder.borders[index],
+      @polder.borders[index],
+    )
+  }
+
+  prove every index, was in before.polder.borders {
+    (@polder.borders[index].works is :mill(_)) == (was.works is :mill(_))
+  }
+
+  prove @polder.mill_count() == before.polder.mill_count()
   @guilders += given.price()
 }
 
 // A crop can't be carried into another year, and a field that missed the sowing bought no seed.
-fn Game.restore_field(edit self, id: PlotId, before: Game) {
+fn Game.field_to_restore(self, id: PlotId, before: Game) -> Plot {
+  claim if before.hour <= @hour and before.polder.plots[id].kind == :field {
+    undo_laws.is_field_again(before.polder.plots[id], result, before.hour, @hour)
+  }
+
   var field = before.polder.plots[id]
   if @has_reaped_since(before) { field.clear_crop() }
   if @has_sown_since(before) { field.sow(0) }
-  @polder.restore_field(id, field, before.polder.borders)
+  field
 }
 
-// The mill keeps any setting that it's been given since.
-fn Game.dismiss_miller(edit self, index: Int) {
-  border = @polder.borders[index]
-  mill = border.mill() else panic("a mill stands until it's pulled down")
-  @polder.place(border.from, border.to, :mill(Mill { ..mill, has_miller: false }))
+pub spec fn given_and_taken_back(start: Game, given: Order) -> Game? {
+  var game = start
+  game.give(given) catch _ { return none }
+  game.take_back(given, start) catch _ { return none }
+  game
 }
 
-fn Game.restore_border(edit self, index: Int, before: Game) {
-  was = before.polder.borders[index]
-  @polder.place(was.from, was.to, was.works)
-  _ = @last_stalls.swap_remove(index)
-  if before.last_stalls.get(index) is some(hour) { @last_stalls[index] = hour }
+pub proof fn taking_back_at_once_leaves_no_trace(start: Game, given: Order) {
+  require given.is_building() and start.refusal(given) is none
+  claim given_and_taken_back(start, given) == start
+
+  prove given_and_taken_back(start, given) is not none
+
+  game = given_and_taken_back(start, given) else return
+  prove game.guilders == start.guilders
+    and game.hour == start.hour
+    and game.harvests == start.harvests
+  prove game.has_old_goal == start.has_old_goal and game.district == start.district
+  prove every id, plot in start.polder.plots { game.polder.plots[id] == plot }
+  prove every index, border in start.polder.borders { game.polder.borders[index] == border }
+  prove game.polder == start.polder
+  prove every index: Int { game.last_stalls.get(index) == start.last_stalls.get(index) }
+  prove game.last_stalls == start.last_stalls
 }

@@ -6,6 +6,7 @@ import ./grid { PlotId }
 import ./mill { Mill, Setting }
 import ./plot { Plot }
 import ./polder { Polder }
+import ./undo_laws
 
 pub const mill_price = 60
 pub const basin_price = 25
@@ -109,6 +110,15 @@ pub fn Order.carry_out(self, edit polder: Polder, wind: Point) {
     was.works is not :mill(_)
       or self == :tend(index, :pull_down)
       or polder.borders[index].works is :mill(_)
+  }
+
+  // Undo relies on an order building nothing but what it names.
+  claim if @is_building() {
+    undo_laws.has_only_built(self, old polder, polder)
+  } else {
+    every index, was in old polder.borders {
+      undo_laws.as_built(polder.borders[index]) == undo_laws.as_built(was)
+    }
   }
 
   // No order adds more salvage than it costs, or pays out more than it takes away.

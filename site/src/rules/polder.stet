@@ -110,7 +110,10 @@ pub fn Polder.make_basin(edit self, id: PlotId) {
   claim @plots[id].kind == :basin
   claim every other, was in old @plots { other == id or @plots[other] == was }
   claim @ledger == old @ledger
-  claim every index, was in old @borders { was.works == :ditch or @borders[index] == was }
+  claim every index, was in old @borders {
+    is_closed = was.touches(id) and was.works == :ditch
+    @borders[index] == (if is_closed { Border { ..was, works: :bank } } else { was })
+  }
 
   @plots[id].make_basin()
   for edit border in @borders {
@@ -120,6 +123,26 @@ pub fn Polder.make_basin(edit self, id: PlotId) {
 
 // Makes a basin a field again, and opens the ditches that led to it among the `earlier` borders.
 pub fn Polder.restore_field(edit self, id: PlotId, field: Plot, earlier: [Border]) {
+  proved require earlier.size == @borders.size
+  proved require every index, border in @borders {
+    border.works is not :mill(_)
+      or (border.to != id and (border.from != id or earlier[index].works != :ditch))
+  }
+
+  spec basin = old @plots[id]
+  claim @plots[id].kind == :field
+    and @plots[id].plan == field.plan
+    and @plots[id].has_crop_of(field)
+  claim @plots[id].first_peat == basin.first_peat
+    and @plots[id].sunk == basin.sunk
+    and @plots[id].water == basin.water
+  claim every other, was in old @plots { other == id or @plots[other] == was }
+  claim @ledger == old @ledger
+  claim every index, was in old @borders {
+    is_opened = was.touches(id) and earlier[index].works == :ditch
+    @borders[index] == (if is_opened { Border { ..was, works: :ditch } } else { was })
+  }
+
   @plots[id].restore_field(field)
   for index, edit border in @borders {
     if border.touches(id) and earlier[index].works == :ditch { border.works = :ditch }
