@@ -74,8 +74,8 @@ don't count, and leave it on offer.
 - **What the order changed is put back,** and so is its price. A basin is a field again, with its
   crop, its plan and its ditches. A mill that was pulled down returns with its miller, setting, facing
   and past stalls, and the salvage is handed back.
-- **What the hours did stays done.** Water stays where it has run, a crop hasn't grown while its field
-  was a basin, and a mill stays as its miller turned it.
+- **What the hours did stays done.** Water stays where it has run, a mill stays as its miller turned it,
+  and nothing has grown on a field while it was a basin, in the harvest or in the comparison.
 - **A basin that stood through a harvest or a sowing** is still made a field again, with its plan and
   its ditches, but you reap only what you sowed. If it missed the harvest, its crop is lost. If it
   missed the sowing, it grows grain that year, and no seed is bought. The message says so.
@@ -107,7 +107,8 @@ don't count, and leave it on offer.
 ## The rules, and what's proved
 
 The rules are in site/src/rules, which has no vars or views. These are proved for every hour that the
-game plays (`Game.advance`) and every order that it takes (`Game.give`).
+game plays (`Game.advance`) and every order that it takes (`Game.give`). An undo isn't one of those
+orders, and has its own rows.
 
 | Rule | What's proved | Where |
 |-|-|-|
@@ -119,22 +120,27 @@ game plays (`Game.advance`) and every order that it takes (`Game.give`).
 | You reap what you sowed | In a year's first hour each field gets its plan if those before it have left enough in the purse, and grain otherwise. The purse falls by just that seed's price, and no other hour buys seed or changes a field's crop. Crops grow by the table above, and a harvest takes the sacks of the crop that was sown. No order swaps a crop or revives drowned tulips. | crop_laws, game |
 | The comparison is true | A year that began with a sowing records each crop's sacks on each field, by the same table. The figure for the crop that grew is what was harvested. A year that began before there were crops records none. | crop_laws, game |
 | Crops never move water or land | The laws on water and sinking above read nothing of a crop, and a mill lifts and the gate lets out the same whatever is planned or growing. That whole games match hour by hour is only tested, as is that grain alone gives the harvests and purse that it used to. | laws, crop_laws |
+| Undo takes back one order | It returns that order's price, and puts back the borders and the one field that the order changed, as "Undo" above says. Every other plot and border stays as it is, and so do the water, the ground's height, the clock, the floods and past harvests. It's refused just when a mill's salvage can't be handed back, and then nothing changes. That a late undo removes or returns a mill's past stalls is only tested. | undo_laws, game, undo |
+| An undo at once leaves no trace | Any building order that's accepted can be undone at once, and the game then equals the one before it. Without an undo, orders and hours do just what they do to a game that has no Undo. | game, undo |
+| The offer lasts twelve hours | What's on offer is the last building order that was accepted, until it's undone, 12 hours have been played or the game is over. That a reload, a new game or another tab ends it is only tested. | undo |
 
-laws.stet says what water may do in an hour, and crop_laws.stet says how crops are sown and grow. They
-have their own numbers, and call none of the code that they judge, so to change such a rule you have
-to change both.
+laws.stet says what water may do in an hour, crop_laws.stet says how crops are sown and grow, and
+undo_laws.stet says what an undo puts back. They have their own numbers, and call none of the code
+that they judge, so to change such a rule you have to change both.
 
 It's also proved that:
 
 - the coming hour's flows, as they're worked out for the mills and arrows, are the ones that happen;
-- a gentle mill doesn't pump its own field down to parched, and a basin never becomes a field again;
+- a gentle mill doesn't pump its own field down to parched, and no hour or order makes a basin a
+  field again;
 - each hour that leaves the town flooded takes two guilders from that year's harvest, while any is left;
 - no order moves the clock, forgives a flooded hour or changes a past harvest, and none touches a
   plot, its crop or its plan, except the one plot that it makes a basin, or the one plan that it sets;
 - no hour changes a plan, nothing grows anywhere but on a field, and no hour or
   order changes the sacks that a game needs;
 - the purse is never negative, building and pulling down mills can't make a profit, and a refused
-  order changes nothing;
+  order changes nothing. With Undo too, the purse is never negative, and never holds more than its
+  start, its harvests and salvage could have brought;
 - only a mill that's standing has past stalls, so none is left for a new one to inherit;
 - the warning names just the peat that's sinking, there's one whenever any is, and the advice is never
   that all is well then. A mill that it names is at Full, and a ditch that it names is there to be
@@ -156,7 +162,7 @@ nothing of the page that draws it, runs its clock, or replaces it with a new or 
 - its purse holds no more than its start, its harvests and salvage could have brought;
 - no more than 1,000 units of water have come in for each hour played.
 
-Play is proved to meet all but the last, which is tested with a wide margin. A save that's been edited
+Play, with its undos, is proved to meet all but the last, which is tested with a wide margin. A save that's been edited
 within these limits is loaded. Changing a district's survey would have its old saves refused.
 
 **Only tested:** how much passes an open gate or is lifted by a working mill; how a cap swings; which
@@ -182,8 +188,8 @@ checked by eye.
 - Mills and arrows show what will happen in the coming hour, so they answer while the game is paused.
 - Names, plans' marks and flags are drawn over the mills. A flag stands aside if it would cover other
   writing, and a line ties it to its mill.
-- On a screen of 1,000 pixels or less the tools stay along the bottom, with messages above them. On a
-  wider one, messages keep to the left of the panels.
+- On a screen of 1,000 pixels or less Undo and the tools stay along the bottom, with messages above
+  them. On a wider one, messages keep to the left of the panels.
 - An old game's record doesn't say when a basin was made, so the report names no crop for such a
   plot's old years with no sacks.
 - The advice counts a ditch as a way to the gate only if it could drain the land to below its ground.
