@@ -126,7 +126,8 @@ orders, and has its own rows.
 
 laws.stet says what water may do in an hour, crop_laws.stet says how crops are sown and grow, and
 undo_laws.stet says what an undo puts back. They have their own numbers, and call none of the code
-that they judge, so to change such a rule you have to change both.
+that they judge, so to change such a rule you have to change both. The undo's laws do share the code's
+prices, and its two helpers that say which plots a border lies between.
 
 It's also proved that:
 
