@@ -106,50 +106,55 @@ don't count, and leave it on offer.
 
 ## The rules, and what's proved
 
-The rules are in site/src/rules, which has no vars or views. These are proved for every hour that the
-game plays (`Game.advance`) and every order that it takes (`Game.give`). An undo isn't one of those
-orders, and has its own rows.
+The rules are in site/src/rules. What follows is proved for every hour that's played (`Game.advance`)
+and every order that's given (`Game.give`).
+
+An undo doesn't count as an order here, and has the last three rows. It can do what no order can: make
+a basin a field again, and put grain in place of a crop that missed its sowing. A basin doesn't sink,
+so neither does a field for the hours that it was one, and its crop doesn't rot or drown in them.
 
 | Rule | What's proved | Where |
 |-|-|-|
 | All water is accounted for, in whole units | The water at the start, plus rain and seepage, always equals what's stored plus what's been discharged. Each plot's water changes by exactly its rain, its seepage, and what crossed its borders or left by the gate. No plot holds less than none, and no order moves water. | laws, polder, game |
-| A mill stalls when the lift exceeds its limit | It stalls exactly when the lift is over 100 cm as its turn comes, and then nothing goes up across its border. Even the last unit that it pumps climbs no more than that. Otherwise it pumps just when it's unbraked, is within a point of the wind, and has water to draw and room to pour. | laws, mill |
+| A mill stalls when the lift exceeds its limit | It stalls exactly when the lift is over 100 cm as it comes to pump, and then no water goes up there. No unit is ever lifted more than 100 cm. A mill that hasn't stalled pumps just when its brake is off, it faces the wind or is one point off, and it has water that it may draw and room to pour it. | laws, mill |
 | The gate lets water out only when the sea is lower | Water leaves exactly when the sea is lower than the gate basin and the basin isn't empty. The gate never lets water in, or drains the basin below the sea. | laws, flow |
 | Sunken land never rises | No hour raises any ground, and no order changes its height. Every fourth hour, all parched peat sinks a centimeter, the town's too, and no other land does. Each harvest records how far each plot has fallen. | plot, polder, game |
-| Water doesn't run uphill | What isn't pumped runs only downhill, at a third of its head each hour. Where there's no ditch, even beside a mill, it has to top the bank first. | laws |
-| You reap what you sowed | In a year's first hour each field gets its plan if those before it have left enough in the purse, and grain otherwise. The purse falls by just that seed's price, and no other hour buys seed or changes a field's crop. Crops grow by the table above, and a harvest takes the sacks of the crop that was sown. No order swaps a crop or revives drowned tulips. | crop_laws, game |
-| The comparison is true | A year that began with a sowing records each crop's sacks on each field, by the same table. The figure for the crop that grew is what was harvested. A year that began before there were crops records none. | crop_laws, game |
-| Crops never move water or land | The laws on water and sinking above read nothing of a crop, and a mill lifts and the gate lets out the same whatever is planned or growing. That whole games match hour by hour is only tested, as is that grain alone gives the harvests and purse that it used to. | laws, crop_laws |
-| Undo takes back one order | It returns that order's price, and puts back the borders and the one field that the order changed, as "Undo" above says. Every other plot and border stays as it is, and so do the water, the ground's height, the clock, the floods and past harvests. It's refused just when a mill's salvage can't be handed back, and then nothing changes. That a late undo removes or returns a mill's past stalls is only tested. | undo_laws, game, undo |
-| An undo at once leaves no trace | Any building order that's accepted can be undone at once, and the game then equals the one before it. Without an undo, orders and hours do just what they do to a game that has no Undo. | game, undo |
-| The offer lasts twelve hours | What's on offer is the last building order that was accepted, until it's undone, 12 hours have been played or the game is over. That a reload, a new game or another tab ends it is only tested. | undo |
-
-laws.stet says what water may do in an hour, crop_laws.stet says how crops are sown and grow, and
-undo_laws.stet says what an undo puts back. They have their own numbers, and call none of the code
-that they judge, so to change such a rule you have to change both. The undo's laws do share the code's
-prices, and its two helpers that say which plots a border lies between.
+| Water doesn't run uphill | Water that isn't pumped runs only downhill, at one unit an hour for every 3 cm that it can drop. Where there's no ditch, even beside a mill, it has to rise over the bank first. | laws |
+| You reap what you sowed | In a year's first hour each field gets its plan if those before it have left enough in the purse, and grain otherwise. The purse falls by just that seed's price, and no other hour buys seed or changes a field's crop. Crops grow by the table under "Crops", and a harvest takes the sacks of the crop that was sown. No order swaps a crop or revives drowned tulips. | crop_laws, game |
+| Last year's comparison is true | Each harvest records what each crop would have given on each field, by the same table. The figure for the crop that grew is what was harvested. In an old save, a year that began before there were crops records no comparison. | crop_laws, game |
+| Crops never move water or land | No rule for how much water runs, is pumped or leaves by the gate, or for which land sinks, depends on a crop or a plan. It's only tested that whole games with different crops match hour by hour, and that grain alone gives the harvests and purse that it used to. | laws, crop_laws |
+| Undo takes back one order | It returns the order's price, and puts back the mill, miller, ditches or field that the order changed, with the exceptions under "Undo". No other plot, mill or ditch changes. Nor do the water, the ground's height, the clock, the floods or past harvests. It's refused only when the purse can't hand back a mill's salvage, and then nothing changes. | undo_laws, game, undo |
+| An undo at once leaves no trace | Any building order that's accepted can be undone at once, and the game is then just as it was before, though no earlier order comes back on offer. A game in which you never undo plays as it would without Undo. | game, undo |
+| The offer lasts twelve hours | The last building order that was accepted stays on offer until it's undone, 12 hours have been played or the game is over. | undo |
 
 It's also proved that:
 
-- the coming hour's flows, as they're worked out for the mills and arrows, are the ones that happen;
-- a gentle mill doesn't pump its own field down to parched, and no hour or order makes a basin a
-  field again;
+- the flows that are worked out for the coming hour, which the mills and arrows show, are the ones
+  that happen;
+- a mill at Gentle doesn't pump its own field down to parched;
+- no hour or order makes a basin a field again;
 - each hour that leaves the town flooded takes two guilders from that year's harvest, while any is left;
-- no order moves the clock, forgives a flooded hour or changes a past harvest, and none touches a
-  plot, its crop or its plan, except the one plot that it makes a basin, or the one plan that it sets;
-- no hour changes a plan, nothing grows anywhere but on a field, and no hour or
-  order changes the sacks that a game needs;
-- the purse is never negative, building and pulling down mills can't make a profit, and a refused
-  order changes nothing. With Undo too, the purse is never negative, and never holds more than its
-  start, its harvests and salvage could have brought;
-- only a mill that's standing has past stalls, so none is left for a new one to inherit;
-- the warning names just the peat that's sinking, there's one whenever any is, and the advice is never
-  that all is well then. A mill that it names is at Full, and a ditch that it names is there to be
-  dammed. That it picks the right cure is only tested, against a slow model.
+- no order moves the clock, forgives a flooded hour or changes a past harvest;
+- an order changes no plot, crop or plan, except the one field that it makes a basin or the one plan
+  that it sets, and a refused order changes nothing;
+- no hour changes a plan, nothing grows anywhere but on a field, and no hour or order changes the
+  sacks that a game needs;
+- building a mill and pulling it down can't make a profit;
+- even with Undo, the purse is never negative, and never holds more than its start, its harvests and
+  salvage could have brought;
+- a new mill never inherits an old one's past stalls;
+- there's a warning whenever peat is sinking, it's about just that peat, and the advice is never "All
+  is well" then. A mill that the warning names is at Full, and a ditch that it names is there to be
+  dammed.
 
-**Where the proofs stop.** They cover calls that return, and it's only tested that play doesn't panic.
-They take the weather, and the way that each mill faces, as given. They're about one `Game`, and say
-nothing of the page that draws it, runs its clock, or replaces it with a new or saved one.
+laws.stet says what water may do in an hour, crop_laws.stet says how crops are sown and grow, and
+undo_laws.stet says what an undo puts back. They have their own numbers, and call none of the code
+that they judge, so to change such a rule you have to change both. Undo's claims do share the code's
+prices, and its two helpers that say which plots a border lies between.
+
+**Where the proofs stop.** They don't rule out a panic, so it's only tested that play has none. They
+take the weather, and the way that each mill faces, as given. They're about one game, and say nothing
+of the page that draws it, runs its clock, or replaces it with a new or saved one.
 
 **Checked when a save is loaded.** A save is refused, and a new game begins, unless:
 
@@ -157,22 +162,30 @@ nothing of the page that draws it, runs its clock, or replaces it with a new or 
 - its land is the district's, each pair of neighbors has one border, and mills pour into basins;
 - its floods, crops and sinking lie between none and what its hours allow, and its record shows no
   land rising;
-- only its fields have crops, only grain grows without a sowing, and each recorded harvest is the
-  figure for the crop that grew;
+- crops are growing only on its fields, only grain grows without a sowing, and each harvest agrees
+  with that year's comparison, if it has one;
 - its past stalls are those of mills that stand, in hours that have been played;
 - its purse holds no more than its start, its harvests and salvage could have brought;
 - no more than 1,000 units of water have come in for each hour played.
 
-Play, with its undos, is proved to meet all but the last, which is tested with a wide margin. A save that's been edited
-within these limits is loaded. Changing a district's survey would have its old saves refused.
+It's proved that a game that's really played, undos included, meets all of these but the last, which
+is tested with a wide margin. A save that's been edited within these limits is loaded. If a district's
+land were changed in the code, its old saves would be refused.
 
-**Only tested:** how much passes an open gate or is lifted by a working mill; how a cap swings; which
-plots are neighbors; which orders are accepted, what they build and what they cost; that sinking turns
-a ditch round; the weather, the cost that's shown for the plans, the count of fields that went short,
-the pause after a harvest, which goal an old save gets, the score, the records, which mills are
-flagged as stalling, and the other advice; that each district can be won; saving, the message on a
-refused save, and sharing a game between tabs; and all that the page draws and does. Its looks were
-checked by eye.
+**Only tested:**
+
+- Water: the weather, how much a working mill lifts, how much passes an open gate, how a mill swings
+  round, which plots are neighbors, and that sinking turns a ditch round.
+- Orders: which are accepted, what they build and what they cost.
+- Undo: that a reload, a new game or another tab ends the offer, and what a late undo does to past
+  stalls.
+- Crops: the cost that's shown for the plans, the count of fields that went short, and the pause after
+  a harvest.
+- Advice: that the warning picks the right cure, which is compared with a slow model, which mills are
+  flagged as stalling, and all the other advice.
+- Scores: the stars, the best scores, which goal an old save gets, and that each district can be won.
+- The page: saving, the message on a refused save, sharing a game between tabs, and all that it draws
+  and does. Its looks were checked by eye.
 
 ## What the brief left open
 
