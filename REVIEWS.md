@@ -46,3 +46,49 @@ Undo's rules.
 
 Part of the name "Gate basin" lies outside the basin's button. With a mill begun from D1, a click on
 "Gate" does nothing, and one on "basin" builds the mill.
+
+## 2027-01-08, a second look (e94306e)
+
+**One bug was found, on phones.** None was found in the rules, the saves or the scores.
+
+### Bug: on a phone, "New game" gives up a game without showing its warning
+
+- **Input.** On a touch screen of 390 by 844 pixels, start Molenwaard and make D1 a basin. Tap the map
+  icon in the top bar, which is "New game", and don't scroll.
+- **The right answer.** "Starting one gives up the game that you're playing" is in view before a Start
+  button can be tapped, as it is on a laptop. It's the only guard on the one save. The icon has no
+  words beside it, and nothing else in the dialog says that a game will be lost.
+- **What it did.** The dialog opened scrolled to its end, with the warning about 360 pixels above its
+  top edge, and the heading hidden too. "Start Diepmeer" and "Start Veenhoek" were in full view. With a
+  game at hour 740 of 768, one tap on "Start Veenhoek" replaced it, and neither U nor a reload brought
+  it back.
+- **Where.** The warning was hidden, with a Start button in view, at every phone size tried: 320×568,
+  360×740, 375×667, 390×844, 412×915 and 430×932, and sideways at 667×375 and 844×390. So it was with
+  a mouse at 683×384, which is a laptop zoomed to 200%. It shows at 600×960, 768×1024 and 1366×600.
+
+### What was tried
+
+All of it was on the built page, in Chromium. The first review checked what's saved, so this one looked
+mostly at what's shown, and at the browser around the game.
+
+- Six whole games of random orders, two in each district. At 190 points, the map, advice, panels,
+  cross section and report matched a fresh load of the same save, apart from the selection, which
+  isn't saved. Each district kept its best score.
+- A Diepmeer drained until five fields had no peat left, with its report and the sorting of its table.
+  Each sunken plot could still be clicked by its name, from 320 to 1,920 pixels wide.
+- Phones upright and sideways, by touch, short laptop windows, dark mode, and a double tap on each
+  part of "Hire a miller".
+- Leaving the page and coming Back, also after another window had played on, a frozen tab, closing the
+  browser during play, and storage that fills up in mid game and then has room again.
+- A whole game on the real clock at 4×, which took 154 seconds, and whose heap grew by 1 MB.
+- The pause for turning mills, keys in both dialogs and after the last harvest, held keys, and U with
+  Ctrl, Alt or Meta.
+
+### Small things
+
+- In a window of 1366×600, Undo's message for a dam covers some of "Tulips ƒ20". At 1100×600 it reaches
+  all three crop buttons. It's clear of them at 1366×650.
+- Holding P down flips between Play and Pause with each repeat of the key.
+- On a Russian layout, the key in U's place doesn't undo.
+- Leaving the page during play and coming Back sets the clock running again, where README.md says that
+  a hidden tab pauses the game. No hours pass while you're away.
