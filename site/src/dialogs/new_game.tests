@@ -1,6 +1,7 @@
 import json
-import test_tabs { css, open_tab, wait }
+import test_tabs { BrowserTab, css, open_blank_tab, open_tab, wait }
 import ../rules/game { Game }
+import ../screens { is_inside }
 
 with test_tabs
 
@@ -49,4 +50,51 @@ test "a new game is saved before anything has been done in it" {
   for target in ["Basin ƒ25", "Field D1", "New game", "Start Diepmeer"] { tab.click(target) }
   tab.reload()
   expect tab.texts(css("#purse, .inspector h2")) == ["360 guilders", "Diepmeer"]
+}
+
+const heading = css("dialog h2", text: "Choose a district")
+const warning_box = css("dialog p", text: warning)
+
+// The dialog cuts off whatever is scrolled out of it.
+fn is_in_view(tab: BrowserTab, target: Str) -> Bool {
+  is_inside(tab.bounding_box(target), tab.bounding_box(css("dialog")))
+}
+
+// Opens the chooser on a game in which D1 has been made a basin.
+fn open_chooser(width: Int, height: Int, by_touch: Bool) -> BrowserTab {
+  tab = open_blank_tab()
+  if by_touch { tab.add_touch_screen() }
+  tab.resize(width, height)
+  tab.visit("/")
+  tab.press("b")
+  tab.press_in("Field D1", "enter")
+  if by_touch { tab.tap("New game") } else { tab.click("New game") }
+  tab
+}
+
+test "on a small screen the chooser opens at its top, and its warning stays in view" {
+  set_time_limit(5m)
+  (width, height, by_touch) =
+    each((390, 844, true), (320, 568, true), (844, 390, true), (683, 384, false))
+  tab = open_chooser(width, height, by_touch)
+  expect is_in_view(tab, heading) and is_in_view(tab, warning_box)
+  tab.scroll_by(css("dialog"), 0.0, 2000.0)
+  expect is_in_view(tab, "Start Veenhoek") and is_in_view(tab, warning_box)
+  if by_touch { tab.tap("Go back") } else { tab.click("Go back") }
+  expect tab.is_visible("Holding basin D1") and tab.texts(css("#purse")) == ["185 guilders"]
+}
+
+test "Enter starts nothing when the chooser has just opened" {
+  tab = open_chooser(1280, 800, false)
+  tab.press("enter")
+  expect tab.is_visible("Holding basin D1") and tab.texts(css("#purse")) == ["185 guilders"]
+}
+
+test "on a phone, a game that has only just been started gets no warning" {
+  set_time_limit(120s)
+  tab = open_chooser(390, 844, true)
+  tab.tap("Start Veenhoek")
+  expect tab.texts(css("#purse")) == ["350 guilders"]
+  tab.tap("New game")
+  expect is_in_view(tab, heading) and not tab.is_visible(warning)
 }
