@@ -1,7 +1,7 @@
 import json
 import test_tabs { BrowserTab, css, open_blank_tab, open_tab, wait }
 import ../rules/game { Game }
-import ../screens { is_inside }
+import ../screens { is_inside, open_with_four_messages, window }
 
 with test_tabs
 
@@ -97,4 +97,44 @@ test "on a phone, a game that has only just been started gets no warning" {
   expect tab.texts(css("#purse")) == ["350 guilders"]
   tab.tap("New game")
   expect is_in_view(tab, heading) and not tab.is_visible(warning)
+}
+
+test "in any window, nothing hides the warning as the chooser scrolls, and each button is reached" {
+  set_time_limit(5m)
+  tab = open_with_four_messages()
+  for width in [320, 480, 683, 1001, 1920] {
+    for height in [300, 375, 568, 900] {
+      tab.resize(width, height)
+      tab.press_in("New game", "enter")
+      expect is_in_view(tab, heading)
+      expect is_inside(tab.bounding_box(css("dialog")), window(width, height))
+      expect_warning_seen(tab)
+      for _ in 0..4 {
+        tab.scroll_by(css("dialog"), 0.0, 250.0)
+        expect_warning_seen(tab)
+      }
+
+      // Going backward is what brings a button in from under the warning.
+      for button in ["Go back", "Start Veenhoek", "Start Diepmeer", "Start Molenwaard"] {
+        tab.focus(button)
+        expect is_in_view(tab, button)
+        expect not tab.bounding_box(button).overlaps(tab.bounding_box(warning_box))
+        expect_warning_seen(tab)
+      }
+
+      tab.press("escape")
+      expect tab.texts(css(".toast")).size == 4
+    }
+  }
+}
+
+fn expect_warning_seen(tab: BrowserTab) {
+  expect is_in_view(tab, warning_box)
+  box = tab.bounding_box(warning_box)
+  if tab.is_visible(css(".toast")) {
+    expect not tab.bounding_boxes(css(".toast")).any(message => message.overlaps(box))
+  }
+
+  // This fails if something else is drawn over that point.
+  tab.point_at(warning_box, box.width / 2.0, box.height / 2.0)
 }
