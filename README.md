@@ -97,6 +97,9 @@ don't count, and leave it on offer.
   last six hours played, and the advice counts the same mills. "Turn me" comes first. The mill's
   panel, its sails and the cross section show just the coming hour. A new mill or a new game has no
   past stalls. They're saved with the game, so that every tab flags the same mills.
+- **A game to lose.** "New game" opens at its top, with no button focused. If starting would give up a
+  game, its warning stays in view however the dialog is scrolled. Messages are hidden for that time,
+  so that they can't cover it.
 - **A refused save.** When the page opens on a save that it refuses, it says so and begins a new game.
   The message stays until it's dismissed, and doesn't stop play. A game that's already open goes on
   without a word. The old text is kept in the browser, under `game.unread`, but the page can't bring

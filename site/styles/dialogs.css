@@ -10,6 +10,14 @@
   h3 { font-size: 1.15rem }
 }
 
+/* The warning is the only guard on the one save. So it doesn't scroll away, and messages, which are
+   drawn over dialogs, make way for it. */
+.at-stake { position: sticky; z-index: 1; top: -16px; box-shadow: 0 0 0 8px var(--paper) }
+.page:has(.at-stake) .toasts { visibility: hidden }
+
+/* A button that gets the focus is scrolled clear of the warning. */
+dialog:has(.at-stake) { scroll-padding-top: 90px }
+
 .cards {
   display: grid;
   grid-template-columns: repeat(auto-fit, minmax(200px, 1fr));

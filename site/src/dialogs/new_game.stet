@@ -9,9 +9,9 @@ import ../rules/grid
 
 pub view NewGame(on.close) {
   <dialog.Dialog class="wide-dialog" aria-label="Choose a district" on.close={on.close()}>
-    <h2>"Choose a district"</h2>
+    <h2 tabindex="-1" autofocus>"Choose a district"</h2>
     if session.has_progress {
-      <p class="alert warning">"Starting one gives up the game that you're playing."</p>
+      <p class="alert warning at-stake">"Starting one gives up the game that you're playing."</p>
     }
     <div class="cards">
       for district in District.all {
@@ -24,7 +24,7 @@ pub view NewGame(on.close) {
         />
       }
     </div>
-    <footer><button autofocus on.click={on.close()}>"Go back"</button></footer>
+    <footer><button on.click={on.close()}>"Go back"</button></footer>
   </dialog.Dialog>
 }
 
