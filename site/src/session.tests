@@ -1,5 +1,5 @@
 import json
-import test_tabs { css, open_blank_tab, open_tab, wait }
+import test_tabs { BrowserTab, css, open_blank_tab, open_tab, wait }
 import ./rules/players { save_from_before_crops }
 
 with test_tabs
@@ -176,6 +176,32 @@ test "the clock stops when the tab is hidden" {
   wait(1m)
   tab.show()
   expect tab.is_visible("Play") and tab.texts(css("#sea-level")) == ["Sea +70 cm"]
+}
+
+fn hours_played(tab: BrowserTab) -> Int {
+  (from_save(tab.stored(:local, "game") else "") else panic("the game was saved")).hour
+}
+
+test "a tab that's hidden for a moment, or left and come Back to, stays paused at its hour" {
+  is_left = each(false, true)
+  tab = open_tab("/")
+  tab.click("Play")
+  wait(2500ms)
+  if is_left {
+    tab.visit("/elsewhere")
+    wait(1m)
+    tab.back()
+  } else {
+    tab.hide()
+    wait(200ms)
+    tab.show()
+  }
+
+  wait(10s)
+  expect tab.is_visible("Play") and hours_played(tab) == 3
+  tab.click("Play")
+  wait(1700ms)
+  expect tab.is_visible("Pause") and hours_played(tab) == 5
 }
 
 test "the clock can wait at each shift of the wind, and then be started again" {
