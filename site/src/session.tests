@@ -204,6 +204,27 @@ test "a tab that's hidden for a moment, or left and come Back to, stays paused a
   expect tab.is_visible("Pause") and hours_played(tab) == 5
 }
 
+test "whenever and however briefly a tab is hidden, no hour is played until Play is pressed" {
+  set_time_limit(5m)
+  pace = each(Speed.slow, Speed.brisk, Speed.fast)
+  hour = pace.hour_ms
+  tab = open_tab("/")
+  for target in ["Mill from A1 to the gate basin", pace.label] { tab.click(target) }
+  var hours = 0
+  for played in [0, hour / 2, hour - 1, hour + 1] {
+    for away in [0, 1, hour / 2, hour, 3 * hour] {
+      tab.click("Play")
+      wait(Duration.from_ms(played))
+      hours += played / hour
+      tab.hide()
+      wait(Duration.from_ms(away))
+      tab.show()
+      wait(2s)
+      expect tab.is_visible("Play") and hours_played(tab) == hours
+    }
+  }
+}
+
 test "the clock can wait at each shift of the wind, and then be started again" {
   tab = open_tab("/")
   for target in ["Pause when mills need turning", "Play"] { tab.click(target) }
