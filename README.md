@@ -210,7 +210,9 @@ land were changed in the code, its old saves would be refused.
 - An old game's record doesn't say when a basin was made, so the report names no crop for such a
   plot's old years with no sacks.
 - The advice counts a ditch as a way to the gate only if it could drain the land to below its ground.
-- A hidden tab pauses the game. An open game goes on if its save is removed.
+- Leaving or hiding the page, however briefly, pauses the game at the hour that it had reached, until
+  Play is pressed.
+- An open game goes on if its save is removed.
 - A best score that couldn't be saved is tried again whenever the game changes.
 
 ## The code

@@ -99,6 +99,15 @@ task catch_up {
   }
 }
 
+// Nobody should come back to find their town drowned. A page that's left may be frozen before it
+// can act, so coming back pauses too.
+task pause_when_away {
+  loop {
+    await Window.wait_for(["visibilitychange", "pagehide"])
+    pause()
+  }
+}
+
 fn pass_hour() {
   earlier = copy @game
   @played.advance()
@@ -122,7 +131,7 @@ task keep_time {
   loop {
     await sleep(Duration.from_ms(@speed.hour_ms))
 
-    // Nobody should come back from another tab to find their town drowned.
+    // The hour may end before `pause_when_away` has heard that the page is hidden.
     if Window.is_visible() { pass_hour() } else { pause() }
   }
 }
