@@ -2,6 +2,7 @@ import json
 import test_tabs { BrowserTab, css, open_blank_tab, open_tab, role, wait }
 import ./rules/game { Game, from_save }
 import ./rules/players { plans }
+import ./screens { is_inside, window }
 
 with test_tabs
 
@@ -205,4 +206,48 @@ test "the keys still work once a click on Undo has disabled it" {
   tab.click("Undo")
   tab.press("p")
   expect tab.is_visible("Pause")
+}
+
+// Scrolls this share of the way from the page's top to its end.
+fn scroll_page(tab: BrowserTab, height: Int, share: F64) {
+  page = tab.bounding_box(css(".page"))
+  top = (page.height - F64(height)) * share
+  tab.scroll_by(css(".page"), 0.0, page.y + top)
+  expect (tab.bounding_box(css(".page")).y + top).abs() <= 1.0
+}
+
+fn expect_messages_clear(tab: BrowserTab, width: Int, height: Int) {
+  buttons = tab.bounding_boxes(css(".toolbar button"))
+  expect buttons.size == 7
+  spared = if width > 1000 { buttons + tab.bounding_boxes(css("aside .panel")) } else { buttons }
+  messages = tab.bounding_boxes(css(".toast"))
+  for index, message in messages {
+    expect is_inside(message, window(width, height))
+    expect not (spared + messages[..index]).any(other => other.overlaps(message))
+  }
+}
+
+test "in a short window, Undo's message covers no tool, however the page is scrolled" {
+  set_time_limit(5m)
+  width = each(1100, 1366)
+  tab = open_tab("/")
+  tab.resize(width, 600)
+  click_all(tab, ["Ditch ƒ5", "Field B2", css(".offer", text: "Dam"), "Undo"])
+  expect tab.is_visible("The dam between B2 and B3 was undone.")
+  for share in [1.0, 0.5, 0.0] {
+    scroll_page(tab, 600, share)
+    expect_messages_clear(tab, width, 600)
+  }
+
+  tab.click("Tulips ƒ20")
+  expect tab.texts(css(".toolbar [aria-pressed=true]")) == ["Tulips ƒ20"]
+}
+
+test "in a short window, the harvest's message covers no tool and no panel" {
+  set_time_limit(5m)
+  tab = open_at(95, Game(:molenwaard))
+  tab.resize(1280, 600)
+  play_for(tab, 1)
+  expect tab.is_visible("Harvest 1: 109 sacks, which earned ƒ109.")
+  expect_messages_clear(tab, 1280, 600)
 }
