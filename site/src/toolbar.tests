@@ -1,8 +1,8 @@
 import json
-import test_tabs { BrowserTab, css, open_blank_tab, open_tab, role, wait }
+import test_tabs { BoundingBox, BrowserTab, css, open_blank_tab, open_tab, role, wait }
 import ./rules/game { Game, from_save }
 import ./rules/players { plans }
-import ./screens { is_inside, window }
+import ./screens { is_inside, open_with_four_messages, window }
 
 with test_tabs
 
@@ -250,4 +250,27 @@ test "in a short window, the harvest's message covers no tool and no panel" {
   play_for(tab, 1)
   expect tab.is_visible("Harvest 1: 109 sacks, which earned ƒ109.")
   expect_messages_clear(tab, 1280, 600)
+}
+
+// The sizes lie on both sides of each change of layout.
+test "in any window, four messages are in view, and off all that the tools pass over in scrolling" {
+  set_time_limit(10m)
+  widths: List<Int> = each([1001, 1100, 1279], [1280, 1920, 3440], [320, 601, 1000])
+  tab = open_with_four_messages()
+  for width in widths {
+    for height in [375, 600, 799, 800, 849, 850, 1200] {
+      tab.resize(width, height)
+      scroll_page(tab, height, 0.0)
+      expect_messages_clear(tab, width, height)
+      lowest = tab.bounding_boxes(css(".toolbar button"))
+      scroll_page(tab, height, 1.0)
+      expect_messages_clear(tab, width, height)
+      messages = tab.bounding_boxes(css(".toast"))
+      expect messages.size == 4
+      for index, highest in tab.bounding_boxes(css(".toolbar button")) {
+        swept = BoundingBox { ..highest, height: lowest[index].y - highest.y + highest.height }
+        expect not messages.any(message => message.overlaps(swept))
+      }
+    }
+  }
 }
