@@ -205,8 +205,11 @@ land were changed in the code, its old saves would be refused.
 - Mills and arrows show what will happen in the coming hour, so they answer while the game is paused.
 - Names, plans' marks and flags are drawn over the mills. A flag stands aside if it would cover other
   writing, and a line ties it to its mill.
-- On a screen of 1,000 pixels or less Undo and the tools stay along the bottom, with messages above
-  them. On a wider one, messages keep to the left of the panels.
+- No message covers Undo or a tool, in any window of at least 320 by 375 pixels. The tools stay along
+  the bottom, with messages above them, in a window that's 1,000 pixels wide or less, or under 800
+  high, or under 900 high if it's a touch screen or under 1,280 wide. In a larger one they lie on the
+  map, with messages below them. Messages stand side by side where there's room, and to the left of
+  any panels beside the map.
 - An old game's record doesn't say when a basin was made, so the report names no crop for such a
   plot's old years with no sacks.
 - The advice counts a ditch as a way to the gate only if it could drain the land to below its ground.

@@ -13,8 +13,9 @@ pub fn is_inside(inner: BoundingBox, outer: BoundingBox) -> Bool {
 }
 
 // As many messages as can show at once: a refused save's, and three of the longest refusal.
-pub fn open_with_four_messages() -> BrowserTab {
+pub fn open_with_four_messages(has_touch: Bool = false) -> BrowserTab {
   tab = open_blank_tab()
+  if has_touch { tab.add_touch_screen() }
   tab.store(:local, "game", "not a game")
   tab.visit("/")
   tab.press("3")

@@ -256,9 +256,9 @@ test "in a short window, the harvest's message covers no tool and no panel" {
 test "in any window, four messages are in view, and off all that the tools pass over in scrolling" {
   set_time_limit(10m)
   widths: List<Int> = each([1001, 1100, 1279], [1280, 1920, 3440], [320, 601, 1000])
-  tab = open_with_four_messages()
+  tab = open_with_four_messages(has_touch: each(false, true))
   for width in widths {
-    for height in [375, 600, 799, 800, 849, 850, 1200] {
+    for height in [375, 500, 600, 799, 800, 899, 900, 1200] {
       tab.resize(width, height)
       scroll_page(tab, height, 0.0)
       expect_messages_clear(tab, width, height)

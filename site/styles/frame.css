@@ -122,5 +122,45 @@ h2, h3 { font-family: var(--font-heading) }
   &.too-much { background: var(--red); color: #fff }
 }
 
-/* Messages keep to the left of the panels, so that they don't cover the water book. */
-.toasts { --toasts-inset: auto 330px 16px auto }
+/* Messages keep to the left of the panels, so that they don't cover the water book. They stand side
+   by side, so that as many as can show at once fit under the tools. */
+.toasts {
+  --toasts-inset: auto 330px 16px 12px;
+  display: flex;
+  flex-wrap: wrap;
+  place-content: flex-end;
+  align-items: flex-end;
+  column-gap: 8px;
+  width: auto;
+  pointer-events: none;
+}
+
+.toast { width: 336px; max-width: calc(50% - 4px); pointer-events: auto }
+
+/* In a window that's too narrow or too short for the whole board, scrolling would bring the tools
+   under the messages. So there the tools stay along the bottom, and messages stay above them. The
+   board is taller where the top bar wraps, and on a touch screen, whose text is larger. */
+@media (max-width: 1000px), (max-height: 799px),
+  (max-width: 1279px) and (max-height: 899px), (pointer: coarse) and (max-height: 899px) {
+  :root { --dock: 48px }
+  html { scroll-padding-bottom: var(--dock) }
+  .board { padding-bottom: calc(var(--dock) + 12px) }
+  .toasts { --toasts-inset: auto 330px calc(var(--dock) + 8px) 12px }
+
+  .toolbar {
+    position: fixed;
+    z-index: 2;
+    inset: auto 0 0;
+    flex-wrap: nowrap;
+    height: var(--dock);
+    padding-inline: 12px;
+    border-top: 1px solid var(--rule);
+    background: var(--paper);
+    pointer-events: auto;
+  }
+}
+
+/* Four messages have to fit above the tools in the shortest window, and under them on a tablet. */
+@media (max-height: 499px), (min-width: 1001px) and (pointer: coarse) {
+  .toast { margin-top: 4px; padding-block: 5px; font-size: 14px; line-height: 1.25 }
+}

@@ -20,26 +20,16 @@
   .pan .scene { min-width: 720px; aspect-ratio: 1.6 }
   .forecast svg { max-width: 420px }
 
-  /* The tools stay along the bottom of the screen, however the page is scrolled, and messages
-     stay above them. */
-  .toasts { --toasts-inset: auto 8px calc(var(--dock) + 8px) auto }
-  html { scroll-padding-bottom: var(--dock) }
-  .board { padding-bottom: calc(var(--dock) + 12px) }
+  .toasts { --toasts-inset: auto 8px calc(var(--dock) + 8px) 8px }
+  .toast { max-width: 100% }
 
   .toolbar {
-    position: fixed;
-    z-index: 2;
-    inset: auto 0 0;
     display: grid;
     grid-template: 18px 46px / auto auto;
     align-content: center;
     justify-content: center;
     gap: 3px 10px;
-    height: var(--dock);
     padding-inline: 6px;
-    border-top: 1px solid var(--rule);
-    background: var(--paper);
-    pointer-events: auto;
 
     [role=group] { grid-row: 2 }
   }
