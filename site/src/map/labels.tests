@@ -54,3 +54,25 @@ test "a click on a flag turns its mill" {
   tab.click(css("[data-mill='Mill from B2 to B1']"))
   expect tab.texts(css(".inspector h2")) == ["Mill from B2 to B1"] and tab.count(css(".flag")) == 2
 }
+
+// Clicks whatever is drawn at a point of a plot's name, given as shares of its width and height.
+fn click_name(tab: BrowserTab, id: Int, across: F64, down: F64) {
+  (name, scene) = (tab.bounding_box(css("#name-{id}")), tab.bounding_box(css(".scene")))
+  x = name.x - scene.x + name.width * across
+  y = name.y - scene.y + name.height * down
+  tab.point_at(css(".scene"), x, y)
+  tab.pointer_down()
+  tab.pointer_up()
+}
+
+test "a click on the word Gate, or on the foot of the word basin, is one on the gate basin" {
+  set_time_limit(120s)
+  (across, down) = each((0.2, 0.5), (0.75, 0.85))
+  tab = open_tab("/")
+  click_name(tab, 0, across, down)
+  expect tab.texts(css(".inspector h2")) == ["Gate basin"]
+  for target in ["Mill ƒ60", "Field D1"] { tab.click(target) }
+  click_name(tab, 0, across, down)
+  expect tab.is_visible("Mill from D1 to the gate basin")
+  expect tab.texts(css("#purse")) == ["150 guilders"]
+}
