@@ -2,7 +2,8 @@ import json
 import test_tabs { BrowserTab, css, open_tab }
 import ../rules/game { Game }
 import ../rules/order { Order }
-import ../rules/players { mixed_farm }
+import ../rules/players { mixed_farm, play_until }
+import ../words
 
 with test_tabs
 
@@ -75,4 +76,34 @@ test "a click on the word Gate, or on the foot of the word basin, is one on the 
   click_name(tab, 0, across, down)
   expect tab.is_visible("Mill from D1 to the gate basin")
   expect tab.texts(css("#purse")) == ["150 guilders"]
+}
+
+test "each plot answers to its name, and each mill to a click, however full or sunken the land" {
+  set_time_limit(10m)
+  (hour, width) = each((0, 1280), (76, 390), (760, 1280))
+  var game = mixed_farm()
+  play_until(edit game, hour, full_in: [:spring, :summer, :storm, :autumn])
+  tab = open_tab("/")
+  tab.resize(width, 800)
+  tab.store(:local, "game", json.encode(game))
+  panel = css(".inspector h2")
+  for id, plot in game.polder.plots {
+    tab.focus(words.plot_name(id, plot))
+    click_name(tab, id, 0.5, 0.5)
+    expect tab.texts(panel) == [words.plot_name(id, plot)]
+  }
+
+  // No other name is wider than its plot.
+  for across in [0.02, 0.25, 0.47, 0.75, 0.98] {
+    for down in [0.05, 0.5, 0.95] {
+      tab.press_in("Holding basin D1", "enter")
+      click_name(tab, 0, across, down)
+      expect tab.texts(panel) == ["Gate basin"]
+    }
+  }
+
+  for border in game.polder.borders.filter(border => border.works is :mill(_)) {
+    tab.click(css("[aria-label='{words.mill_name(border)}'] .thatch"))
+    expect tab.texts(panel) == [words.mill_name(border)]
+  }
 }
