@@ -204,7 +204,8 @@ land were changed in the code, its old saves would be refused.
 - Except by Undo, a basin can't be made a field again.
 - Mills and arrows show what will happen in the coming hour, so they answer while the game is paused.
 - Names, plans' marks and flags are drawn over the mills. A flag stands aside if it would cover other
-  writing, and a line ties it to its mill.
+  writing, and a line ties it to its mill. A click anywhere on the name "Gate basin" counts as one on
+  that basin.
 - No message covers Undo or a tool, in any window of at least 320 by 375 pixels. The tools stay along
   the bottom, with messages above them, in a window that's 1,000 pixels wide or less, or under 800
   high, or under 900 high if it's a touch screen or under 1,280 wide. In a larger one they lie on the

@@ -20,6 +20,8 @@
   &.sinking { stroke: var(--red); stroke-width: 7 }
 }
 
+.name-reach { fill: transparent; cursor: pointer }
+
 .plan-mark {
   pointer-events: none;
 

@@ -12,6 +12,22 @@ pub view Labels() {
   <MillFlags/>
   for id in 1..plot_count { <PlanMark id={id}/> }
   for id in 0..plot_count { <PlotName id={id}/> }
+  <GateNameReach/>
+}
+
+// Names let clicks through to their plots, but the gate basin is narrower than its name.
+view GateNameReach() {
+  area = layout.name_area(session.polder, grid.gate_basin)
+
+  <rect
+    class="name-reach"
+    role="presentation"
+    x={area.middle.x - area.across}
+    y={area.middle.y - area.down}
+    width={2.0 * area.across}
+    height={2.0 * area.down}
+    on.click={controls.click_plot(grid.gate_basin)}
+  />
 }
 
 view PlotName(id: PlotId) {

@@ -1,5 +1,5 @@
 import json
-import test_tabs { BrowserTab, css, open_tab }
+import test_tabs { BrowserTab, css, open_blank_tab, open_tab }
 import ../rules/game { Game }
 import ../rules/order { Order }
 import ../rules/players { mixed_farm, play_until }
@@ -56,11 +56,14 @@ test "a click on a flag turns its mill" {
   expect tab.texts(css(".inspector h2")) == ["Mill from B2 to B1"] and tab.count(css(".flag")) == 2
 }
 
-// Clicks whatever is drawn at a point of a plot's name, given as shares of its width and height.
-fn click_name(tab: BrowserTab, id: Int, across: F64, down: F64) {
+// A point of a plot's name, given as shares of its width and height, in the scene's pixels.
+fn point_of_name(tab: BrowserTab, id: Int, across: F64, down: F64) -> (F64, F64) {
   (name, scene) = (tab.bounding_box(css("#name-{id}")), tab.bounding_box(css(".scene")))
-  x = name.x - scene.x + name.width * across
-  y = name.y - scene.y + name.height * down
+  (name.x - scene.x + name.width * across, name.y - scene.y + name.height * down)
+}
+
+fn click_name(tab: BrowserTab, id: Int, across: F64, down: F64) {
+  (x, y) = point_of_name(tab, id, across, down)
   tab.point_at(css(".scene"), x, y)
   tab.pointer_down()
   tab.pointer_up()
@@ -80,7 +83,7 @@ test "a click on the word Gate, or on the foot of the word basin, is one on the 
 
 test "each plot answers to its name, and each mill to a click, however full or sunken the land" {
   set_time_limit(10m)
-  (hour, width) = each((0, 1280), (76, 390), (760, 1280))
+  (hour, width) = each((0, 1280), (76, 768), (760, 1280))
   var game = mixed_farm()
   play_until(edit game, hour, full_in: [:spring, :summer, :storm, :autumn])
   tab = open_tab("/")
@@ -106,4 +109,16 @@ test "each plot answers to its name, and each mill to a click, however full or s
     tab.click(css("[aria-label='{words.mill_name(border)}'] .thatch"))
     expect tab.texts(panel) == [words.mill_name(border)]
   }
+}
+
+test "on a phone, a tap on the word Gate is one on the gate basin" {
+  set_time_limit(120s)
+  tab = open_blank_tab()
+  tab.add_touch_screen()
+  tab.resize(390, 844)
+  tab.visit("/")
+  (x, y) = point_of_name(tab, 0, 0.2, 0.5)
+  tab.finger_down(css(".scene"), x, y)
+  tab.finger_up()
+  expect tab.texts(css(".inspector h2")) == ["Gate basin"]
 }
