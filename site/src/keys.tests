@@ -1,4 +1,4 @@
-import test_tabs { css, open_tab }
+import test_tabs { BrowserTab, css, open_tab }
 
 with test_tabs
 
@@ -38,4 +38,32 @@ test "help pauses the game, and keeps the keys from it" {
   tab.press("p")
   tab.click("Back to the polder")
   expect tab.is_visible("Play") and not tab.is_visible("Mind the peat")
+}
+
+fn hold(tab: BrowserTab, key: Str, repeats: Int) {
+  tab.key_down(key)
+  for _ in 0..repeats { tab.key_repeat(key) }
+  tab.key_up(key)
+}
+
+test "a held P starts the clock, and the next press pauses it" {
+  tab = open_tab("/")
+  hold(tab, "p", each(1, 2, 3))
+  expect tab.is_visible("Pause")
+  tab.press("p")
+  expect tab.is_visible("Play")
+}
+
+test "a held key keeps its tool in hand" {
+  (key, label) = each(("m", "Mill ƒ60"), ("3", "Tulips ƒ20"))
+  tab = open_tab("/")
+  hold(tab, key, 1)
+  expect tab.texts(css(".toolbar [aria-pressed=true]")) == [label]
+}
+
+test "a held T turns another mill with each repeat" {
+  repeats = each(0, 1, 2)
+  tab = open_tab("/")
+  hold(tab, "t", repeats)
+  expect tab.count(css(".flag", text: "Turn me")) == 2 - repeats
 }
