@@ -67,3 +67,24 @@ test "a held T turns another mill with each repeat" {
   hold(tab, "t", repeats)
   expect tab.count(css(".flag", text: "Turn me")) == 2 - repeats
 }
+
+test "no shortcut but T does anything more as it repeats, whatever has been done meanwhile" {
+  set_time_limit(120s)
+  for command in commands.filter(command => command.id != :turn_next_mill) {
+    tab = open_tab("/", browser: command.keys)
+    tab.key_down(command.keys)
+
+    // This leaves an order to undo and a tool to put away.
+    for target in ["Basin ƒ25", "Field D1", "Ditch ƒ5"] {
+      if tab.attribute(target, "aria-pressed") != "true" { tab.click(target) }
+    }
+
+    shown = tab.screen()
+    tab.key_repeat(command.keys)
+    expect tab.screen() == shown
+    tab.key_up(command.keys)
+    tab.press(command.keys)
+    expect tab.screen() != shown
+    tab.close()
+  }
+}
