@@ -217,6 +217,8 @@ land were changed in the code, its old saves would be refused.
 - Leaving or hiding the page, however briefly, pauses the game at the hour that it had reached, until
   Play is pressed.
 - An open game goes on if its save is removed.
+- A shortcut that's held acts once, until it's released and pressed again. Only T repeats, and goes on
+  to the next mill each time.
 - A best score that couldn't be saved is tried again whenever the game changes.
 
 ## The code

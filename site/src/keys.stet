@@ -23,6 +23,9 @@ var listener = shortcuts.Listener()
 pub fn press(event: KeyEvent) {
   if session.game.is_over() { return }
   shortcut = @listener.press(event, commands) else return
+
+  // A held key acts once, except that T goes on from mill to mill.
+  if event.repeat and shortcut != :turn_next_mill { return }
   match shortcut {
     :play_or_pause => session.play_or_pause()
     :turn_next_mill => controls.turn_next_mill()
