@@ -187,8 +187,10 @@ land were changed in the code, its old saves would be refused.
 - Advice: that the warning picks the right cure, which is compared with a slow model, which mills are
   flagged as stalling, and all the other advice.
 - Scores: the stars, the best scores, which goal an old save gets, and that each district can be won.
-- The page: saving, the message on a refused save, sharing a game between tabs, and all that it draws
-  and does. Its looks were checked by eye.
+- The page: saving, the message on a refused save, sharing a game between tabs, that New game's warning
+  is in view, that a hidden page plays no hours, that messages keep off the tools, and all else that it
+  draws and does. Coming Back to a page that the browser has frozen was only tried by hand. The page's
+  looks were checked by eye.
 
 ## What the brief left open
 
