@@ -2,8 +2,8 @@ import json
 import test_tabs { BrowserTab, css, open_tab, wait }
 import ./rules/district { District }
 import ./rules/game { Game }
+import ./rules/game_helpers { game_at, give_if_allowed, good_plan, random_order }
 import ./rules/order { Order }
-import ./rules/players { good_plan, random_order }
 import ./rules/sinking_model { culprits, sinking_plots }
 
 with test_tabs
@@ -104,13 +104,12 @@ test "sinking is warned of beside other advice, and each mill that causes it is 
 fn muddle_on(edit game: Game, seed: Int) {
   for _ in 0..6 {
     for attempt in 0..3 {
-      given = random_order(game, seed * 3 + attempt)
-      if game.refusal(given) is none { game.give(given) }
+      give_if_allowed(edit game, random_order(game, seed * 3 + attempt))
     }
 
     for border in 0..game.polder.borders.size {
       turn = Order.tend(border, :aim(game.weather().wind.from))
-      if game.refusal(turn) is none { game.give(turn) }
+      give_if_allowed(edit game, turn)
     }
 
     game.advance()
@@ -162,8 +161,7 @@ test "however the game is played, the page warns of just what's sinking, with th
 
 test "the advice counts the mills that are flagged as stalling" {
   set_time_limit(120s)
-  var game = Game(:molenwaard)
-  for given in good_plan(:molenwaard) { game.give(given) }
+  game = game_at(:molenwaard, 0, orders: good_plan(:molenwaard))
   tab = open_tab("/")
   tab.store(:local, "game", json.encode(game))
   for target in first_mills + ["Mill from B1 to the gate basin", "Braked"] { tab.click(target) }

@@ -1,7 +1,6 @@
 import json
 import test_tabs { css, open_blank_tab, open_tab, wait }
-import ./rules/game
-import ./rules/players { mixed_farm, play_until }
+import ./rules/game_helpers { game_at, mixed_farm, play_until }
 
 with test_tabs
 
@@ -90,9 +89,7 @@ test "clicking at random never breaks the page" {
 }
 
 test "the keyboard can reach every tooltip, on the board and in the report" {
-  var game = game.Game(:molenwaard)
-  hours = each(0, 768)
-  for _ in 0..hours { game.advance() }
+  game = game_at(:molenwaard, each(0, 768))
   tab = open_tab("/")
   tab.click("Mill from A1 to the gate basin")
   tab.store(:local, "game", json.encode(game))

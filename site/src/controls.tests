@@ -1,6 +1,6 @@
 import json
 import test_tabs { css, open_blank_tab, open_tab, wait }
-import ./rules/game { Game }
+import ./rules/game_helpers { game_at }
 
 with test_tabs
 
@@ -151,8 +151,7 @@ test "a finger can plan one field after another" {
 }
 
 test "the plans' cost is shown until the last sowing, and they can be changed after it" {
-  var late = Game(:molenwaard)
-  for _ in 0..672 { late.advance() }
+  late = game_at(:molenwaard, 672)
   tab = open_tab("/")
   tab.store(:local, "game", json.encode(late))
   expect tab.count(css("#seed-bill")) == 1

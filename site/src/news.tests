@@ -1,13 +1,12 @@
 import json
 import test_tabs { becomes_true, css, open_tab, wait }
-import ./rules/players { mixed_farm, plans }
+import ./rules/game_helpers { game_at, mixed_farm, plans, three_millers }
 import ./rules/score
 
 with test_tabs
 
 test "a harvest is announced, paid for and counted toward the goal" {
-  var game = Game(:molenwaard)
-  for _ in 0..96 { game.advance() }
+  game = game_at(:molenwaard, 96)
   (sacks, fall) = (game.harvests[0].sacks.sum(), score.of(game).fall)
   tab = open_tab("/")
   expect tab.texts(css(".goals li")) == ["0 of 1,850 sacks", "Sunk 0 cm, limit 15", "Town dry"]
@@ -53,9 +52,8 @@ test "a harvest that went on repairs is announced with what was left" {
 
 test "a field that goes short of seed is announced, and gets its seed after the harvest's pause" {
   set_time_limit(120s)
-  var game = Game(:molenwaard)
-  for border in [0, 1, 8] { game.give(:tend(border, :hire_miller)) }
-  for given in plans(:tulips, [1, 3, 4, 5, 7]) + plans(:hay, [20]) { game.give(given) }
+  orders = three_millers + plans(:tulips, [1, 3, 4, 5, 7]) + plans(:hay, [20])
+  game = game_at(:molenwaard, 0, orders: orders)
   tab = open_tab("/")
   tab.store(:local, "game", json.encode(game))
   for target in ["Field B2", "Play"] { tab.click(target) }

@@ -1,18 +1,12 @@
 import json
 import test_tabs { css, open_blank_tab, open_tab, wait }
+import ./rules/game_helpers { game_at }
 
 with test_tabs
 
-// The save of a game that has been left alone for so many hours.
-fn left_alone(district: District, hours: Int) -> Text {
-  var game = Game(district)
-  for _ in 0..hours { game.advance() }
-  json.encode(game)
-}
-
 test "a record that couldn't be saved at the last harvest is saved once there's room" {
   tab = open_tab("/")
-  tab.store(:local, "game", left_alone(:veenhoek, 767))
+  tab.store(:local, "game", json.encode(game_at(:veenhoek, 767)))
   tab.set_storage_full(true)
   tab.click("Play")
   wait(1s)
@@ -29,7 +23,7 @@ test "every game that was finished is on record, whichever saves failed on the w
   tab = open_blank_tab()
 
   // The first game may have ended on an earlier visit, which saved the game but not its record.
-  tab.store(:local, "game", left_alone(:veenhoek, each(767, 768)))
+  tab.store(:local, "game", json.encode(game_at(:veenhoek, each(767, 768))))
   tab.set_storage_full(each(false, true))
   tab.visit("/")
   tab.press("p")
@@ -40,7 +34,7 @@ test "every game that was finished is on record, whichever saves failed on the w
 
   // A tab follows another's save only once its own game has been saved, which any order does.
   tab.press("t")
-  tab.store(:local, "game", left_alone(:molenwaard, 767))
+  tab.store(:local, "game", json.encode(game_at(:molenwaard, 767)))
   tab.set_storage_full(each(false, true))
   tab.click("Play")
   wait(1s)
@@ -53,7 +47,7 @@ test "every game that was finished is on record, whichever saves failed on the w
 
 test "the top bar says when a record hasn't been saved, even if the game has" {
   tab = open_blank_tab()
-  tab.store(:local, "game", left_alone(:veenhoek, 768))
+  tab.store(:local, "game", json.encode(game_at(:veenhoek, 768)))
   tab.set_storage_full(true)
   tab.visit("/")
   expect tab.is_visible("Not saved")
@@ -69,7 +63,7 @@ test "a bad best score is dropped, and the good one beside it is shown and kept"
   )
   tab = open_blank_tab()
   tab.store(:local, "records", "[{good_entry},{bad_entry}]")
-  tab.store(:local, "game", left_alone(:molenwaard, 767))
+  tab.store(:local, "game", json.encode(game_at(:molenwaard, 767)))
   tab.visit("/")
   tab.click("New game")
   expect tab.texts(css(".best"))
@@ -110,7 +104,7 @@ test "whatever is wrong with an entry, and wherever it stands, just the good sco
   no_sacks = `{"district":"veenhoek","stars":0,"sacks":0}`
   tab = open_blank_tab()
   tab.store(:local, "records", "[{bad},{good_entry},{bad},{no_sacks},{bad}]")
-  tab.store(:local, "game", left_alone(:molenwaard, 768))
+  tab.store(:local, "game", json.encode(game_at(:molenwaard, 768)))
   tab.visit("/")
   tab.click("New game")
   expect tab.texts(css(".best"))

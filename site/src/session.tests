@@ -1,6 +1,6 @@
 import json
 import test_tabs { BrowserTab, css, open_blank_tab, open_tab, wait }
-import ./rules/players { save_from_before_crops }
+import ./rules/game_helpers { game_at, save_from_before_crops }
 
 with test_tabs
 
@@ -239,8 +239,7 @@ test "the clock can wait at each shift of the wind, and then be started again" {
 
 test "the clock waits after a harvest, unless it's told not to" {
   waits = each(true, false)
-  var late = Game(:molenwaard)
-  for _ in 0..94 { late.advance() }
+  late = game_at(:molenwaard, 94)
   tab = open_tab("/")
   tab.store(:local, "game", json.encode(late))
   expect tab.is_checked("Pause after each harvest")

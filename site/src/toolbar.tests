@@ -1,7 +1,7 @@
 import json
 import test_tabs { BoundingBox, BrowserTab, css, open_blank_tab, open_tab, role, wait }
 import ./rules/game { Game, from_save }
-import ./rules/players { plans }
+import ./rules/game_helpers { game_at, plans }
 import ./screens { is_inside, open_with_four_messages, window }
 
 with test_tabs
@@ -26,8 +26,7 @@ fn saved_game(tab: BrowserTab) -> Game {
   from_save(tab.stored(:local, "game") else "") else panic("the game was saved")
 }
 
-fn open_at(hour: Int, take game: Game) -> BrowserTab {
-  while game.hour < hour { game.advance() }
+fn open_at(game: Game) -> BrowserTab {
   tab = open_tab("/")
   tab.store(:local, "game", json.encode(game))
   tab
@@ -145,9 +144,7 @@ test "the message says what a field missed while it was a basin" {
     (96, 1, "the sowing, so it grows grain this year.", "Grain, 0 sacks so far"),
     (95, 2, "the harvest and the sowing, so it starts again with grain.", "Grain, 0 sacks so far"),
   )
-  var game = Game(:molenwaard)
-  game.give(:plan(1, :hay))
-  tab = open_at(made, game)
+  tab = open_at(game_at(:molenwaard, made, orders: plans(:hay, [1])))
   click_all(tab, ["Pause after each harvest", "Basin ƒ25", "Field A1"])
   play_for(tab, hours)
   tab.click("Undo")
@@ -156,9 +153,8 @@ test "the message says what a field missed while it was a basin" {
 }
 
 test "Undo says why a mill can't be put back, and changes nothing" {
-  var game = Game(:molenwaard)
-  for given in plans(:tulips, [1, 3, 4, 5, 7, 8, 9, 10, 11, 12, 13]) { game.give(given) }
-  tab = open_at(0, game)
+  orders = plans(:tulips, [1, 3, 4, 5, 7, 8, 9, 10, 11, 12, 13])
+  tab = open_at(game_at(:molenwaard, 0, orders: orders))
   click_all(tab, [a1_mill, "Pull down +ƒ30"])
   play_for(tab, 1)
   before = saved_game(tab)
@@ -245,7 +241,7 @@ test "in a short window, Undo's message covers no tool, however the page is scro
 
 test "in a short window, the harvest's message covers no tool and no panel" {
   set_time_limit(5m)
-  tab = open_at(95, Game(:molenwaard))
+  tab = open_at(game_at(:molenwaard, 95))
   tab.resize(1280, 600)
   play_for(tab, 1)
   expect tab.is_visible("Harvest 1: 109 sacks, which earned ƒ109.")

@@ -1,6 +1,6 @@
 import json
 import test_tabs { BrowserTab, css, open_blank_tab, open_tab, wait }
-import ../rules/game { Game }
+import ../rules/game_helpers { game_at }
 import ../screens { is_inside, open_with_four_messages, window }
 
 with test_tabs
@@ -31,8 +31,7 @@ test "a new game keeps nothing of a half-made order" {
 }
 
 test "a finished game is recorded for its own district" {
-  var game = Game(:veenhoek)
-  for _ in 0..767 { game.advance() }
+  game = game_at(:veenhoek, 767)
   tab = open_tab("/")
   tab.store(:local, "game", json.encode(game))
   tab.click("Play")

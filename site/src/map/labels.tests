@@ -1,8 +1,7 @@
 import json
 import test_tabs { BrowserTab, css, open_blank_tab, open_tab }
-import ../rules/game { Game }
+import ../rules/game_helpers { game_at, mixed_farm, play_until, wait_until }
 import ../rules/order { Order }
-import ../rules/players { mixed_farm, play_until }
 import ../words
 
 with test_tabs
@@ -17,13 +16,11 @@ fn expect_all_readable(tab: BrowserTab) {
 
 test "where four mills crowd round a basin, all the writing can be read and each mill clicked" {
   set_time_limit(5m)
-  var game = Game(:diepmeer)
   orders: List<Order> = [
     :make_basin(11), :make_basin(12), :build_mill(13, 12), :build_mill(12, 11), :build_mill(11, 0),
     :build_mill(7, 12),
   ]
-  for given in orders { game.give(given) }
-  for _ in 0..26 { game.advance() }
+  game = game_at(:diepmeer, 26, orders: orders)
   tab = open_tab("/")
   for width in [1280, 390] {
     tab.resize(width, 800)
@@ -42,7 +39,7 @@ test "where four mills crowd round a basin, all the writing can be read and each
 test "a mill from D1 stands clear of the gate basin's name" {
   set_time_limit(120s)
   var game = mixed_farm()
-  for _ in 0..26 { game.advance() }
+  wait_until(edit game, 26)
   tab = open_tab("/")
   tab.store(:local, "game", json.encode(game))
   expect_all_readable(tab)

@@ -1,7 +1,7 @@
 import json
 import test_tabs { BrowserTab, css, open_tab, wait }
 import ../rules/game { Game }
-import ../rules/players { mixed_farm, play_until }
+import ../rules/game_helpers { mixed_farm, play_until, wait_until }
 
 with test_tabs
 
@@ -99,7 +99,7 @@ test "drowned tulips are drawn dead until the harvest" {
   game.give(:plan(20, :tulips))
   tab = open_tab("/")
   for (hour, dead) in [(1, 0), (95, 1), (96, 0)] {
-    while game.hour < hour { game.advance() }
+    wait_until(edit game, hour)
     tab.store(:local, "game", json.encode(game))
     expect tab.count(css(".crop.drowned")) == dead
   }

@@ -1,8 +1,10 @@
 import json
 import test_tabs { BrowserTab, css, open_blank_tab, open_tab, wait }
 import ../rules/game { Game, from_save }
-import ../rules/order { Order }
-import ../rules/players { plans, play_until, save_from_before_crops }
+import ../rules/game_helpers {
+  at_first_mills, game_at, game_from_before_crops, give_all, plans, play_until, three_millers,
+  wait_until,
+}
 import ../rules/plot { Wetness }
 
 with test_tabs
@@ -16,17 +18,6 @@ fn open_field(game: Game, name: Str) -> BrowserTab {
   tab.visit("/")
   tab.click("Field {name}")
   tab
-}
-
-fn with_millers(orders: [Order]) -> Game {
-  var game = Game(:molenwaard)
-  for border in [0, 1, 8] { game.give(:tend(border, :hire_miller)) }
-  for given in orders { game.give(given) }
-  game
-}
-
-fn wait_until(edit game: Game, hour: Int) {
-  while game.hour < hour { game.advance() }
 }
 
 test "a plan is free, is sown in the year's first hour, and doesn't swap the crop after that" {
@@ -49,9 +40,8 @@ test "a plan is free, is sown in the year's first hour, and doesn't swap the cro
 
 test "a field compares last year's three crops, before and after a reload" {
   set_time_limit(120s)
-  var game = with_millers(plans(:tulips, [1, 3, 4, 5, 7]) + plans(:hay, [20]))
-  wait_until(edit game, 96)
-  tab = open_field(game, "A1")
+  orders = three_millers + plans(:tulips, [1, 3, 4, 5, 7]) + plans(:hay, [20])
+  tab = open_field(game_at(:molenwaard, 96, orders: orders), "A1")
   for _ in 0..2 {
     for (name, said) in [
       ("A1", "tulips gave 30 sacks. Grain would have given 18, hay 4 and tulips 30."),
@@ -69,10 +59,9 @@ test "a field compares last year's three crops, before and after a reload" {
 
 test "drowned tulips stay drowned, though the field dries, the plan changes or the page reloads" {
   set_time_limit(120s)
-  var game = with_millers(plans(:tulips, [4]))
-  for border in [0, 1, 8] { game.give(:tend(border, :set(:braked))) }
-  wait_until(edit game, 60)
-  for border in [0, 1, 8] { game.give(:tend(border, :set(:full))) }
+  orders = three_millers + plans(:tulips, [4]) + at_first_mills(:set(:braked))
+  var game = game_at(:molenwaard, 60, orders: orders)
+  give_all(edit game, at_first_mills(:set(:full)))
   tab = open_field(game, "A4")
   for (hour, said) in [
     (61, "Soggy. The crop is rotting."),
@@ -101,8 +90,7 @@ test "hay is said to do well in the wet, where grain isn't" {
     (Crop.grain, ["growing well", "barely growing", "rotting"]),
     (Crop.hay, ["growing slowly", "growing well", "barely growing"]),
   )
-  var game = with_millers(plans(plan, [20]))
-  game.advance()
+  var game = game_at(:molenwaard, 1, orders: three_millers + plans(plan, [20]))
   tab = open_field(game, "D5")
   for index, wetness in [Wetness.moist, :soggy, :flooded] {
     while game.polder.plots[20].wetness() != wetness { game.advance() }
@@ -113,7 +101,7 @@ test "hay is said to do well in the wet, where grain isn't" {
 
 test "a game from before there were crops has grain, and a comparison once it has played a whole year" {
   set_time_limit(120s)
-  var game = from_save(save_from_before_crops()) else panic("an old save has to load")
+  var game = game_from_before_crops()
   tab = open_field(game, "A1")
   expect tab.texts(state)[1..] == ["Grain, 0 sacks so far", "Grain"]
   for (hour, comparisons) in [(192, 0), (288, 1)] {

@@ -2,8 +2,9 @@ import json
 import test_tabs { css, open_blank_tab, role, wait }
 import ../rules/calendar { Season }
 import ../rules/game { Game, Yield, from_save }
-import ../rules/players {
-  good_plan, mixed_farm, play, play_until, save_from_before_crops, with_old_goal,
+import ../rules/game_helpers {
+  game_at, game_from_before_crops, good_plan, mixed_farm, plans, play, play_until, wait_until,
+  with_old_goal,
 }
 
 with test_tabs
@@ -16,8 +17,7 @@ fn open_game(game: Game) -> test_tabs.BrowserTab {
 }
 
 test "the report comes with the last harvest, and the clock stops" {
-  var game = Game(:veenhoek)
-  for _ in 0..767 { game.advance() }
+  game = game_at(:veenhoek, 767)
   tab = open_game(game)
   expect tab.count(css(".report")) == 0 and tab.is_visible("Town has flooded")
   tab.click("Play")
@@ -63,8 +63,7 @@ test "the section draws each field's harvests and its fall, and the table adds t
 }
 
 test "the keyboard can find out what a field yielded in each year" {
-  var game = Game(:molenwaard)
-  for _ in 0..768 { game.advance() }
+  game = game_at(:molenwaard, 768)
   tab = open_game(game)
   tab.focus("Row B")
   for _ in 0..2 { tab.press("tab") }
@@ -95,7 +94,7 @@ test "a mixed farm's report has each harvest's crop, and each year's seed" {
 test "grain alone no longer feeds the town, unless the game began before there were crops" {
   set_time_limit(120s)
   is_old = each(false, true)
-  var game = from_save(save_from_before_crops()) else panic("an old save has to load")
+  var game = game_from_before_crops()
   if not is_old {
     game = play(:molenwaard, good_plan(:molenwaard), [:storm, :autumn])
   }
@@ -114,11 +113,9 @@ test "grain alone no longer feeds the town, unless the game began before there w
 }
 
 test "a field that was made a basin has a crop only in the years before that" {
-  var game = Game(:molenwaard)
-  game.give(:plan(20, :tulips))
-  for _ in 0..100 { game.advance() }
+  var game = game_at(:molenwaard, 100, orders: plans(:tulips, [20]))
   game.give(:make_basin(20))
-  while not game.is_over() { game.advance() }
+  wait_until(edit game, 768)
   tab = open_game(game)
   tab.click("Row D")
 
@@ -128,9 +125,7 @@ test "a field that was made a basin has a crop only in the years before that" {
 
 test "the tallest bar that tulips can give fits in the section" {
   set_time_limit(120s)
-  var game = Game(:molenwaard)
-  game.give(:plan(7, :tulips))
-  while not game.is_over() { game.advance() }
+  game = game_at(:molenwaard, 768, orders: plans(:tulips, [7]))
   (harvest, found) = (game.harvests[0], game.harvests[0].yield_at(7) else panic("B2 is a field"))
   var best = copy harvest
   best.sacks[7] = 32

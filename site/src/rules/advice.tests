@@ -1,5 +1,5 @@
+import ./game_helpers { game_at, good_plan, three_millers, wait_until }
 import ./mill { Mill, Setting }
-import ./players { good_plan }
 import ./plot { Plot }
 import ./sinking
 import ./weather { Weather, Wind }
@@ -14,8 +14,7 @@ test "a mill drains one way only, and a ditch drains both" {
 }
 
 test "a ditch that leads up to high land is no way to the gate" {
-  var game = Game(:molenwaard)
-  for border in [0, 1, 8] { game.give(:tend(border, :hire_miller)) }
+  var game = game_at(:molenwaard, 0, orders: three_millers)
   game.give(:build_mill(11, gate_basin))
 
   // C1's ditches lie at -150, which is above the ground of all eight fields behind it.
@@ -33,14 +32,13 @@ test "a basin can drain by a ditch to the gate, though the tide never falls belo
 }
 
 test "a well-linked polder is well until its mills have parched it" {
-  var game = Game(:veenhoek)
-  for given in good_plan(:veenhoek)[..7] { game.give(given) }
+  var game = game_at(:veenhoek, 0, orders: good_plan(:veenhoek)[..7])
   expect most_pressing(game) == :link_up([16])
   game.give(:tend(0, :pull_down))
   game.give(:dig_or_dam(16, 17))
   game.give(:dig_or_dam(2, 7))
   expect most_pressing(game) == :all_is_well
-  for _ in 0..8 { game.advance() }
+  wait_until(edit game, 8)
   expect most_pressing(game) == :only_sinking
   expect sinking.warning(game.polder)?.cure is some(:set_gentle(_, _))
 }
@@ -48,8 +46,7 @@ test "a well-linked polder is well until its mills have parched it" {
 // Links all of Veenhoek to the gate. The two upper mills are braked, and the lower ones set as
 // given.
 fn choked(setting: Setting) -> Game {
-  var game = Game(:veenhoek)
-  for given in good_plan(:veenhoek)[..6] { game.give(given) }
+  var game = game_at(:veenhoek, 0, orders: good_plan(:veenhoek)[..6])
   game.give(:make_basin(16))
   game.give(:dig_or_dam(16, gate_basin))
   game.give(:dig_or_dam(1, 6))
@@ -63,7 +60,7 @@ fn choked(setting: Setting) -> Game {
 
 test "a mill that has filled its basin is reported as stalled" {
   var game = choked(:gentle)
-  for _ in 0..11 { game.advance() }
+  wait_until(edit game, 11)
 
   // The lift is now 101 cm in row C, and only 73 in row B.
   expect most_pressing(game) == :shorten_lift(1)
@@ -71,7 +68,7 @@ test "a mill that has filled its basin is reported as stalled" {
 
 test "the advice goes on counting a mill that stalled a moment ago" {
   var game = choked(:gentle)
-  for _ in 0..12 { game.advance() }
+  wait_until(edit game, 12)
 
   // The wind has just shifted. Taking the brakes off then lowers the basin that was too high.
   for index, border in copy game.polder.borders {

@@ -1,8 +1,10 @@
 // Whole games, beside a slow model that's written from the rules in README.md.
 import ./district { District }
 import ./game { Game, Yield }
+import ./game_helpers {
+  game_at, give_all, good_plan, mixed_farm, play_until, random_order, random_plan, three_millers,
+}
 import ./order { Order }
-import ./players { good_plan, mixed_farm, play_until, random_order, random_plan }
 
 // `waters` is the water that each of this year's hours has left on the field.
 data Field { plan: Crop = :grain, crop: Crop = :grain, waters: List<Int> = [] }
@@ -44,7 +46,7 @@ test "the crops, the harvests and the purse agree with a slow model" (
 ) {
   set_time_limit(120s)
   var game = Game(district), fields = Map<Int, Field>(), seed_bill = 0
-  for given in good_plan(district)[..4] { game.give(given) }
+  give_all(edit game, good_plan(district)[..4])
   var purse = game.guilders
   for id, plot in game.polder.plots {
     if plot.kind == :field { fields[id] = Field {} }
@@ -96,10 +98,9 @@ test "the crops, the harvests and the purse agree with a slow model" (
 }
 
 test "seed that costs the whole purse is bought, and the next field goes short" {
-  var game = Game(:molenwaard)
-  for border in [0, 1, 8] { game.give(:tend(border, :hire_miller)) }
+  var game = game_at(:molenwaard, 0, orders: three_millers)
   for _ in 0..10 { game.give(:dig_or_dam(4, 5)) }
-  for given in [Order.plan(1, :tulips), :plan(3, :tulips), :plan(4, :hay)] { game.give(given) }
+  give_all(edit game, [Order.plan(1, :tulips), :plan(3, :tulips), :plan(4, :hay)])
   game.advance()
   expect game.guilders == 0
   expect [1, 3, 4].map(id => game.polder.plots[id].crop) == [:tulips, :tulips, :grain]
@@ -108,7 +109,7 @@ test "seed that costs the whole purse is bought, and the next field goes short" 
 test "a mixed farm pays for its seed each year but not after the last, and moves no other water" {
   set_time_limit(120s)
   var mixed = mixed_farm(), plain = Game(:molenwaard)
-  for given in good_plan(:molenwaard) { plain.give(given) }
+  give_all(edit plain, good_plan(:molenwaard))
   for hour in 1..=768 {
     play_until(edit mixed, hour)
     play_until(edit plain, hour)

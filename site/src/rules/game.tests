@@ -1,16 +1,12 @@
 import ./calendar { Season }
+import ./game_helpers {
+  game_at, game_from_before_crops, give_all, give_if_allowed, good_plan, mixed_farm, plans, play,
+  play_until, random_order, random_plan, wait_until,
+}
 import ./order { Refusal }
-import ./players {
-  good_plan, mixed_farm, play, play_until, random_order, random_plan, save_from_before_crops,
-}
-
-fn pass_hours(edit game: Game, hours: Int) {
-  for _ in 0..hours { game.advance() }
-}
 
 test "the harvest comes in after 96 hours, and is sold" {
-  var game = Game(:molenwaard)
-  pass_hours(edit game, 95)
+  var game = game_at(:molenwaard, 95)
   expect game.harvests.is_empty() and game.guilders == 210
   game.advance()
   expect game.guilders == 210 + game.harvests[0].sacks.sum() and game.guilders > 210
@@ -24,15 +20,13 @@ test "repairs come out of the harvest, but never leave a debt" {
 }
 
 test "a year's floods are paid for when its harvest is sold" {
-  var game = Game(:veenhoek)
-  pass_hours(edit game, 96)
+  game = game_at(:veenhoek, 96)
   expect game.harvests[0].sacks.sum() == 3 and game.harvests[0].flooded_hours == 40
   expect game.guilders == 350
 }
 
 test "a town with no mills floods, and each year counts its own hours" {
-  var game = Game(:veenhoek)
-  pass_hours(edit game, 192)
+  game = game_at(:veenhoek, 192)
   expect game.harvests[0].flooded_hours > 0 and game.harvests[1].flooded_hours == 96
 }
 
@@ -66,7 +60,7 @@ test "an order that can't be carried out says why" {
   game.give(:build_mill(11, 0))
   game.give(:build_mill(16, 0))
   expect game.give(:build_mill(11, 6)) fails Refusal.too_dear
-  pass_hours(edit game, 768)
+  wait_until(edit game, 768)
   expect game.refusal(:tend(0, :pull_down)) == :game_over
   expect game.refusal(:plan(1, :hay)) == :game_over
 }
@@ -81,7 +75,7 @@ test "pumping flat out brings big harvests at first, and smaller ones than care 
 test "no orders make the game panic or lose water" (district: District, orders: List<Order>) {
   var game = Game(district)
   for given in orders {
-    if game.refusal(given) is none { game.give(given) }
+    give_if_allowed(edit game, given)
     game.advance()
   }
 
@@ -96,8 +90,7 @@ test "the mills that are stalling are those that a plain record of every hour gi
   set_time_limit(120s)
   var game = Game(district), history = List.filled(35, List<Bool>())
   for _ in 0..96 {
-    given = random_order(game, seed)
-    if game.refusal(given) is none { game.give(given) }
+    give_if_allowed(edit game, random_order(game, seed))
     var expected = List<Int>()
     for border, crossing in game.outlook() {
       edit stalls = history[border]
@@ -147,12 +140,12 @@ fn first_version_game() -> Game {
 test "a game that the first version saved still loads, and can be played to its end" {
   var game = first_version_game()
   expect game.district == :veenhoek and game.hour == 450
-  pass_hours(edit game, 318)
+  wait_until(edit game, 768)
   expect game.is_over()
 }
 
 test "a game that was saved before there were crops ends as it would have then" {
-  var game = from_save(save_from_before_crops()) else panic("an old save has to load")
+  var game = game_from_before_crops()
   play_until(edit game, 768)
   expect game.harvests.sum(harvest => harvest.sacks.sum()) == 1468 and game.guilders == 1473
 }
@@ -166,10 +159,9 @@ test "with grain alone, random orders give the harvests and the purse that they 
     (District.veenhoek, [108, 8, 0, 0, 0, 0, 0, 0], 15194),
   )
   var game = Game(district), purses = 0
-  for given in good_plan(district)[..4] { game.give(given) }
+  give_all(edit game, good_plan(district)[..4])
   while not game.is_over() {
-    given = random_order(game, 7)
-    if game.refusal(given) is none { game.give(given) }
+    give_if_allowed(edit game, random_order(game, 7))
     play_until(edit game, game.hour + 1)
     purses += game.guilders
   }
@@ -178,8 +170,7 @@ test "with grain alone, random orders give the harvests and the purse that they 
 }
 
 test "a save can't have more flooding, growth or sinking than its hours allow, or less than none" {
-  var game = Game(:molenwaard)
-  pass_hours(edit game, 4)
+  game = game_at(:molenwaard, 4)
   counts = [-50, -1, 0, 4, 5]
   expect counts.filter(hours => loads(game, `"flooded_hours":0`, "\"flooded_hours\":{hours}"))
     == [0, 4]
@@ -204,9 +195,7 @@ test "a save isn't loaded if a harvest is impossible, or shows that land has ris
 }
 
 test "a save can't have more hay or tulips than its hours allow, or a crop that wasn't sown" {
-  var game = Game(:molenwaard)
-  game.give(:plan(1, :tulips))
-  pass_hours(edit game, 4)
+  game = game_at(:molenwaard, 4, orders: plans(:tulips, [1]))
   expect [-1, 0, 16, 17].filter(growth => loads(game, `"hay":8`, "\"hay\":{growth}")) == [0, 16]
   expect [-1, 0, 32, 33].filter(growth => loads(game, `"tulips":20`, "\"tulips\":{growth}"))
     == [0, 32]
@@ -237,7 +226,7 @@ test "a save isn't loaded if a comparison is impossible, or isn't what was harve
 }
 
 test "a game that was saved before there were crops has grain, and compares only whole years" {
-  var game = from_save(save_from_before_crops()) else panic("an old save has to load")
+  var game = game_from_before_crops()
   expect game.polder.plots.all(plot => plot.crop == :grain and plot.plan == :grain)
   for hour in [100, 192, 287, 288] {
     play_until(edit game, hour)
@@ -246,8 +235,7 @@ test "a game that was saved before there were crops has grain, and compares only
 }
 
 test "a save isn't loaded if it has a stall where there's no mill, or in an hour that's to come" {
-  var game = Game(:molenwaard)
-  pass_hours(edit game, 4)
+  game = game_at(:molenwaard, 4)
   stalls = ["[0,3]", "[0,4]", "[0,-1]", "[2,3]", "[-1,3]", "[35,3]"]
   expect stalls.filter(stall => loads(game, `"last_stalls":[]`, "\"last_stalls\":[{stall}]"))
     == ["[0,3]"]
@@ -313,7 +301,7 @@ test "a whole game of random orders never panics, and loads as it was saved" (
   var game = Game(district)
   while not game.is_over() {
     for given in [random_order(game, seed), random_plan(game, seed)] {
-      if game.refusal(given) is none { game.give(given) }
+      give_if_allowed(edit game, given)
     }
 
     game.advance()

@@ -1,6 +1,6 @@
 import ./calendar { Season }
 import ./district { District }
-import ./players { good_plan, play, with_old_goal }
+import ./game_helpers { good_plan, play, with_old_goal }
 
 test "a goal is met by reaching it exactly" {
   (game, sacks) = each((Game(:molenwaard), 1850), (with_old_goal(Game(:molenwaard)), 1300))

@@ -3,9 +3,9 @@ import random
 import ./crop { Crop }
 import ./district { District }
 import ./game { from_save }
+import ./game_helpers { plans, random_order, random_plan, three_millers }
 import ./mill { Mill }
 import ./order { Refusal }
-import ./players { plans, random_order, random_plan }
 
 const a4 = 4
 
@@ -15,15 +15,15 @@ fn molenwaard(orders: [Order] = []) -> UndoableGame {
   played
 }
 
-fn play_to(edit played: UndoableGame, hour: Int) {
+fn wait_until(edit played: UndoableGame, hour: Int) {
   while played.game.hour < hour { played.advance() }
 }
 
 // The three millers are hired, and A4 is planned for tulips.
 fn tulip_farm(hour: Int) -> UndoableGame {
-  var played = molenwaard([0, 1, 8].map(index => Order.tend(index, :hire_miller)))
+  var played = molenwaard(three_millers)
   played.give(:plan(a4, :tulips))
-  play_to(edit played, hour)
+  wait_until(edit played, hour)
   played
 }
 
@@ -45,7 +45,7 @@ test "each building order that's undone at once leaves the game as it was, and c
     :tend(8, :pull_down),
   )
   var played = molenwaard(plans(:hay, [1, 13]))
-  play_to(edit played, each(0, 26, 96))
+  wait_until(edit played, each(0, 26, 96))
   before = copy played.game
   played.give(given)
   expect played.undo()?.given == given and played.game == before
@@ -57,11 +57,11 @@ test "a basin that's undone at once costs no sacks, and one that's undone late c
   var played = tulip_farm(26)
   played.give(:make_basin(a4))
   expect played.game.guilders == 45
-  play_to(edit played, hour)
+  wait_until(edit played, hour)
   undo_and_reload(edit played)
   field = played.game.polder.plots[a4]
   expect played.game.guilders == 70 and field.crop == :tulips and field.sacks() == 5
-  play_to(edit played, 96)
+  wait_until(edit played, 96)
   reaped = played.game.harvests[0].sacks
   expect reaped[a4] == sacks and reaped.sum() == harvest and played.game.guilders == purse
 }
@@ -70,7 +70,7 @@ test "the offer outlasts other orders and refusals, but not the twelfth hour" {
   var played = molenwaard([:build_mill(11, 0), :tend(3, :set(:braked)), :plan(20, :hay)])
   played.give(:tend(3, :aim(:north)))
   expect played.give(:make_basin(2)) fails Refusal.not_a_field
-  play_to(edit played, 11)
+  wait_until(edit played, 11)
   expect played.on_offer?.given == some(:build_mill(11, 0))
   played.advance()
   expect played.undo() is none and played.game.polder.mill_at(3) is not none
@@ -78,7 +78,7 @@ test "the offer outlasts other orders and refusals, but not the twelfth hour" {
 
 test "the last harvest ends the offer" {
   var played = molenwaard()
-  play_to(edit played, 766)
+  wait_until(edit played, 766)
   played.give(:make_basin(13))
   played.advance()
   expect played.on_offer is not none
@@ -98,7 +98,7 @@ test "a basin that stood through a harvest or a sowing comes back with no crop t
   )
   var played = tulip_farm(made)
   played.give(:make_basin(a4))
-  play_to(edit played, undone)
+  wait_until(edit played, undone)
   earlier = copy played.game
   undo_and_reload(edit played)
   field = played.game.polder.plots[a4]
@@ -127,7 +127,7 @@ test "a mill isn't put back once the sowing has left too little to hand back its
 
 test "a mill stays as its miller turned it" {
   var played = molenwaard([:tend(0, :hire_miller), :tend(0, :set(:gentle))])
-  play_to(edit played, 3)
+  wait_until(edit played, 3)
   undo_and_reload(edit played)
   expect played.game.polder.mill_at(0) == Mill { facing: :south, aim: :south, setting: :gentle }
 }
@@ -135,7 +135,7 @@ test "a mill stays as its miller turned it" {
 test "a mill's past stalls go when it's undone, and come back when it's put back" {
   var played = UndoableGame(Game(:diepmeer))
   for given in [Order.make_basin(3), :build_mill(4, 3)] { played.give(given) }
-  play_to(edit played, 2)
+  wait_until(edit played, 2)
   stalled = copy played
   index = played.game.polder.border_between(4, 3) else panic("they're neighbors")
   expect json.encode(played.game).contains("\"last_stalls\":[[{index},1]]")

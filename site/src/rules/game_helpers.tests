@@ -1,4 +1,4 @@
-// Simple players, which tests use to play whole games.
+// Helpers that set up games and play them, for all the tests.
 import json
 import random
 import ./calendar { Season, season_of }
@@ -8,7 +8,35 @@ import ./district { District }
 import ./game { Game, from_save }
 import ./grid { PlotId, gate_basin }
 import ./mill { Setting }
-import ./order { Order }
+import ./order { Chore, Order }
+
+pub fn give_all(edit game: Game, orders: [Order]) {
+  for given in orders { game.give(given) }
+}
+
+pub fn give_if_allowed(edit game: Game, given: Order) {
+  if game.refusal(given) is none { game.give(given) }
+}
+
+// Lets the hours pass with no orders, where `play_until` tends the mills.
+pub fn wait_until(edit game: Game, hour: Int) {
+  while game.hour < hour { game.advance() }
+}
+
+// A game that's given these orders at its start, and is then left alone until that hour.
+pub fn game_at(district: District, hour: Int, orders: [Order] = []) -> Game {
+  var game = Game(district)
+  give_all(edit game, orders)
+  wait_until(edit game, hour)
+  game
+}
+
+// The same chore for each of the three mills that Molenwaard starts with.
+pub fn at_first_mills(chore: Chore) -> List<Order> {
+  [0, 1, 8].map(border => Order.tend(border, chore))
+}
+
+pub const three_millers: List<Order> = at_first_mills(:hire_miller)
 
 // Builds what's in the plan as the money comes in, and keeps every mill in the wind. The mills run
 // at full in the given seasons, and gently in the others. With `chooses_crops`, once all is built,
@@ -56,6 +84,10 @@ pub fn play_until(edit game: Game, hour: Int, full_in: [Season] = [:storm, :autu
 const before_crops: [u8] = embed "before_crops_save.json"
 
 pub fn save_from_before_crops() -> Text { before_crops.utf8_lossy() }
+
+pub fn game_from_before_crops() -> Game {
+  from_save(save_from_before_crops()) else panic("an old save has to load")
+}
 
 fn tend_mills(edit game: Game, setting: Setting) {
   for border in 0..game.polder.borders.size {
@@ -116,8 +148,6 @@ pub fn with_old_goal(game: Game) -> Game {
 
 // Molenwaard's good plan, with tulips on the high fields and hay on the four lowest.
 pub fn mixed_farm() -> Game {
-  var game = Game(:molenwaard)
   tulips = plans(:tulips, [1, 3, 4, 5, 7, 8, 9, 10, 11])
-  for given in good_plan(:molenwaard) + tulips + plans(:hay, [14, 15, 19, 20]) { game.give(given) }
-  game
+  game_at(:molenwaard, 0, orders: good_plan(:molenwaard) + tulips + plans(:hay, [14, 15, 19, 20]))
 }
