@@ -1,5 +1,6 @@
 import json
 import test_tabs { BrowserTab, css, open_tab, wait }
+import ./page_helpers { open_game, play_for, store_game }
 import ./rules/district { District }
 import ./rules/game { Game }
 import ./rules/game_helpers { game_at, give_if_allowed, good_plan, random_order }
@@ -36,12 +37,6 @@ const first_mills: List<Text> = [
   "Mill from B1 to the gate basin",
   "Mill from B2 to B1",
 ]
-
-fn play_for(tab: BrowserTab, hours: Int) {
-  tab.click("Play")
-  wait(800ms * hours + 100ms)
-  tab.click("Pause")
-}
 
 test "a field that drains away from gentle mills is cured by a dam, and then by waiting" {
   tab = open_tab("/")
@@ -149,7 +144,7 @@ test "however the game is played, the page warns of just what's sinking, with th
   tab = open_tab("/")
   for _ in 0..7 {
     muddle_on(edit game, seed)
-    tab.store(:local, "game", json.encode(game))
+    store_game(tab, game)
     expect_right_warning(tab, game)
 
     // A tool's prompt takes the place of the advice, but not of the warning.
@@ -161,9 +156,7 @@ test "however the game is played, the page warns of just what's sinking, with th
 
 test "the advice counts the mills that are flagged as stalling" {
   set_time_limit(120s)
-  game = game_at(:molenwaard, 0, orders: good_plan(:molenwaard))
-  tab = open_tab("/")
-  tab.store(:local, "game", json.encode(game))
+  tab = open_game(game_at(:molenwaard, 0, orders: good_plan(:molenwaard)))
   for target in first_mills + ["Mill from B1 to the gate basin", "Braked"] { tab.click(target) }
   play_for(tab, 11)
   flagged = tab.count(css(".flag"), showing: "Stalling")

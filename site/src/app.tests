@@ -1,5 +1,5 @@
-import json
 import test_tabs { css, open_blank_tab, open_tab, wait }
+import ./page_helpers { open_game, open_save, store_game }
 import ./rules/game_helpers { game_at, mixed_farm, play_until }
 
 with test_tabs
@@ -44,8 +44,7 @@ test "the map stays put as a crop is picked up and fields are planned, on a lapt
   set_time_limit(5m)
   var farm = mixed_farm()
   play_until(edit farm, 175)
-  tab = open_tab("/")
-  tab.store(:local, "game", json.encode(farm))
+  tab = open_game(farm)
   for (width, height) in [(1280, 800), (1366, 650), (601, 700), (320, 568)] {
     tab.resize(width, height)
     tab.click("Town A2")
@@ -63,9 +62,7 @@ test "the map stays put as a crop is picked up and fields are planned, on a lapt
 
 test "messages cover neither the water book on a laptop nor the tools on a phone" {
   set_time_limit(5m)
-  tab = open_blank_tab()
-  tab.store(:local, "game", "not a game")
-  tab.visit("/")
+  tab = open_save("not a game")
   tab.press("2")
   for _ in 0..3 { tab.press_in("Town A2", "enter") }
   for (width, height) in [
@@ -92,7 +89,7 @@ test "the keyboard can reach every tooltip, on the board and in the report" {
   game = game_at(:molenwaard, each(0, 768))
   tab = open_tab("/")
   tab.click("Mill from A1 to the gate basin")
-  tab.store(:local, "game", json.encode(game))
+  store_game(tab, game)
   expect tab.count(css("[data-tip]")) > 0
   expect tab.count(css("[data-tip]:not(button, [tabindex='0'])")) == 0
 }

@@ -1,5 +1,5 @@
-import json
 import test_tabs { css, open_blank_tab, open_tab, wait }
+import ./page_helpers { open_game, open_window, play_for, purse }
 import ./rules/game_helpers { game_at }
 
 with test_tabs
@@ -16,7 +16,7 @@ test "a basin and two mills make a chain" {
 
   expect tab.count(css(".map .mill")) == 5
   expect tab.texts(css(".inspector h2")) == ["Mill from D1 to the gate basin"]
-  expect tab.texts(css("#purse")) == ["65 guilders"]
+  expect purse(tab) == "65 guilders"
 }
 
 test "a mill can't be started where there's no basin to pour into" {
@@ -30,9 +30,9 @@ test "a second click that's too far away costs nothing, and can be made again" {
   tab = open_tab("/")
   for target in ["Mill ƒ60", "Field D1", "Holding basin B1"] { tab.click(target) }
   expect tab.has_text(css(".toast"), "Those two plots don't share a border.")
-  expect tab.texts(css("#purse")) == ["210 guilders"]
+  expect purse(tab) == "210 guilders"
   tab.click("Gate basin")
-  expect tab.texts(css("#purse")) == ["150 guilders"]
+  expect purse(tab) == "150 guilders"
 }
 
 test "one tool digs a ditch and dams it" {
@@ -42,7 +42,7 @@ test "one tool digs a ditch and dams it" {
   tab.click("Field A4")
   expect tab.count(css("#land-3 .ditch")) == 2 and tab.count(css("[data-run='A3 to A4']")) == 1
   for target in ["Ditch ƒ5", "Field A4", "Field A3"] { tab.click(target) }
-  expect tab.count(css("#land-3 .ditch")) == 1 and tab.texts(css("#purse")) == ["200 guilders"]
+  expect tab.count(css("#land-3 .ditch")) == 1 and purse(tab) == "200 guilders"
 }
 
 test "a half-made order is dropped by anything else that the player does" {
@@ -52,7 +52,7 @@ test "a half-made order is dropped by anything else that the player does" {
   tab.click(each("Cancel", "Mill ƒ60", "Ditch ƒ5", "Field C1"))
   expect tab.count(css(".offer")) == 0
   tab.click("Gate basin")
-  expect tab.texts(css("#purse")) == ["210 guilders"]
+  expect purse(tab) == "210 guilders"
 }
 
 test "a double click makes one basin, and the town can't be made one" {
@@ -60,7 +60,7 @@ test "a double click makes one basin, and the town can't be made one" {
   for target in ["Basin ƒ25", "Town A2"] { tab.click(target) }
   expect tab.has_text(css(".toast"), "Only a field can become a basin.")
   for target in ["Field D1", "Holding basin D1", "Field D2"] { tab.click(target) }
-  expect tab.texts(css("#purse")) == ["185 guilders"]
+  expect purse(tab) == "185 guilders"
 }
 
 test "a tool that the player can't pay for is disabled" {
@@ -104,9 +104,8 @@ test "a crop stays in hand from field to field, and only fields take it" {
   expect tab.is_visible("Click one field after another to plan hay. Sowing is in the coming hour.")
   expect tab.texts(money) == ["210 guilders", "Plans cost ƒ22"]
     and tab.count(css(".plan-mark")) == 2
-  tab.click("Play")
-  wait(900ms)
-  for target in ["Pause", "Grain", "Field A1"] { tab.click(target) }
+  play_for(tab, 1)
+  for target in ["Grain", "Field A1"] { tab.click(target) }
   expect tab.is_visible("Click one field after another to plan grain. Sowing is next spring.")
   expect tab.texts(money) == ["188 guilders", "Plans cost ƒ2"]
   expect tab.texts(css("#crop")) == ["Tulips, 0 sacks so far"]
@@ -134,7 +133,7 @@ test "plans are marked once they cost more than the purse, and can still be made
   expect tab.texts(css(".too-much")) == ["Plans cost ƒ102, more than the purse"]
   tab.click("Play")
   wait(900ms)
-  expect tab.texts(css("#purse")) == ["8 guilders"] and tab.is_enabled("Tulips ƒ20")
+  expect purse(tab) == "8 guilders" and tab.is_enabled("Tulips ƒ20")
   for (crop, ids) in [("tulips", [1, 3, 4, 5]), ("grain", [7]), ("hay", [20])] {
     for id in ids { expect tab.count(css("#land-{id} .{crop}")) == 1 }
   }
@@ -142,18 +141,13 @@ test "plans are marked once they cost more than the purse, and can still be made
 
 test "a finger can plan one field after another" {
   set_time_limit(120s)
-  tab = open_blank_tab()
-  tab.add_touch_screen()
-  tab.visit("/")
-  tab.resize(390, 700)
+  tab = open_window(390, 700, true)
   for target in ["Hay ƒ2", "Field C2", "Field D2", "Field D5"] { tab.tap(target) }
   expect tab.texts(css("#seed-bill")) == ["Plans cost ƒ6"]
 }
 
 test "the plans' cost is shown until the last sowing, and they can be changed after it" {
-  late = game_at(:molenwaard, 672)
-  tab = open_tab("/")
-  tab.store(:local, "game", json.encode(late))
+  tab = open_game(game_at(:molenwaard, 672))
   expect tab.count(css("#seed-bill")) == 1
   tab.click("Play")
   wait(900ms)

@@ -1,5 +1,5 @@
-import json
 import test_tabs { becomes_true, css, open_tab, wait }
+import ./page_helpers { open_game, purse }
 import ./rules/game_helpers { game_at, mixed_farm, plans, three_millers }
 import ./rules/score
 
@@ -13,7 +13,7 @@ test "a harvest is announced, paid for and counted toward the goal" {
   tab.click("Play")
   wait(77s)
   expect tab.is_visible("Harvest 1: {sacks} sacks, which earned ƒ{sacks}.")
-  expect tab.texts(css("#purse")) == ["{210 + sacks} guilders"]
+  expect purse(tab) == "{210 + sacks} guilders"
   expect tab.texts(css(".goals li"))
     == ["{sacks} of 1,850 sacks", "Sunk {fall} cm, limit 15", "Town dry"]
 }
@@ -47,15 +47,13 @@ test "a harvest that went on repairs is announced with what was left" {
   for target in ["New game", "Start Veenhoek", "Play"] { tab.click(target) }
   wait(77s)
   expect tab.is_visible("Harvest 1: 3 sacks, which earned ƒ0 after repairs to the town.")
-  expect tab.texts(css("#purse")) == ["350 guilders"]
+  expect purse(tab) == "350 guilders"
 }
 
 test "a field that goes short of seed is announced, and gets its seed after the harvest's pause" {
   set_time_limit(120s)
   orders = three_millers + plans(:tulips, [1, 3, 4, 5, 7]) + plans(:hay, [20])
-  game = game_at(:molenwaard, 0, orders: orders)
-  tab = open_tab("/")
-  tab.store(:local, "game", json.encode(game))
+  tab = open_game(game_at(:molenwaard, 0, orders: orders))
   for target in ["Field B2", "Play"] { tab.click(target) }
   wait(1700ms)
   figures = css("#purse, #crop, .plan [aria-pressed=true]")
@@ -73,10 +71,9 @@ test "a field that goes short of seed is announced, and gets its seed after the 
 }
 
 test "the fields that go short are counted, without those that were served after them" {
-  tab = open_tab("/")
-  tab.store(:local, "game", json.encode(mixed_farm()))
+  tab = open_game(mixed_farm())
   tab.click("Play")
   wait(900ms)
   expect tab.is_visible("11 fields went short of seed, and got grain.")
-  expect tab.texts(css("#purse")) == ["1 guilder"]
+  expect purse(tab) == "1 guilder"
 }

@@ -1,12 +1,11 @@
-import json
 import test_tabs { css, open_blank_tab, open_tab, wait }
+import ./page_helpers { open_game, store_game }
 import ./rules/game_helpers { game_at }
 
 with test_tabs
 
 test "a record that couldn't be saved at the last harvest is saved once there's room" {
-  tab = open_tab("/")
-  tab.store(:local, "game", json.encode(game_at(:veenhoek, 767)))
+  tab = open_game(game_at(:veenhoek, 767))
   tab.set_storage_full(true)
   tab.click("Play")
   wait(1s)
@@ -23,7 +22,7 @@ test "every game that was finished is on record, whichever saves failed on the w
   tab = open_blank_tab()
 
   // The first game may have ended on an earlier visit, which saved the game but not its record.
-  tab.store(:local, "game", json.encode(game_at(:veenhoek, each(767, 768))))
+  store_game(tab, game_at(:veenhoek, each(767, 768)))
   tab.set_storage_full(each(false, true))
   tab.visit("/")
   tab.press("p")
@@ -34,7 +33,7 @@ test "every game that was finished is on record, whichever saves failed on the w
 
   // A tab follows another's save only once its own game has been saved, which any order does.
   tab.press("t")
-  tab.store(:local, "game", json.encode(game_at(:molenwaard, 767)))
+  store_game(tab, game_at(:molenwaard, 767))
   tab.set_storage_full(each(false, true))
   tab.click("Play")
   wait(1s)
@@ -47,7 +46,7 @@ test "every game that was finished is on record, whichever saves failed on the w
 
 test "the top bar says when a record hasn't been saved, even if the game has" {
   tab = open_blank_tab()
-  tab.store(:local, "game", json.encode(game_at(:veenhoek, 768)))
+  store_game(tab, game_at(:veenhoek, 768))
   tab.set_storage_full(true)
   tab.visit("/")
   expect tab.is_visible("Not saved")
@@ -63,7 +62,7 @@ test "a bad best score is dropped, and the good one beside it is shown and kept"
   )
   tab = open_blank_tab()
   tab.store(:local, "records", "[{good_entry},{bad_entry}]")
-  tab.store(:local, "game", json.encode(game_at(:molenwaard, 767)))
+  store_game(tab, game_at(:molenwaard, 767))
   tab.visit("/")
   tab.click("New game")
   expect tab.texts(css(".best"))
@@ -104,7 +103,7 @@ test "whatever is wrong with an entry, and wherever it stands, just the good sco
   no_sacks = `{"district":"veenhoek","stars":0,"sacks":0}`
   tab = open_blank_tab()
   tab.store(:local, "records", "[{bad},{good_entry},{bad},{no_sacks},{bad}]")
-  tab.store(:local, "game", json.encode(game_at(:molenwaard, 768)))
+  store_game(tab, game_at(:molenwaard, 768))
   tab.visit("/")
   tab.click("New game")
   expect tab.texts(css(".best"))

@@ -1,5 +1,6 @@
 import json
 import test_tabs { BrowserTab, css, open_blank_tab, open_tab, wait }
+import ./page_helpers { open_game, open_save, purse, saved_game }
 import ./rules/game_helpers { game_at, save_from_before_crops }
 
 with test_tabs
@@ -10,7 +11,7 @@ test "a reload keeps the game, paused" {
   tab = open_tab("/")
   for target in ["Basin ƒ25", "Field D1"] { tab.click(target) }
   tab.reload()
-  expect tab.texts(css("#purse")) == ["185 guilders"]
+  expect purse(tab) == "185 guilders"
   tab.click("Play")
   wait(25s)
   earlier = tab.texts(figures)
@@ -36,7 +37,7 @@ test "a saved game whose water doesn't add up isn't loaded" {
   text = tab.stored(:local, "game") else panic("the game was saved")
   tab.store(:local, "game", text.replace(`"opening":1100`, `"opening":1101`))
   tab.reload()
-  expect tab.texts(css("#purse")) == ["210 guilders"]
+  expect purse(tab) == "210 guilders"
 }
 
 test "a saved game with a mill across the map, or with less than no flooding, isn't loaded" {
@@ -47,7 +48,7 @@ test "a saved game with a mill across the map, or with less than no flooding, is
   text = tab.stored(:local, "game") else panic("the game was saved")
   tab.store(:local, "game", text.replace(genuine, forged))
   tab.reload()
-  expect tab.texts(css("#purse")) == ["210 guilders"]
+  expect purse(tab) == "210 guilders"
   expect tab.is_visible("Town dry") and tab.is_visible("Mill from A1 to the gate basin")
 }
 
@@ -58,13 +59,11 @@ test "a saved game with more water than the page can draw isn't loaded" {
   rained = text.replace(`"rain":0`, `"rain":9223372036854775000`)
   tab.store(:local, "game", rained.replace(`"water":200`, `"water":9223372036854775200`))
   tab.reload()
-  expect tab.texts(css("#purse")) == ["210 guilders"]
+  expect purse(tab) == "210 guilders"
 }
 
 test "a game from before there were crops loads without a word, and keeps its goal" {
-  tab = open_blank_tab()
-  tab.store(:local, "game", save_from_before_crops())
-  tab.visit("/")
+  tab = open_save(save_from_before_crops())
   for _ in 0..2 {
     expect tab.texts(css(".goals li"))[0] == "194 of 1,300 sacks" and tab.count(css(".toast")) == 0
     tab.click("Play")
@@ -80,10 +79,8 @@ test "a game from before there were crops loads without a word, and keeps its go
 const refusal = "The saved game couldn't be read, so a new one has begun."
 
 test "a refused save is reported until that's dismissed, and not once the new game is saved" {
-  tab = open_blank_tab()
   forged = json.encode(Game(:diepmeer)).replace(`"opening":1100`, `"opening":1101`)
-  tab.store(:local, "game", each("not a game", "", forged))
-  tab.visit("/")
+  tab = open_save(each("not a game", "", forged))
   expect tab.texts(css("#purse, .inspector h2")) == ["210 guilders", "Molenwaard"]
   wait(1m)
   expect tab.is_visible(refusal)
@@ -92,13 +89,11 @@ test "a refused save is reported until that's dismissed, and not once the new ga
   expect not tab.is_visible(refusal)
   for target in ["Basin ƒ25", "Field D1"] { tab.click(target) }
   tab.reload()
-  expect tab.texts(css("#purse")) == ["185 guilders"] and not tab.is_visible(refusal)
+  expect purse(tab) == "185 guilders" and not tab.is_visible(refusal)
 }
 
 test "play goes on while a refused save is being reported, and doesn't clear the report" {
-  tab = open_blank_tab()
-  tab.store(:local, "game", "not a game")
-  tab.visit("/")
+  tab = open_save("not a game")
   for target in ["Basin ƒ25", "Field D1", "Play"] { tab.click(target) }
   wait(20s)
   expect tab.texts(css("#date, #purse")) == ["Year 1 of 8 · Summer", "185 guilders"]
@@ -113,7 +108,7 @@ test "no refusal is reported on a first visit, or when a game that's open goes o
   tab.store(:local, "game", "not a game", is_heard: each(true, false))
   tab.show()
   wait(1s)
-  expect tab.texts(css("#purse")) == ["185 guilders"] and not tab.is_visible(refusal)
+  expect purse(tab) == "185 guilders" and not tab.is_visible(refusal)
 }
 
 test "a save from another tab that can't be loaded doesn't end the game that's being played" {
@@ -121,7 +116,7 @@ test "a save from another tab that can't be loaded doesn't end the game that's b
   for target in ["Basin ƒ25", "Field D1"] { tab.click(target) }
   tab.store(:local, "game", "not a game")
   wait(1s)
-  expect tab.texts(css("#purse")) == ["185 guilders"]
+  expect purse(tab) == "185 guilders"
 }
 
 test "a save that's removed doesn't end the game that's being played" {
@@ -129,12 +124,12 @@ test "a save that's removed doesn't end the game that's being played" {
   for target in ["Basin ƒ25", "Field D1"] { tab.click(target) }
   tab.store(:local, "game", none)
   wait(1s)
-  expect tab.texts(css("#purse")) == ["185 guilders"]
+  expect purse(tab) == "185 guilders"
 }
 
 test "a tab goes on with the latest game that can be loaded, whatever happened while it was away" {
   set_time_limit(120s)
-  (written, purse) = each(
+  (written, guilders) = each(
     (some(json.encode(Game(:diepmeer))), "360 guilders"),
     (some("not a game"), "185 guilders"),
     (none, "185 guilders"),
@@ -148,7 +143,7 @@ test "a tab goes on with the latest game that can be loaded, whatever happened w
   tab.show()
   tab.click("Mill from A1 to the gate basin")
   tab.reload()
-  expect tab.texts(css("#purse")) == [purse]
+  expect purse(tab) == guilders
 }
 
 test "the game goes on when it can't be saved" {
@@ -166,7 +161,7 @@ test "coming back to a tab doesn't undo play that couldn't be saved" {
   for target in ["Basin ƒ25", "Field C1"] { tab.click(target) }
   tab.hide()
   tab.show()
-  expect tab.texts(css("#purse")) == ["160 guilders"]
+  expect purse(tab) == "160 guilders"
 }
 
 test "the clock stops when the tab is hidden" {
@@ -176,10 +171,6 @@ test "the clock stops when the tab is hidden" {
   wait(1m)
   tab.show()
   expect tab.is_visible("Play") and tab.texts(css("#sea-level")) == ["Sea +70 cm"]
-}
-
-fn hours_played(tab: BrowserTab) -> Int {
-  (from_save(tab.stored(:local, "game") else "") else panic("the game was saved")).hour
 }
 
 test "a tab that's hidden for a moment, or left and come Back to, stays paused at its hour" {
@@ -198,10 +189,10 @@ test "a tab that's hidden for a moment, or left and come Back to, stays paused a
   }
 
   wait(10s)
-  expect tab.is_visible("Play") and hours_played(tab) == 3
+  expect tab.is_visible("Play") and saved_game(tab).hour == 3
   tab.click("Play")
   wait(1700ms)
-  expect tab.is_visible("Pause") and hours_played(tab) == 5
+  expect tab.is_visible("Pause") and saved_game(tab).hour == 5
 }
 
 test "whenever and however briefly a tab is hidden, no hour is played until Play is pressed" {
@@ -220,7 +211,7 @@ test "whenever and however briefly a tab is hidden, no hour is played until Play
       wait(Duration.from_ms(away))
       tab.show()
       wait(2s)
-      expect tab.is_visible("Play") and hours_played(tab) == hours
+      expect tab.is_visible("Play") and saved_game(tab).hour == hours
     }
   }
 }
@@ -239,14 +230,12 @@ test "the clock can wait at each shift of the wind, and then be started again" {
 
 test "the clock waits after a harvest, unless it's told not to" {
   waits = each(true, false)
-  late = game_at(:molenwaard, 94)
-  tab = open_tab("/")
-  tab.store(:local, "game", json.encode(late))
+  tab = open_game(game_at(:molenwaard, 94))
   expect tab.is_checked("Pause after each harvest")
   if not waits { tab.click("Pause after each harvest") }
   tab.click("Play")
   wait(4100ms)
-  expect from_save(tab.stored(:local, "game") else "")?.hour == (if waits { 96 } else { 99 })
+  expect saved_game(tab).hour == (if waits { 96 } else { 99 })
   expect tab.is_visible("Play") == waits
 }
 
@@ -254,7 +243,7 @@ test "a new game ends the offer to undo" {
   tab = open_tab("/")
   for target in ["Basin ƒ25", "Field D1", "New game", "Start Molenwaard"] { tab.click(target) }
   tab.press("u")
-  expect tab.is_disabled("Undo") and tab.texts(css("#purse")) == ["210 guilders"]
+  expect tab.is_disabled("Undo") and purse(tab) == "210 guilders"
 }
 
 test "only the tab that last saved can undo, and the other follows it" {
@@ -266,11 +255,11 @@ test "only the tab that last saved can undo, and the other follows it" {
   for target in ["Basin ƒ25", "Field C1"] { second.click(target) }
   wait(1s)
   first.press("u")
-  expect first.is_disabled("Undo") and first.texts(css("#purse")) == ["160 guilders"]
+  expect first.is_disabled("Undo") and purse(first) == "160 guilders"
   second.press("u")
   wait(1s)
   expect first.is_visible("Field C1") and first.is_visible("Holding basin D1")
-  expect first.is_disabled("Undo") and first.texts(css("#purse")) == ["185 guilders"]
+  expect first.is_disabled("Undo") and purse(first) == "185 guilders"
 }
 
 test "a tab that was hidden keeps its offer to undo, unless another has taken the game over" {
@@ -291,5 +280,5 @@ test "an order can be undone when the game can't be saved" {
   for target in ["Basin ƒ25", "Field D1"] { tab.click(target) }
   tab.set_storage_full(true)
   for target in ["Basin ƒ25", "Field C1", "Undo"] { tab.click(target) }
-  expect tab.texts(css("#purse")) == ["185 guilders"] and tab.is_visible("Field C1")
+  expect purse(tab) == "185 guilders" and tab.is_visible("Field C1")
 }

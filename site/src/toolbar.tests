@@ -1,8 +1,8 @@
-import json
 import test_tabs { BoundingBox, BrowserTab, css, open_blank_tab, open_tab, role, wait }
+import ./page_helpers { open_game, open_window, play_for, purse, saved_game }
 import ./rules/game { Game, from_save }
 import ./rules/game_helpers { game_at, plans }
-import ./screens { is_inside, open_with_four_messages, window }
+import ./layout_helpers { is_inside, open_with_four_messages, window }
 
 with test_tabs
 
@@ -12,25 +12,7 @@ fn click_all(tab: BrowserTab, targets: [Str]) {
   for target in targets { tab.click(target) }
 }
 
-fn play_for(tab: BrowserTab, hours: Int) {
-  tab.click("Play")
-  wait(800ms * hours + 100ms)
-  if tab.is_visible(role(:button, "Pause")) { tab.click("Pause") }
-}
-
-fn purse(tab: BrowserTab) -> Text { tab.texts(css("#purse"))[0] }
-
 fn ditches(tab: BrowserTab, id: Int) -> Int { tab.count(css("#land-{id} .ditch")) }
-
-fn saved_game(tab: BrowserTab) -> Game {
-  from_save(tab.stored(:local, "game") else "") else panic("the game was saved")
-}
-
-fn open_at(game: Game) -> BrowserTab {
-  tab = open_tab("/")
-  tab.store(:local, "game", json.encode(game))
-  tab
-}
 
 test "U makes a basin a field again, with its ditches, and that's saved" {
   tab = open_tab("/")
@@ -144,7 +126,7 @@ test "the message says what a field missed while it was a basin" {
     (96, 1, "the sowing, so it grows grain this year.", "Grain, 0 sacks so far"),
     (95, 2, "the harvest and the sowing, so it starts again with grain.", "Grain, 0 sacks so far"),
   )
-  tab = open_at(game_at(:molenwaard, made, orders: plans(:hay, [1])))
+  tab = open_game(game_at(:molenwaard, made, orders: plans(:hay, [1])))
   click_all(tab, ["Pause after each harvest", "Basin ƒ25", "Field A1"])
   play_for(tab, hours)
   tab.click("Undo")
@@ -154,7 +136,7 @@ test "the message says what a field missed while it was a basin" {
 
 test "Undo says why a mill can't be put back, and changes nothing" {
   orders = plans(:tulips, [1, 3, 4, 5, 7, 8, 9, 10, 11, 12, 13])
-  tab = open_at(game_at(:molenwaard, 0, orders: orders))
+  tab = open_game(game_at(:molenwaard, 0, orders: orders))
   click_all(tab, [a1_mill, "Pull down +ƒ30"])
   play_for(tab, 1)
   before = saved_game(tab)
@@ -167,9 +149,7 @@ test "Undo says why a mill can't be put back, and changes nothing" {
 
 test "Undo and the six tools are whole on the screen, and its message covers none on a phone" {
   set_time_limit(5m)
-  tab = open_blank_tab()
-  tab.add_touch_screen()
-  tab.visit("/")
+  tab = open_window(390, 800, true)
   for width in [390, 320, 375, 768, 841, 1001, 1280] {
     tab.resize(width, 800)
     for target in ["Ditch ƒ5", "Field B2"] { tab.tap(target) }
@@ -241,7 +221,7 @@ test "in a short window, Undo's message covers no tool, however the page is scro
 
 test "in a short window, the harvest's message covers no tool and no panel" {
   set_time_limit(5m)
-  tab = open_at(game_at(:molenwaard, 95))
+  tab = open_game(game_at(:molenwaard, 95))
   tab.resize(1280, 600)
   play_for(tab, 1)
   expect tab.is_visible("Harvest 1: 109 sacks, which earned ƒ109.")

@@ -1,4 +1,5 @@
 import test_tabs { css, open_tab }
+import ../page_helpers { purse }
 
 with test_tabs
 
@@ -22,5 +23,5 @@ test "Help explains Undo and gives its key, which does nothing while Help is ope
   expect tab.texts(css("dialog dt"))[8] == "Undo" and tab.texts(css("dialog dl dd"))[8] == "U"
   tab.press("u")
   tab.click("Back to the polder")
-  expect tab.texts(css("#purse")) == ["185 guilders"] and tab.is_enabled("Undo")
+  expect purse(tab) == "185 guilders" and tab.is_enabled("Undo")
 }

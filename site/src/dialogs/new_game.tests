@@ -1,7 +1,7 @@
-import json
 import test_tabs { BrowserTab, css, open_blank_tab, open_tab, wait }
+import ../page_helpers { open_game, open_window, purse }
 import ../rules/game_helpers { game_at }
-import ../screens { is_inside, open_with_four_messages, window }
+import ../layout_helpers { is_inside, open_with_four_messages, window }
 
 with test_tabs
 
@@ -26,14 +26,12 @@ test "a new game keeps nothing of a half-made order" {
     tab.click(target)
   }
 
-  expect tab.texts(css("#purse")) == ["360 guilders"] and tab.is_visible("Play")
+  expect purse(tab) == "360 guilders" and tab.is_visible("Play")
   expect tab.count(css(".map .mill")) == 1
 }
 
 test "a finished game is recorded for its own district" {
-  game = game_at(:veenhoek, 767)
-  tab = open_tab("/")
-  tab.store(:local, "game", json.encode(game))
+  tab = open_game(game_at(:veenhoek, 767))
   tab.click("Play")
   wait(1s)
   tab.reload()
@@ -61,10 +59,7 @@ fn is_in_view(tab: BrowserTab, target: Str) -> Bool {
 
 // Opens the chooser on a game in which D1 has been made a basin.
 fn open_chooser(width: Int, height: Int, by_touch: Bool) -> BrowserTab {
-  tab = open_blank_tab()
-  if by_touch { tab.add_touch_screen() }
-  tab.resize(width, height)
-  tab.visit("/")
+  tab = open_window(width, height, by_touch)
   tab.press("b")
   tab.press_in("Field D1", "enter")
   if by_touch { tab.tap("New game") } else { tab.click("New game") }
@@ -80,20 +75,20 @@ test "on a small screen the chooser opens at its top, and its warning stays in v
   tab.scroll_by(css("dialog"), 0.0, 2000.0)
   expect is_in_view(tab, "Start Veenhoek") and is_in_view(tab, warning_box)
   if by_touch { tab.tap("Go back") } else { tab.click("Go back") }
-  expect tab.is_visible("Holding basin D1") and tab.texts(css("#purse")) == ["185 guilders"]
+  expect tab.is_visible("Holding basin D1") and purse(tab) == "185 guilders"
 }
 
 test "Enter starts nothing when the chooser has just opened" {
   tab = open_chooser(1280, 800, false)
   tab.press("enter")
-  expect tab.is_visible("Holding basin D1") and tab.texts(css("#purse")) == ["185 guilders"]
+  expect tab.is_visible("Holding basin D1") and purse(tab) == "185 guilders"
 }
 
 test "on a phone, a game that has only just been started gets no warning" {
   set_time_limit(120s)
   tab = open_chooser(390, 844, true)
   tab.tap("Start Veenhoek")
-  expect tab.texts(css("#purse")) == ["350 guilders"]
+  expect purse(tab) == "350 guilders"
   tab.tap("New game")
   expect is_in_view(tab, heading) and not tab.is_visible(warning)
 }

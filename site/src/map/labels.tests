@@ -1,5 +1,5 @@
-import json
 import test_tabs { BrowserTab, css, open_blank_tab, open_tab }
+import ../page_helpers { open_game, open_window, purse, store_game }
 import ../rules/game_helpers { game_at, mixed_farm, play_until, wait_until }
 import ../rules/order { Order }
 import ../words
@@ -24,7 +24,7 @@ test "where four mills crowd round a basin, all the writing can be read and each
   tab = open_tab("/")
   for width in [1280, 390] {
     tab.resize(width, 800)
-    tab.store(:local, "game", json.encode(game))
+    store_game(tab, game)
     expect tab.texts(css("#name-7")) == ["B2 ▼6"]
     expect_all_readable(tab)
     for way in ["C3 to C2", "C2 to C1", "C1 to the gate basin", "B2 to C2"] {
@@ -40,8 +40,7 @@ test "a mill from D1 stands clear of the gate basin's name" {
   set_time_limit(120s)
   var game = mixed_farm()
   wait_until(edit game, 26)
-  tab = open_tab("/")
-  tab.store(:local, "game", json.encode(game))
+  tab = open_game(game)
   expect_all_readable(tab)
   mill = tab.bounding_box("Mill from D1 to the gate basin")
   expect not mill.overlaps(tab.bounding_box(css("#name-0", text: "Gate basin")))
@@ -75,7 +74,7 @@ test "a click on the word Gate, or on the foot of the word basin, is one on the 
   for target in ["Mill ƒ60", "Field D1"] { tab.click(target) }
   click_name(tab, 0, across, down)
   expect tab.is_visible("Mill from D1 to the gate basin")
-  expect tab.texts(css("#purse")) == ["150 guilders"]
+  expect purse(tab) == "150 guilders"
 }
 
 test "each plot answers to its name, and each mill to a click, however full or sunken the land" {
@@ -83,9 +82,8 @@ test "each plot answers to its name, and each mill to a click, however full or s
   (hour, width) = each((0, 1280), (76, 768), (760, 1280))
   var game = mixed_farm()
   play_until(edit game, hour, full_in: [:spring, :summer, :storm, :autumn])
-  tab = open_tab("/")
+  tab = open_game(game)
   tab.resize(width, 800)
-  tab.store(:local, "game", json.encode(game))
   panel = css(".inspector h2")
   for id, plot in game.polder.plots {
     tab.focus(words.plot_name(id, plot))
@@ -110,10 +108,7 @@ test "each plot answers to its name, and each mill to a click, however full or s
 
 test "on a phone, a tap on the word Gate is one on the gate basin" {
   set_time_limit(120s)
-  tab = open_blank_tab()
-  tab.add_touch_screen()
-  tab.resize(390, 844)
-  tab.visit("/")
+  tab = open_window(390, 844, true)
   (x, y) = point_of_name(tab, 0, 0.2, 0.5)
   tab.finger_down(css(".scene"), x, y)
   tab.finger_up()

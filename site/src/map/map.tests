@@ -1,5 +1,5 @@
-import json
 import test_tabs { BrowserTab, css, open_tab, wait }
+import ../page_helpers { open_game, store_game }
 import ../rules/game { Game }
 import ../rules/game_helpers { mixed_farm, play_until, wait_until }
 
@@ -77,14 +77,13 @@ test "each crop has a shape of its own, and a plan is marked until it's sown" {
   set_time_limit(120s)
   var game = mixed_farm()
   play_until(edit game, 1)
-  tab = open_tab("/")
-  tab.store(:local, "game", json.encode(game))
+  tab = open_game(game)
   kinds = [css(".crop .grain"), css(".crop .hay"), css(".crop .tulips"), css(".plan-mark")]
   expect kinds.map(kind => tab.count(kind)) == [15, 2, 0, 11]
   expect tab.name_of(css("#plan-7")) == "Tulips planned for B2"
   expect tab.count(css("#plan-7 .tulips, #plan-20 .hay")) == 2
   play_until(edit game, 97)
-  tab.store(:local, "game", json.encode(game))
+  store_game(tab, game)
   expect kinds.map(kind => tab.count(kind)) == [4, 4, 9, 0]
 
   // None has grown a sack yet, so they're all drawn at one size.
@@ -100,7 +99,7 @@ test "drowned tulips are drawn dead until the harvest" {
   tab = open_tab("/")
   for (hour, dead) in [(1, 0), (95, 1), (96, 0)] {
     wait_until(edit game, hour)
-    tab.store(:local, "game", json.encode(game))
+    store_game(tab, game)
     expect tab.count(css(".crop.drowned")) == dead
   }
 }

@@ -1,4 +1,5 @@
 import test_tabs { css, open_tab, wait }
+import ../page_helpers { purse }
 
 with test_tabs
 
@@ -52,7 +53,7 @@ test "a miller is paid once, and follows the wind" {
   tab.click("Hire a miller ƒ40")
   tab.click("Play")
   wait(40s)
-  expect tab.texts(css("#purse")) == ["170 guilders"]
+  expect purse(tab) == "170 guilders"
   expect tab.texts(css(".rose [aria-pressed=true]")) == ["W"] and tab.is_disabled("Face north")
 }
 
@@ -60,7 +61,7 @@ test "pulling a mill down gives half its price back" {
   tab = open_tab("/")
   tab.click(first_mill)
   tab.click("Pull down +ƒ30")
-  expect tab.texts(css("#purse")) == ["240 guilders"]
+  expect purse(tab) == "240 guilders"
   expect tab.count(css(".map .mill")) == 2 and tab.is_visible("Molenwaard")
 }
 

@@ -1,5 +1,6 @@
 import json
 import test_tabs { css, open_blank_tab, role, wait }
+import ../page_helpers { open_game }
 import ../rules/calendar { Season }
 import ../rules/game { Game, Yield, from_save }
 import ../rules/game_helpers {
@@ -9,16 +10,8 @@ import ../rules/game_helpers {
 
 with test_tabs
 
-fn open_game(game: Game) -> test_tabs.BrowserTab {
-  tab = open_blank_tab()
-  tab.store(:local, "game", json.encode(game))
-  tab.visit("/")
-  tab
-}
-
 test "the report comes with the last harvest, and the clock stops" {
-  game = game_at(:veenhoek, 767)
-  tab = open_game(game)
+  tab = open_game(game_at(:veenhoek, 767))
   expect tab.count(css(".report")) == 0 and tab.is_visible("Town has flooded")
   tab.click("Play")
   wait(10s)
@@ -63,8 +56,7 @@ test "the section draws each field's harvests and its fall, and the table adds t
 }
 
 test "the keyboard can find out what a field yielded in each year" {
-  game = game_at(:molenwaard, 768)
-  tab = open_game(game)
+  tab = open_game(game_at(:molenwaard, 768))
   tab.focus("Row B")
   for _ in 0..2 { tab.press("tab") }
   wait(1s)

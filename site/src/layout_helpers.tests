@@ -1,4 +1,4 @@
-// Helps the tests that ask what's in view.
+// Helpers for the tests that ask what's in view.
 import test_tabs { BoundingBox, BrowserTab, css, open_blank_tab, wait }
 
 pub fn window(width: Int, height: Int) -> BoundingBox {
