@@ -1,6 +1,8 @@
 import json
 import test_tabs { BrowserTab, css, open_tab, wait }
-import ./page_helpers { open_game, play_for, store_game }
+import ./page_helpers {
+  a1_mill, b1_mill, b2_mill, click_all, first_mills, hire_millers, open_game, play_for, store_game,
+}
 import ./rules/district { District }
 import ./rules/game { Game }
 import ./rules/game_helpers { game_at, give_if_allowed, good_plan, random_order }
@@ -13,43 +15,31 @@ test "the advice leads a new player from turning mills to building a chain" {
   tab = open_tab("/")
   line = css("#advice")
   expect tab.has_text(line, "3 mills are off the wind.")
-  for mill in ["A1 to the gate basin", "B1 to the gate basin"] { tab.click("Mill from {mill}") }
+  click_all(tab, [a1_mill, b1_mill])
   expect tab.has_text(line, "1 mill is off the wind.")
-  tab.click("Mill from B2 to B1")
+  tab.click(b2_mill)
   expect tab.has_text(line, "Water can't reach the gate from C1, C2, C3 and 7 more.")
-  for target in [
+  click_all(tab, [
     "Basin ƒ25", "Field D1", "Mill ƒ60", "Field D2", "Holding basin D1", "Mill ƒ60",
     "Holding basin D1", "Gate basin",
-  ] {
-    tab.click(target)
-  }
-
+  ])
   expect tab.has_text(line, "Water can't reach the gate from C1.")
-  for target in ["Mill ƒ60", "Field C1", "Gate basin"] { tab.click(target) }
+  click_all(tab, ["Mill ƒ60", "Field C1", "Gate basin"])
   expect tab.texts(line) == ["All is well. Press Play to let the tides run."]
 }
 
 const lines = css("#advice, #warning")
 const warning = css("#warning")
 
-const first_mills: List<Text> = [
-  "Mill from A1 to the gate basin",
-  "Mill from B1 to the gate basin",
-  "Mill from B2 to B1",
-]
-
 test "a field that drains away from gentle mills is cured by a dam, and then by waiting" {
   tab = open_tab("/")
-  for target in [
+  click_all(tab, [
     "Basin ƒ25", "Field D1", "Mill ƒ60", "Field D2", "Holding basin D1", "Mill ƒ60",
     "Holding basin D1", "Gate basin", "Ditch ƒ5", "Field C1", "Field C2", "Ditch ƒ5", "Field A3",
     "Field B3",
-  ] {
-    tab.click(target)
-  }
-
+  ])
   for mill in first_mills + ["Mill from D2 to D1", "Mill from D1 to the gate basin"] {
-    for target in [mill, "Gentle"] { tab.click(target) }
+    click_all(tab, [mill, "Gentle"])
   }
 
   play_for(tab, 4)
@@ -59,7 +49,7 @@ test "a field that drains away from gentle mills is cured by a dam, and then by 
     "Only the peat needs watching. Press Play to let the tides run.",
     "Sinking for good: A3. Dam the ditch between A3 and B3.",
   ]
-  for target in ["Ditch ƒ5", "Field A3"] { tab.click(target) }
+  click_all(tab, ["Ditch ƒ5", "Field A3"])
   expect tab.texts(css(".inspector dd"))[0] == "18 units"
   expect tab.texts(lines)
     == ["Now click a neighbor of A3.", "Sinking for good: A3. Dam the ditch between A3 and B3."]
@@ -72,10 +62,7 @@ test "a field that drains away from gentle mills is cured by a dam, and then by 
 
 test "sinking is warned of beside other advice, and each mill that causes it is named in turn" {
   tab = open_tab("/")
-  for mill in first_mills {
-    for target in [mill, "Hire a miller ƒ40"] { tab.click(target) }
-  }
-
+  hire_millers(tab, first_mills)
   play_for(tab, 4)
   sinking = "Sinking for good: A1, B2."
   expect tab.texts(lines) == [
@@ -87,11 +74,11 @@ test "sinking is warned of beside other advice, and each mill that causes it is 
     expect tab.texts(css(".inspector dd"))[0] == "21 units"
   }
 
-  for target in ["Mill from A1 to the gate basin", "Gentle"] { tab.click(target) }
+  click_all(tab, [a1_mill, "Gentle"])
   expect tab.texts(warning) == ["{sinking} Set the mill from B2 to B1 to Gentle."]
 
   // The mill from B1 is still at Full, but it draws from a basin.
-  for target in ["Mill from B2 to B1", "Gentle"] { tab.click(target) }
+  click_all(tab, [b2_mill, "Gentle"])
   expect tab.texts(warning) == ["{sinking} The land has to wait for water to come back."]
 }
 
@@ -157,7 +144,7 @@ test "however the game is played, the page warns of just what's sinking, with th
 test "the advice counts the mills that are flagged as stalling" {
   set_time_limit(120s)
   tab = open_game(game_at(:molenwaard, 0, orders: good_plan(:molenwaard)))
-  for target in first_mills + ["Mill from B1 to the gate basin", "Braked"] { tab.click(target) }
+  click_all(tab, [a1_mill, b1_mill, b2_mill, b1_mill, "Braked"])
   play_for(tab, 11)
   flagged = tab.count(css(".flag"), showing: "Stalling")
   expect flagged > 1 and tab.has_text(css("#advice"), "{flagged} mills are stalling.")

@@ -1,5 +1,5 @@
 import test_tabs { css, open_blank_tab, open_tab, wait }
-import ./page_helpers { open_game, open_save, store_game }
+import ./page_helpers { a1_mill, click_all, open_game, open_save, store_game }
 import ./rules/game_helpers { game_at, mixed_farm, play_until }
 
 with test_tabs
@@ -34,7 +34,7 @@ test "the board fits a laptop's screen, and a phone's width" {
   set_time_limit(120s)
   tab = open_tab("/")
   tab.resize(1280, 800)
-  tab.click("Mill from A1 to the gate basin")
+  tab.click(a1_mill)
   expect tab.bounding_box(css(".page")).height == 800.0
   tab.resize(390, 800)
   expect not tab.overflows_horizontally(css("html"))
@@ -51,7 +51,7 @@ test "the map stays put as a crop is picked up and fields are planned, on a lapt
     size = tab.bounding_box(css(".stage")).height
 
     // B2's panel is the longest, since its peat is shrinking.
-    for target in ["Tulips ƒ20", "Field B2"] { tab.click(target) }
+    click_all(tab, ["Tulips ƒ20", "Field B2"])
     expect tab.has_text(css("#prospects"), "shrinking") and tab.count(css("#last-year")) == 1
     expect tab.bounding_box(css(".stage")).height == size
     expect not tab.overflows_horizontally(css("html, .toolbar, .inspector"))
@@ -88,7 +88,7 @@ test "clicking at random never breaks the page" {
 test "the keyboard can reach every tooltip, on the board and in the report" {
   game = game_at(:molenwaard, each(0, 768))
   tab = open_tab("/")
-  tab.click("Mill from A1 to the gate basin")
+  tab.click(a1_mill)
   store_game(tab, game)
   expect tab.count(css("[data-tip]")) > 0
   expect tab.count(css("[data-tip]:not(button, [tabindex='0'])")) == 0

@@ -1,19 +1,18 @@
 import test_tabs { css, open_blank_tab, open_tab, wait }
-import ./page_helpers { open_game, open_window, play_for, purse }
+import ./page_helpers {
+  click_all, first_mills, hire_millers, open_game, open_window, play_for, purse,
+}
 import ./rules/game_helpers { game_at }
 
 with test_tabs
 
 test "a basin and two mills make a chain" {
   tab = open_tab("/")
-  for target in ["Basin ƒ25", "Field D1", "Mill ƒ60", "Field D2"] { tab.click(target) }
+  click_all(tab, ["Basin ƒ25", "Field D1", "Mill ƒ60", "Field D2"])
 
   // Both plots hold 45 units, and their ground is at -164 and -88.
   expect tab.texts(css(".offer")) == ["Lift 76 cm"]
-  for target in ["Holding basin D1", "Mill ƒ60", "Holding basin D1", "Gate basin"] {
-    tab.click(target)
-  }
-
+  click_all(tab, ["Holding basin D1", "Mill ƒ60", "Holding basin D1", "Gate basin"])
   expect tab.count(css(".map .mill")) == 5
   expect tab.texts(css(".inspector h2")) == ["Mill from D1 to the gate basin"]
   expect purse(tab) == "65 guilders"
@@ -21,14 +20,14 @@ test "a basin and two mills make a chain" {
 
 test "a mill can't be started where there's no basin to pour into" {
   tab = open_tab("/")
-  for target in ["Mill ƒ60", "Field D4"] { tab.click(target) }
+  click_all(tab, ["Mill ƒ60", "Field D4"])
   expect tab.has_text(css(".toast"), "A mill has to pour into a basin.")
   expect tab.is_visible("Click the plot that the mill will drain.")
 }
 
 test "a second click that's too far away costs nothing, and can be made again" {
   tab = open_tab("/")
-  for target in ["Mill ƒ60", "Field D1", "Holding basin B1"] { tab.click(target) }
+  click_all(tab, ["Mill ƒ60", "Field D1", "Holding basin B1"])
   expect tab.has_text(css(".toast"), "Those two plots don't share a border.")
   expect purse(tab) == "210 guilders"
   tab.click("Gate basin")
@@ -37,17 +36,17 @@ test "a second click that's too far away costs nothing, and can be made again" {
 
 test "one tool digs a ditch and dams it" {
   tab = open_tab("/")
-  for target in ["Ditch ƒ5", "Field A3"] { tab.click(target) }
+  click_all(tab, ["Ditch ƒ5", "Field A3"])
   expect tab.texts(css(".offer")) == ["Dam", "Dig", "Dig"]
   tab.click("Field A4")
   expect tab.count(css("#land-3 .ditch")) == 2 and tab.count(css("[data-run='A3 to A4']")) == 1
-  for target in ["Ditch ƒ5", "Field A4", "Field A3"] { tab.click(target) }
+  click_all(tab, ["Ditch ƒ5", "Field A4", "Field A3"])
   expect tab.count(css("#land-3 .ditch")) == 1 and purse(tab) == "200 guilders"
 }
 
 test "a half-made order is dropped by anything else that the player does" {
   tab = open_tab("/")
-  for target in ["Mill ƒ60", "Field C1"] { tab.click(target) }
+  click_all(tab, ["Mill ƒ60", "Field C1"])
   expect tab.count(css(".offer")) == 2
   tab.click(each("Cancel", "Mill ƒ60", "Ditch ƒ5", "Field C1"))
   expect tab.count(css(".offer")) == 0
@@ -57,9 +56,9 @@ test "a half-made order is dropped by anything else that the player does" {
 
 test "a double click makes one basin, and the town can't be made one" {
   tab = open_tab("/")
-  for target in ["Basin ƒ25", "Town A2"] { tab.click(target) }
+  click_all(tab, ["Basin ƒ25", "Town A2"])
   expect tab.has_text(css(".toast"), "Only a field can become a basin.")
-  for target in ["Field D1", "Holding basin D1", "Field D2"] { tab.click(target) }
+  click_all(tab, ["Field D1", "Holding basin D1", "Field D2"])
   expect purse(tab) == "185 guilders"
 }
 
@@ -68,7 +67,7 @@ test "a tool that the player can't pay for is disabled" {
   for (from, to) in [
     ("Field C1", "Gate basin"), ("Field D1", "Gate basin"), ("Field C1", "Holding basin B1"),
   ] {
-    for target in ["Mill ƒ60", from, to] { tab.click(target) }
+    click_all(tab, ["Mill ƒ60", from, to])
   }
 
   expect tab.is_disabled("Mill ƒ60") and not tab.is_disabled("Basin ƒ25")
@@ -76,7 +75,7 @@ test "a tool that the player can't pay for is disabled" {
 
 test "an offer takes the click itself, since it may lie over a mill" {
   tab = open_tab("/")
-  for target in ["Mill ƒ60", "Field D1"] { tab.click(target) }
+  click_all(tab, ["Mill ƒ60", "Field D1"])
   tab.click(css(".offer"))
   expect tab.texts(css(".inspector h2")) == ["Mill from D1 to the gate basin"]
 }
@@ -85,12 +84,8 @@ test "an offer warns of a mill that would stall" {
   (district, basin, field, offer, warnings) =
     each(("Molenwaard", "C1", "C2", "Lift 96 cm", 0), ("Diepmeer", "A3", "A4", "Lift 158 cm", 1))
   tab = open_tab("/")
-  tab.click("New game")
-  tab.click("Start {district}")
-  tab.click("Basin ƒ25")
-  tab.click("Field {basin}")
-  tab.click("Mill ƒ60")
-  tab.click("Field {field}")
+  click_all(tab, ["New game", "Start {district}"])
+  click_all(tab, ["Basin ƒ25", "Field {basin}", "Mill ƒ60", "Field {field}"])
   expect tab.texts(css(".offer")) == [offer] and tab.count(css(".offer .danger")) == warnings
 }
 
@@ -98,38 +93,32 @@ const money = css("#purse, #seed-bill")
 
 test "a crop stays in hand from field to field, and only fields take it" {
   tab = open_tab("/")
-  for target in ["Tulips ƒ20", "Field A1", "Hay ƒ2", "Field D5"] { tab.click(target) }
-  for target in ["Town A2", "Holding basin B1", "Gate basin"] { tab.click(target) }
+  click_all(tab, ["Tulips ƒ20", "Field A1", "Hay ƒ2", "Field D5"])
+  click_all(tab, ["Town A2", "Holding basin B1", "Gate basin"])
   expect tab.count(css(".toast"), showing: "Only a field can grow a crop.") > 0
   expect tab.is_visible("Click one field after another to plan hay. Sowing is in the coming hour.")
   expect tab.texts(money) == ["210 guilders", "Plans cost ƒ22"]
     and tab.count(css(".plan-mark")) == 2
   play_for(tab, 1)
-  for target in ["Grain", "Field A1"] { tab.click(target) }
+  click_all(tab, ["Grain", "Field A1"])
   expect tab.is_visible("Click one field after another to plan grain. Sowing is next spring.")
   expect tab.texts(money) == ["188 guilders", "Plans cost ƒ2"]
   expect tab.texts(css("#crop")) == ["Tulips, 0 sacks so far"]
-  for target in ["Done", "Field D5"] { tab.click(target) }
+  click_all(tab, ["Done", "Field D5"])
   expect tab.texts(money) == ["188 guilders", "Plans cost ƒ2"]
-  for target in ["Basin ƒ25", "Field D5"] { tab.click(target) }
+  click_all(tab, ["Basin ƒ25", "Field D5"])
   expect tab.texts(money) == ["163 guilders", "Plans cost ƒ0"]
 }
 
 test "plans are marked once they cost more than the purse, and can still be made" {
   tab = open_tab("/")
-  for mill in ["A1 to the gate basin", "B1 to the gate basin", "B2 to B1"] {
-    for target in ["Mill from {mill}", "Hire a miller ƒ40"] { tab.click(target) }
-  }
-
+  hire_millers(tab, first_mills)
   tab.click("Hay ƒ2")
   for field in ["D1", "D2", "D3", "D4", "D5"] { tab.click("Field {field}") }
   tab.click("Tulips ƒ20")
   for field in ["A1", "A3", "A4", "A5"] { tab.click("Field {field}") }
   expect tab.texts(money) == ["90 guilders", "Plans cost ƒ90"] and tab.count(css(".too-much")) == 0
-  for target in ["Field B2", "Grain", "Field D1", "Field D2", "Field D3", "Field D4"] {
-    tab.click(target)
-  }
-
+  click_all(tab, ["Field B2", "Grain", "Field D1", "Field D2", "Field D3", "Field D4"])
   expect tab.texts(css(".too-much")) == ["Plans cost ƒ102, more than the purse"]
   tab.click("Play")
   wait(900ms)
@@ -151,7 +140,7 @@ test "the plans' cost is shown until the last sowing, and they can be changed af
   expect tab.count(css("#seed-bill")) == 1
   tab.click("Play")
   wait(900ms)
-  for target in ["Hay ƒ2", "Field A1"] { tab.click(target) }
+  click_all(tab, ["Hay ƒ2", "Field A1"])
   expect tab.count(css("#seed-bill")) == 0 and tab.count(css(".plan-mark")) == 1
   expect tab.has_text(css("#advice"), "The last sowing is over.")
 }

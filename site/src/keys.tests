@@ -1,4 +1,5 @@
 import test_tabs { BrowserTab, css, open_tab }
+import ./page_helpers { click_all }
 
 with test_tabs
 
@@ -33,7 +34,7 @@ test "the keyboard can plan one field after another" {
 
 test "help pauses the game, and keeps the keys from it" {
   tab = open_tab("/")
-  for target in ["Play", "Help"] { tab.click(target) }
+  click_all(tab, ["Play", "Help"])
   expect tab.is_visible("Mind the peat")
   tab.press("p")
   tab.click("Back to the polder")

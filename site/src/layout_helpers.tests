@@ -1,5 +1,6 @@
 // Helpers for the tests that ask what's in view.
 import test_tabs { BoundingBox, BrowserTab, css, open_blank_tab, wait }
+import ./page_helpers { a1_mill, click_all }
 
 pub fn window(width: Int, height: Int) -> BoundingBox {
   BoundingBox { x: 0.0, y: 0.0, width: F64(width), height: F64(height) }
@@ -23,10 +24,7 @@ pub fn open_with_four_messages(has_touch: Bool = false) -> BrowserTab {
     tab.press_in("Field {field}", "enter")
   }
 
-  for target in ["Done", "Mill from A1 to the gate basin", "Pull down +ƒ30", "Play"] {
-    tab.click(target)
-  }
-
+  click_all(tab, ["Done", a1_mill, "Pull down +ƒ30", "Play"])
   wait(900ms)
   for key in ["p", "u", "u", "u"] { tab.press(key) }
   expect tab.count(css(".toast")) == 4

@@ -1,5 +1,5 @@
 import test_tabs { becomes_true, css, open_tab, wait }
-import ./page_helpers { open_game, purse }
+import ./page_helpers { b1_mill, b2_mill, click_all, hire_millers, open_game, purse }
 import ./rules/game_helpers { game_at, mixed_farm, plans, three_millers }
 import ./rules/score
 
@@ -20,16 +20,8 @@ test "a harvest is announced, paid for and counted toward the goal" {
 
 test "a ditch that sinking has turned round is announced and marked" {
   tab = open_tab("/")
-  for target in [
-    "Mill from B2 to B1",
-    "Hire a miller ƒ40",
-    "Mill from B1 to the gate basin",
-    "Hire a miller ƒ40",
-    "Play",
-  ] {
-    tab.click(target)
-  }
-
+  hire_millers(tab, [b2_mill, b1_mill])
+  tab.click("Play")
   expect tab.count(css(".ditch.reversed")) == 0
   expect becomes_true(1m, () => tab.count(css(".toast")) == 1)
   expect tab.has_text(css(".toast"), "the ditch between B3 and B4 now slopes the other way")
@@ -44,7 +36,7 @@ test "a ditch that sinking has turned round is announced and marked" {
 
 test "a harvest that went on repairs is announced with what was left" {
   tab = open_tab("/")
-  for target in ["New game", "Start Veenhoek", "Play"] { tab.click(target) }
+  click_all(tab, ["New game", "Start Veenhoek", "Play"])
   wait(77s)
   expect tab.is_visible("Harvest 1: 3 sacks, which earned ƒ0 after repairs to the town.")
   expect purse(tab) == "350 guilders"
@@ -54,7 +46,7 @@ test "a field that goes short of seed is announced, and gets its seed after the 
   set_time_limit(120s)
   orders = three_millers + plans(:tulips, [1, 3, 4, 5, 7]) + plans(:hay, [20])
   tab = open_game(game_at(:molenwaard, 0, orders: orders))
-  for target in ["Field B2", "Play"] { tab.click(target) }
+  click_all(tab, ["Field B2", "Play"])
   wait(1700ms)
   figures = css("#purse, #crop, .plan [aria-pressed=true]")
   expect tab.texts(figures) == ["8 guilders", "Grain, 0 sacks so far", "Tulips ƒ20"]

@@ -3,6 +3,12 @@ import json
 import test_tabs { BrowserTab, css, open_blank_tab, role, wait }
 import ./rules/game { Game, from_save }
 
+// The mills that Molenwaard starts with, by the plot that each drains.
+pub const a1_mill = "Mill from A1 to the gate basin"
+pub const b1_mill = "Mill from B1 to the gate basin"
+pub const b2_mill = "Mill from B2 to B1"
+pub const first_mills: List<Text> = [a1_mill, b1_mill, b2_mill]
+
 // Opens the page in a browser where this text is the saved game.
 pub fn open_save(text: Str) -> BrowserTab {
   tab = open_blank_tab()
@@ -31,6 +37,14 @@ pub fn saved_game(tab: BrowserTab) -> Game {
 pub fn purse(tab: BrowserTab) -> Text {
   [shown] = tab.texts(css("#purse")) else panic("the page has one purse")
   shown
+}
+
+pub fn click_all(tab: BrowserTab, targets: [Str]) {
+  for target in targets { tab.click(target) }
+}
+
+pub fn hire_millers(tab: BrowserTab, mills: [Text]) {
+  for mill in mills { click_all(tab, [mill, "Hire a miller ƒ40"]) }
 }
 
 // Plays at 1×, and then pauses, unless a harvest has done that.

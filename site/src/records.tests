@@ -1,5 +1,5 @@
 import test_tabs { css, open_blank_tab, open_tab, wait }
-import ./page_helpers { open_game, store_game }
+import ./page_helpers { click_all, open_game, store_game }
 import ./rules/game_helpers { game_at }
 
 with test_tabs
@@ -10,7 +10,7 @@ test "a record that couldn't be saved at the last harvest is saved once there's 
   tab.click("Play")
   wait(1s)
   tab.set_storage_full(false)
-  for target in ["Play again", "Start Diepmeer"] { tab.click(target) }
+  click_all(tab, ["Play again", "Start Diepmeer"])
   expect not tab.is_visible("Not saved")
   tab.reload()
   tab.click("New game")
@@ -28,7 +28,7 @@ test "every game that was finished is on record, whichever saves failed on the w
   tab.press("p")
   wait(1s)
   tab.set_storage_full(each(false, true))
-  for target in ["Play again", "Start Molenwaard"] { tab.click(target) }
+  click_all(tab, ["Play again", "Start Molenwaard"])
   tab.set_storage_full(false)
 
   // A tab follows another's save only once its own game has been saved, which any order does.
@@ -38,7 +38,7 @@ test "every game that was finished is on record, whichever saves failed on the w
   tab.click("Play")
   wait(1s)
   tab.set_storage_full(false)
-  for target in ["Play again", "Start Diepmeer"] { tab.click(target) }
+  click_all(tab, ["Play again", "Start Diepmeer"])
   tab.reload()
   tab.click("New game")
   expect tab.texts(css(".best")) == ["Best: ☆☆☆ 215 sacks", "Not finished yet", "Best: ☆☆☆ 3 sacks"]
@@ -67,7 +67,7 @@ test "a bad best score is dropped, and the good one beside it is shown and kept"
   tab.click("New game")
   expect tab.texts(css(".best"))
     == ["Not finished yet", "Best: ★★★ 1,450 sacks", "Not finished yet"]
-  for target in ["Go back", "Play"] { tab.click(target) }
+  click_all(tab, ["Go back", "Play"])
   wait(1s)
   tab.reload()
   tab.click("New game")

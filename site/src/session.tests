@@ -1,6 +1,6 @@
 import json
 import test_tabs { BrowserTab, css, open_blank_tab, open_tab, wait }
-import ./page_helpers { open_game, open_save, purse, saved_game }
+import ./page_helpers { a1_mill, click_all, open_game, open_save, purse, saved_game }
 import ./rules/game_helpers { game_at, save_from_before_crops }
 
 with test_tabs
@@ -9,7 +9,7 @@ const figures = css("#date, #purse, .water-book dd")
 
 test "a reload keeps the game, paused" {
   tab = open_tab("/")
-  for target in ["Basin ƒ25", "Field D1"] { tab.click(target) }
+  click_all(tab, ["Basin ƒ25", "Field D1"])
   tab.reload()
   expect purse(tab) == "185 guilders"
   tab.click("Play")
@@ -25,7 +25,7 @@ test "two tabs share one game, and only one of them runs its clock" {
   second = open_tab("/")
   first.click("Play")
   wait(1s)
-  for target in ["Basin ƒ25", "Field D1", "Play"] { second.click(target) }
+  click_all(second, ["Basin ƒ25", "Field D1", "Play"])
   wait(5s)
   expect first.is_visible("Play") and second.is_visible("Pause")
   expect first.texts(figures) == second.texts(figures) and first.is_visible("185 guilders")
@@ -33,7 +33,7 @@ test "two tabs share one game, and only one of them runs its clock" {
 
 test "a saved game whose water doesn't add up isn't loaded" {
   tab = open_tab("/")
-  for target in ["Basin ƒ25", "Field D1"] { tab.click(target) }
+  click_all(tab, ["Basin ƒ25", "Field D1"])
   text = tab.stored(:local, "game") else panic("the game was saved")
   tab.store(:local, "game", text.replace(`"opening":1100`, `"opening":1101`))
   tab.reload()
@@ -44,17 +44,17 @@ test "a saved game with a mill across the map, or with less than no flooding, is
   (genuine, forged) =
     each((`"from":1,"to":0`, `"from":20,"to":3`), (`"flooded_hours":0`, `"flooded_hours":-50`))
   tab = open_tab("/")
-  for target in ["Basin ƒ25", "Field D1"] { tab.click(target) }
+  click_all(tab, ["Basin ƒ25", "Field D1"])
   text = tab.stored(:local, "game") else panic("the game was saved")
   tab.store(:local, "game", text.replace(genuine, forged))
   tab.reload()
   expect purse(tab) == "210 guilders"
-  expect tab.is_visible("Town dry") and tab.is_visible("Mill from A1 to the gate basin")
+  expect tab.is_visible("Town dry") and tab.is_visible(a1_mill)
 }
 
 test "a saved game with more water than the page can draw isn't loaded" {
   tab = open_tab("/")
-  for target in ["Basin ƒ25", "Field D1"] { tab.click(target) }
+  click_all(tab, ["Basin ƒ25", "Field D1"])
   text = tab.stored(:local, "game") else panic("the game was saved")
   rained = text.replace(`"rain":0`, `"rain":9223372036854775000`)
   tab.store(:local, "game", rained.replace(`"water":200`, `"water":9223372036854775200`))
@@ -71,7 +71,7 @@ test "a game from before there were crops loads without a word, and keeps its go
     tab.reload()
   }
 
-  for target in ["New game", "Start Molenwaard"] { tab.click(target) }
+  click_all(tab, ["New game", "Start Molenwaard"])
   tab.reload()
   expect tab.texts(css(".goals li"))[0] == "0 of 1,850 sacks"
 }
@@ -87,14 +87,14 @@ test "a refused save is reported until that's dismissed, and not once the new ga
   tab.click("Dismiss")
   wait(1s)
   expect not tab.is_visible(refusal)
-  for target in ["Basin ƒ25", "Field D1"] { tab.click(target) }
+  click_all(tab, ["Basin ƒ25", "Field D1"])
   tab.reload()
   expect purse(tab) == "185 guilders" and not tab.is_visible(refusal)
 }
 
 test "play goes on while a refused save is being reported, and doesn't clear the report" {
   tab = open_save("not a game")
-  for target in ["Basin ƒ25", "Field D1", "Play"] { tab.click(target) }
+  click_all(tab, ["Basin ƒ25", "Field D1", "Play"])
   wait(20s)
   expect tab.texts(css("#date, #purse")) == ["Year 1 of 8 · Summer", "185 guilders"]
   expect tab.is_visible(refusal)
@@ -103,7 +103,7 @@ test "play goes on while a refused save is being reported, and doesn't clear the
 test "no refusal is reported on a first visit, or when a game that's open goes on" {
   tab = open_tab("/")
   expect not tab.is_visible(refusal)
-  for target in ["Basin ƒ25", "Field D1"] { tab.click(target) }
+  click_all(tab, ["Basin ƒ25", "Field D1"])
   tab.hide()
   tab.store(:local, "game", "not a game", is_heard: each(true, false))
   tab.show()
@@ -113,7 +113,7 @@ test "no refusal is reported on a first visit, or when a game that's open goes o
 
 test "a save from another tab that can't be loaded doesn't end the game that's being played" {
   tab = open_tab("/")
-  for target in ["Basin ƒ25", "Field D1"] { tab.click(target) }
+  click_all(tab, ["Basin ƒ25", "Field D1"])
   tab.store(:local, "game", "not a game")
   wait(1s)
   expect purse(tab) == "185 guilders"
@@ -121,7 +121,7 @@ test "a save from another tab that can't be loaded doesn't end the game that's b
 
 test "a save that's removed doesn't end the game that's being played" {
   tab = open_tab("/")
-  for target in ["Basin ƒ25", "Field D1"] { tab.click(target) }
+  click_all(tab, ["Basin ƒ25", "Field D1"])
   tab.store(:local, "game", none)
   wait(1s)
   expect purse(tab) == "185 guilders"
@@ -135,13 +135,13 @@ test "a tab goes on with the latest game that can be loaded, whatever happened w
     (none, "185 guilders"),
   )
   tab = open_tab("/")
-  for target in ["Basin ƒ25", "Field D1"] { tab.click(target) }
+  click_all(tab, ["Basin ƒ25", "Field D1"])
   tab.hide()
 
   // A tab that the browser has frozen doesn't hear of what's written.
   tab.store(:local, "game", written, is_heard: each(true, false))
   tab.show()
-  tab.click("Mill from A1 to the gate basin")
+  tab.click(a1_mill)
   tab.reload()
   expect purse(tab) == guilders
 }
@@ -156,9 +156,9 @@ test "the game goes on when it can't be saved" {
 
 test "coming back to a tab doesn't undo play that couldn't be saved" {
   tab = open_tab("/")
-  for target in ["Basin ƒ25", "Field D1"] { tab.click(target) }
+  click_all(tab, ["Basin ƒ25", "Field D1"])
   tab.set_storage_full(true)
-  for target in ["Basin ƒ25", "Field C1"] { tab.click(target) }
+  click_all(tab, ["Basin ƒ25", "Field C1"])
   tab.hide()
   tab.show()
   expect purse(tab) == "160 guilders"
@@ -200,7 +200,7 @@ test "whenever and however briefly a tab is hidden, no hour is played until Play
   pace = each(Speed.slow, Speed.brisk, Speed.fast)
   hour = pace.hour_ms
   tab = open_tab("/")
-  for target in ["Mill from A1 to the gate basin", pace.label] { tab.click(target) }
+  click_all(tab, [a1_mill, pace.label])
   var hours = 0
   for played in [0, hour / 2, hour - 1, hour + 1] {
     for away in [0, 1, hour / 2, hour, 3 * hour] {
@@ -218,7 +218,7 @@ test "whenever and however briefly a tab is hidden, no hour is played until Play
 
 test "the clock can wait at each shift of the wind, and then be started again" {
   tab = open_tab("/")
-  for target in ["Pause when mills need turning", "Play"] { tab.click(target) }
+  click_all(tab, ["Pause when mills need turning", "Play"])
   wait(1m)
   expect tab.is_visible("Play") and tab.texts(css("#wind")) == ["Strong wind from the southeast"]
   tab.click("Play")
@@ -241,18 +241,18 @@ test "the clock waits after a harvest, unless it's told not to" {
 
 test "a new game ends the offer to undo" {
   tab = open_tab("/")
-  for target in ["Basin ƒ25", "Field D1", "New game", "Start Molenwaard"] { tab.click(target) }
+  click_all(tab, ["Basin ƒ25", "Field D1", "New game", "Start Molenwaard"])
   tab.press("u")
   expect tab.is_disabled("Undo") and purse(tab) == "210 guilders"
 }
 
 test "only the tab that last saved can undo, and the other follows it" {
   first = open_tab("/")
-  for target in ["Basin ƒ25", "Field D1"] { first.click(target) }
+  click_all(first, ["Basin ƒ25", "Field D1"])
   second = open_tab("/")
   wait(1s)
   expect first.is_enabled("Undo") and second.is_disabled("Undo")
-  for target in ["Basin ƒ25", "Field C1"] { second.click(target) }
+  click_all(second, ["Basin ƒ25", "Field C1"])
   wait(1s)
   first.press("u")
   expect first.is_disabled("Undo") and purse(first) == "160 guilders"
@@ -265,7 +265,7 @@ test "only the tab that last saved can undo, and the other follows it" {
 test "a tab that was hidden keeps its offer to undo, unless another has taken the game over" {
   is_taken_over = each(false, true)
   tab = open_tab("/")
-  for target in ["Basin ƒ25", "Field D1"] { tab.click(target) }
+  click_all(tab, ["Basin ƒ25", "Field D1"])
   tab.hide()
   if is_taken_over {
     tab.store(:local, "game", json.encode(Game(:diepmeer)), is_heard: false)
@@ -277,8 +277,8 @@ test "a tab that was hidden keeps its offer to undo, unless another has taken th
 
 test "an order can be undone when the game can't be saved" {
   tab = open_tab("/")
-  for target in ["Basin ƒ25", "Field D1"] { tab.click(target) }
+  click_all(tab, ["Basin ƒ25", "Field D1"])
   tab.set_storage_full(true)
-  for target in ["Basin ƒ25", "Field C1", "Undo"] { tab.click(target) }
+  click_all(tab, ["Basin ƒ25", "Field C1", "Undo"])
   expect purse(tab) == "185 guilders" and tab.is_visible("Field C1")
 }

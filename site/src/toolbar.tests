@@ -1,16 +1,13 @@
 import test_tabs { BoundingBox, BrowserTab, css, open_blank_tab, open_tab, role, wait }
-import ./page_helpers { open_game, open_window, play_for, purse, saved_game }
+import ./page_helpers {
+  a1_mill, click_all, first_mills, hire_millers, open_game, open_window, play_for, purse,
+  saved_game,
+}
 import ./rules/game { Game, from_save }
 import ./rules/game_helpers { game_at, plans }
 import ./layout_helpers { is_inside, open_with_four_messages, window }
 
 with test_tabs
-
-const a1_mill = "Mill from A1 to the gate basin"
-
-fn click_all(tab: BrowserTab, targets: [Str]) {
-  for target in targets { tab.click(target) }
-}
 
 fn ditches(tab: BrowserTab, id: Int) -> Int { tab.count(css("#land-{id} .ditch")) }
 
@@ -38,10 +35,7 @@ test "a field gets its tulips back, and loses only the hours that it was a basin
     (8, 22, "Grain would have given 13, hay 5 and tulips 22.", 145, 215),
   )
   tab = open_tab("/")
-  for mill in [a1_mill, "Mill from B1 to the gate basin", "Mill from B2 to B1"] {
-    click_all(tab, [mill, "Hire a miller ƒ40"])
-  }
-
+  hire_millers(tab, first_mills)
   click_all(tab, ["Field A4", "Plan Tulips ƒ20"])
   play_for(tab, 26)
   figures = css("#purse, #crop, .plan [aria-pressed=true]")

@@ -1,5 +1,5 @@
 import test_tabs { css, open_tab }
-import ../page_helpers { purse }
+import ../page_helpers { click_all, purse }
 
 with test_tabs
 
@@ -18,7 +18,7 @@ test "the first screen and Help explain the crops" {
 
 test "Help explains Undo and gives its key, which does nothing while Help is open" {
   tab = open_tab("/")
-  for target in ["Basin ƒ25", "Field C3", "Help"] { tab.click(target) }
+  click_all(tab, ["Basin ƒ25", "Field C3", "Help"])
   expect tab.has_text(css(".undoing"), "It works once, until 12 more hours have been played")
   expect tab.texts(css("dialog dt"))[8] == "Undo" and tab.texts(css("dialog dl dd"))[8] == "U"
   tab.press("u")

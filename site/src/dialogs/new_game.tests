@@ -1,5 +1,5 @@
 import test_tabs { BrowserTab, css, open_blank_tab, open_tab, wait }
-import ../page_helpers { open_game, open_window, purse }
+import ../page_helpers { click_all, open_game, open_window, purse }
 import ../rules/game_helpers { game_at }
 import ../layout_helpers { is_inside, open_with_four_messages, window }
 
@@ -11,7 +11,7 @@ test "the chooser stops the clock, and warns only if there's a game to lose" {
   tab = open_tab("/")
   tab.click("New game")
   expect not tab.is_visible(warning)
-  for target in ["Go back", "Play"] { tab.click(target) }
+  click_all(tab, ["Go back", "Play"])
   wait(2s)
   tab.click("New game")
   wait(1m)
@@ -22,10 +22,7 @@ test "the chooser stops the clock, and warns only if there's a game to lose" {
 
 test "a new game keeps nothing of a half-made order" {
   tab = open_tab("/")
-  for target in ["Play", "Mill ƒ60", "Field C1", "New game", "Start Diepmeer", "Gate basin"] {
-    tab.click(target)
-  }
-
+  click_all(tab, ["Play", "Mill ƒ60", "Field C1", "New game", "Start Diepmeer", "Gate basin"])
   expect purse(tab) == "360 guilders" and tab.is_visible("Play")
   expect tab.count(css(".map .mill")) == 1
 }
@@ -44,7 +41,7 @@ test "a finished game is recorded for its own district" {
 
 test "a new game is saved before anything has been done in it" {
   tab = open_tab("/")
-  for target in ["Basin ƒ25", "Field D1", "New game", "Start Diepmeer"] { tab.click(target) }
+  click_all(tab, ["Basin ƒ25", "Field D1", "New game", "Start Diepmeer"])
   tab.reload()
   expect tab.texts(css("#purse, .inspector h2")) == ["360 guilders", "Diepmeer"]
 }

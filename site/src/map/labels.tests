@@ -1,5 +1,5 @@
 import test_tabs { BrowserTab, css, open_blank_tab, open_tab }
-import ../page_helpers { open_game, open_window, purse, store_game }
+import ../page_helpers { b2_mill, click_all, open_game, open_window, purse, store_game }
 import ../rules/game_helpers { game_at, mixed_farm, play_until, wait_until }
 import ../rules/order { Order }
 import ../words
@@ -49,7 +49,7 @@ test "a mill from D1 stands clear of the gate basin's name" {
 test "a click on a flag turns its mill" {
   tab = open_tab("/")
   tab.click(css("[data-mill='Mill from B2 to B1']"))
-  expect tab.texts(css(".inspector h2")) == ["Mill from B2 to B1"] and tab.count(css(".flag")) == 2
+  expect tab.texts(css(".inspector h2")) == [b2_mill] and tab.count(css(".flag")) == 2
 }
 
 // A point of a plot's name, given as shares of its width and height, in the scene's pixels.
@@ -71,7 +71,7 @@ test "a click on the word Gate, or on the foot of the word basin, is one on the 
   tab = open_tab("/")
   click_name(tab, 0, across, down)
   expect tab.texts(css(".inspector h2")) == ["Gate basin"]
-  for target in ["Mill ƒ60", "Field D1"] { tab.click(target) }
+  click_all(tab, ["Mill ƒ60", "Field D1"])
   click_name(tab, 0, across, down)
   expect tab.is_visible("Mill from D1 to the gate basin")
   expect purse(tab) == "150 guilders"

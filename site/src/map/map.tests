@@ -1,5 +1,7 @@
 import test_tabs { BrowserTab, css, open_tab, wait }
-import ../page_helpers { open_game, store_game }
+import ../page_helpers {
+  a1_mill, b1_mill, b2_mill, click_all, first_mills, hire_millers, open_game, store_game,
+}
 import ../rules/game { Game }
 import ../rules/game_helpers { mixed_farm, play_until, wait_until }
 
@@ -14,16 +16,16 @@ test "a mill asks to be turned, and works once it has swung into the wind" {
   tab = open_tab("/")
   expect tab.texts(css(".flag")) == ["Turn me", "Turn me", "Turn me"]
   expect tab.count(css(".mill.turning")) == 0
-  tab.click("Mill from A1 to the gate basin")
+  tab.click(a1_mill)
   expect tab.count(css(".flag")) == 2 and tab.count(css(".mill.racing")) == 0
   tab.click("Play")
   wait(900ms)
-  expect tab.attribute(css(".mill.racing"), "aria-label") == "Mill from A1 to the gate basin"
+  expect tab.attribute(css(".mill.racing"), "aria-label") == a1_mill
 }
 
 test "the mills ask again when the wind shifts" {
   tab = open_tab("/")
-  tab.press_in("Mill from A1 to the gate basin", "enter")
+  tab.press_in(a1_mill, "enter")
   expect tab.count(css(".flag.warning")) == 2
   expect tab.texts(css("#wind")) == ["Fresh breeze from the south"]
   tab.click("Play")
@@ -32,7 +34,7 @@ test "the mills ask again when the wind shifts" {
 
   // The other two mills have faced east all along.
   expect tab.count(css(".flag.warning")) == 1
-  expect has_flag(tab, "Mill from A1 to the gate basin", "Turn me")
+  expect has_flag(tab, a1_mill, "Turn me")
 }
 
 test "a ditch's arrow points downhill" {
@@ -62,14 +64,13 @@ test "the arrows of a ditch, a mill and the wind are each turned the right way" 
 
 test "a mill stalls when nothing empties its basin, and starts again when the next mill does" {
   tab = open_tab("/")
-  (lower, upper) = ("Mill from B2 to B1", "Mill from B1 to the gate basin")
-  for target in [upper, "Braked", lower, "Hire a miller ƒ40", "Play"] { tab.click(target) }
+  click_all(tab, [b1_mill, "Braked", b2_mill, "Hire a miller ƒ40", "Play"])
 
   // The rain keeps raising the field's water, so the stall doesn't last until that has stopped.
   wait(13s)
-  expect has_flag(tab, lower, "Stalling") and tab.is_visible("Stalled: the lift is over 100 cm.")
+  expect has_flag(tab, b2_mill, "Stalling") and tab.is_visible("Stalled: the lift is over 100 cm.")
   expect tab.count(css(".mill-side .stalled")) == 1
-  for target in [upper, "Full", lower] { tab.click(target) }
+  click_all(tab, [b1_mill, "Full", b2_mill])
   expect not tab.has_text(css("#work"), "Stalled") and tab.count(css(".mill-side .stalled")) == 0
 }
 
@@ -89,7 +90,7 @@ test "each crop has a shape of its own, and a plan is marked until it's sown" {
   // None has grown a sack yet, so they're all drawn at one size.
   shapes = [12, 14, 7].map(id => tab.attribute(css("#land-{id} .heads"), "d") else "")
   expect Set.of(shapes).size == 3
-  for target in ["Field B2", "Plan Grain"] { tab.click(target) }
+  click_all(tab, ["Field B2", "Plan Grain"])
   expect tab.name_of(css(".plan-mark")) == "Grain planned for B2"
 }
 
@@ -104,15 +105,10 @@ test "drowned tulips are drawn dead until the harvest" {
   }
 }
 
-const outer_mill = "Mill from A1 to the gate basin"
-
 // Starts the clock on Molenwaard with a miller at each mill, and with the mill from A1 chosen.
 fn play_with_millers() -> BrowserTab {
   tab = open_tab("/")
-  for mill in ["Mill from B2 to B1", "Mill from B1 to the gate basin", outer_mill] {
-    for target in [mill, "Hire a miller ƒ40"] { tab.click(target) }
-  }
-
+  hire_millers(tab, first_mills.reversed())
   tab.click("Play")
   wait(100ms)
   tab
@@ -123,7 +119,7 @@ test "a stall is flagged for six hours more, but the panel, sails and section sh
   tab = play_with_millers()
   for hour in 0..=56 {
     is_stalled = hour is 13 | 15 | 56
-    expect has_flag(tab, outer_mill, "Stalling") == (is_stalled or 13 <= hour <= 21)
+    expect has_flag(tab, a1_mill, "Stalling") == (is_stalled or 13 <= hour <= 21)
     expect tab.has_text(css("#work"), "Stalled") == is_stalled
     expect tab.count(css(".mill-side .stalled")) == (if is_stalled { 1 } else { 0 })
     expect tab.count(css(".mill.chosen.turning")) == tab.count(css("#work", showing: "Lifting"))
@@ -137,24 +133,23 @@ test "a mill that's built where one had stalled has no past stalls, and nor has 
   wait(800ms * 16)
   tab.click("Pause")
   expect tab.texts(css(".flag")) == ["Stalling"]
-  steps: List<Text> = each(
+  steps: List<Str> = each(
     ["Pull down +ƒ30", "Mill ƒ60", "Field A1", "Gate basin"],
-    ["New game", "Start Molenwaard", outer_mill],
+    ["New game", "Start Molenwaard", a1_mill],
   )
-  for target in steps { tab.click(target) }
-  expect not has_flag(tab, outer_mill, "Stalling") and not has_flag(tab, outer_mill, "Turn me")
+  click_all(tab, steps)
+  expect not has_flag(tab, a1_mill, "Stalling") and not has_flag(tab, a1_mill, "Turn me")
 }
 
 test "another tab flags the same past stalls, unless the mill needs turning" {
   set_time_limit(120s)
   first = open_tab("/")
   second = open_tab("/")
-  (lower, upper) = ("Mill from B2 to B1", "Mill from B1 to the gate basin")
-  for target in [upper, "Braked", lower, "Play"] { first.click(target) }
+  click_all(first, [b1_mill, "Braked", b2_mill, "Play"])
   wait(13s)
-  for target in [upper, "Full", lower] { second.click(target) }
+  click_all(second, [b1_mill, "Full", b2_mill])
   expect not second.has_text(css("#work"), "Stalled")
-  expect has_flag(first, lower, "Stalling") and has_flag(second, lower, "Stalling")
+  expect has_flag(first, b2_mill, "Stalling") and has_flag(second, b2_mill, "Stalling")
   second.click("Face north")
-  expect has_flag(first, lower, "Turn me") and not has_flag(first, lower, "Stalling")
+  expect has_flag(first, b2_mill, "Turn me") and not has_flag(first, b2_mill, "Stalling")
 }

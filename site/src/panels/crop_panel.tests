@@ -1,5 +1,5 @@
 import test_tabs { BrowserTab, css, open_blank_tab, open_tab, wait }
-import ../page_helpers { open_game, play_for, purse, store_game }
+import ../page_helpers { click_all, open_game, play_for, purse, store_game }
 import ../rules/game_helpers {
   at_first_mills, game_at, game_from_before_crops, give_all, plans, play_until, three_millers,
   wait_until,
@@ -13,7 +13,7 @@ const last_year = css("#last-year")
 
 test "a plan is free, is sown in the year's first hour, and doesn't swap the crop after that" {
   tab = open_tab("/")
-  for target in ["Field D5", "Plan Hay ƒ2", "Field A1", "Plan Tulips ƒ20"] { tab.click(target) }
+  click_all(tab, ["Field D5", "Plan Hay ƒ2", "Field A1", "Plan Tulips ƒ20"])
   expect tab.texts(state)
     == ["Moist. Nothing grows until the sowing.", "Not sown yet", "Tulips ƒ20"]
   expect purse(tab) == "210 guilders"
@@ -23,7 +23,7 @@ test "a plan is free, is sown in the year's first hour, and doesn't swap the cro
   }
 
   play_for(tab, 1)
-  for target in ["Field A1", "Plan Grain"] { tab.click(target) }
+  click_all(tab, ["Field A1", "Plan Grain"])
   expect tab.texts(state) == ["Moist. The crop is racing ahead.", "Tulips, 0 sacks so far", "Grain"]
   expect purse(tab) == "188 guilders" and tab.count(last_year) == 0
 }
@@ -43,7 +43,7 @@ test "a field compares last year's three crops, before and after a reload" {
       expect tab.texts(last_year) == ["Last year's {said}"]
     }
 
-    for target in ["Field B2", "Plan Tulips ƒ20"] { tab.click(target) }
+    click_all(tab, ["Field B2", "Plan Tulips ƒ20"])
     tab.reload()
   }
 }

@@ -1,9 +1,7 @@
 import test_tabs { css, open_tab, wait }
-import ../page_helpers { purse }
+import ../page_helpers { a1_mill, b2_mill, click_all, purse }
 
 with test_tabs
-
-const first_mill = "Mill from A1 to the gate basin"
 
 test "a field, a clay field and the basins each show their own figures" {
   tab = open_tab("/")
@@ -21,7 +19,7 @@ test "a field, a clay field and the basins each show their own figures" {
 
 test "a mill shows its lift, and why it isn't working" {
   tab = open_tab("/")
-  tab.click(first_mill)
+  tab.click(a1_mill)
 
   // The field's water is at -93 and the basin's at -50. The cap is still a point off the wind.
   expect tab.texts(css(".inspector dd, #work")) == ["Lifting 6 units an hour.", "43 of 100 cm"]
@@ -34,12 +32,7 @@ test "a mill shows its lift, and why it isn't working" {
 test "a mill at full sinks its field, and a gentle one doesn't" {
   setting = each("Full", "Gentle")
   tab = open_tab("/")
-  tab.click("Mill from B2 to B1")
-  tab.click("Braked")
-  tab.click(first_mill)
-  tab.click("Hire a miller ƒ40")
-  tab.click(setting)
-  tab.click("Play")
+  click_all(tab, [b2_mill, "Braked", a1_mill, "Hire a miller ƒ40", setting, "Play"])
   wait(30s)
   tab.click("Field A1")
   expect (tab.texts(css(".inspector dd"))[3] == "0 cm") == (setting == "Gentle")
@@ -49,9 +42,7 @@ test "a mill at full sinks its field, and a gentle one doesn't" {
 
 test "a miller is paid once, and follows the wind" {
   tab = open_tab("/")
-  tab.click(first_mill)
-  tab.click("Hire a miller ƒ40")
-  tab.click("Play")
+  click_all(tab, [a1_mill, "Hire a miller ƒ40", "Play"])
   wait(40s)
   expect purse(tab) == "170 guilders"
   expect tab.texts(css(".rose [aria-pressed=true]")) == ["W"] and tab.is_disabled("Face north")
@@ -59,15 +50,14 @@ test "a miller is paid once, and follows the wind" {
 
 test "pulling a mill down gives half its price back" {
   tab = open_tab("/")
-  tab.click(first_mill)
-  tab.click("Pull down +ƒ30")
+  click_all(tab, [a1_mill, "Pull down +ƒ30"])
   expect purse(tab) == "240 guilders"
   expect tab.count(css(".map .mill")) == 2 and tab.is_visible("Molenwaard")
 }
 
 test "the details go back to the district's when another tab pulls down the chosen mill" {
   (first, second) = (open_tab("/"), open_tab("/"))
-  first.click(first_mill)
-  for target in [first_mill, "Pull down +ƒ30"] { second.click(target) }
+  first.click(a1_mill)
+  click_all(second, [a1_mill, "Pull down +ƒ30"])
   expect first.texts(css("#purse, .inspector h2")) == ["240 guilders", "Molenwaard"]
 }

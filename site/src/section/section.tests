@@ -1,4 +1,5 @@
 import test_tabs { css, open_tab, wait }
+import ../page_helpers { b2_mill }
 
 with test_tabs
 
@@ -10,7 +11,7 @@ test "the section follows the row that's picked, by a tab, a plot or a mill" {
   tab.click("Field D4")
   tab.click("Gate basin")
   expect tab.texts(css(".fall"))[0] == "D1"
-  tab.click("Mill from B2 to B1")
+  tab.click(b2_mill)
 
   // The water stands at -157 in B2, -119 in B1 and -50 in the gate basin.
   expect tab.texts(css(".mill-side")) == ["lift 69 cm", "lift 38 cm"]
