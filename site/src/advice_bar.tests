@@ -170,9 +170,3 @@ test "the map stays put as the longest warning comes and goes, on a laptop or a 
     expect not tab.bounding_box(warning).overlaps(place)
   }
 }
-
-test "Help says how far Gentle goes" {
-  tab = open_tab("/")
-  tab.click("Help")
-  expect tab.has_text(css("dialog"), "Gentle spares only the mill's own plot")
-}

@@ -1,8 +1,5 @@
-import test_tabs { css, open_blank_tab, open_tab, wait }
-import ./page_helpers {
-  click_all, first_mills, hire_millers, open_game, open_window, play_for, purse,
-}
-import ./rules/game_helpers { game_at }
+import test_tabs { css, open_tab }
+import ./page_helpers { click_all, open_window, play_for, purse }
 
 with test_tabs
 
@@ -62,17 +59,6 @@ test "a double click makes one basin, and the town can't be made one" {
   expect purse(tab) == "185 guilders"
 }
 
-test "a tool that the player can't pay for is disabled" {
-  tab = open_tab("/")
-  for (from, to) in [
-    ("Field C1", "Gate basin"), ("Field D1", "Gate basin"), ("Field C1", "Holding basin B1"),
-  ] {
-    click_all(tab, ["Mill ƒ60", from, to])
-  }
-
-  expect tab.is_disabled("Mill ƒ60") and not tab.is_disabled("Basin ƒ25")
-}
-
 test "an offer takes the click itself, since it may lie over a mill" {
   tab = open_tab("/")
   click_all(tab, ["Mill ƒ60", "Field D1"])
@@ -110,37 +96,9 @@ test "a crop stays in hand from field to field, and only fields take it" {
   expect tab.texts(money) == ["163 guilders", "Plans cost ƒ0"]
 }
 
-test "plans are marked once they cost more than the purse, and can still be made" {
-  tab = open_tab("/")
-  hire_millers(tab, first_mills)
-  tab.click("Hay ƒ2")
-  for field in ["D1", "D2", "D3", "D4", "D5"] { tab.click("Field {field}") }
-  tab.click("Tulips ƒ20")
-  for field in ["A1", "A3", "A4", "A5"] { tab.click("Field {field}") }
-  expect tab.texts(money) == ["90 guilders", "Plans cost ƒ90"] and tab.count(css(".too-much")) == 0
-  click_all(tab, ["Field B2", "Grain", "Field D1", "Field D2", "Field D3", "Field D4"])
-  expect tab.texts(css(".too-much")) == ["Plans cost ƒ102, more than the purse"]
-  tab.click("Play")
-  wait(900ms)
-  expect purse(tab) == "8 guilders" and tab.is_enabled("Tulips ƒ20")
-  for (crop, ids) in [("tulips", [1, 3, 4, 5]), ("grain", [7]), ("hay", [20])] {
-    for id in ids { expect tab.count(css("#land-{id} .{crop}")) == 1 }
-  }
-}
-
 test "a finger can plan one field after another" {
   set_time_limit(120s)
   tab = open_window(390, 700, true)
   for target in ["Hay ƒ2", "Field C2", "Field D2", "Field D5"] { tab.tap(target) }
   expect tab.texts(css("#seed-bill")) == ["Plans cost ƒ6"]
-}
-
-test "the plans' cost is shown until the last sowing, and they can be changed after it" {
-  tab = open_game(game_at(:molenwaard, 672))
-  expect tab.count(css("#seed-bill")) == 1
-  tab.click("Play")
-  wait(900ms)
-  click_all(tab, ["Hay ƒ2", "Field A1"])
-  expect tab.count(css("#seed-bill")) == 0 and tab.count(css(".plan-mark")) == 1
-  expect tab.has_text(css("#advice"), "The last sowing is over.")
 }

@@ -39,6 +39,8 @@ pub fn purse(tab: BrowserTab) -> Text {
   shown
 }
 
+pub fn ditches(tab: BrowserTab, id: Int) -> Int { tab.count(css("#land-{id} .ditch")) }
+
 pub fn click_all(tab: BrowserTab, targets: [Str]) {
   for target in targets { tab.click(target) }
 }

@@ -1,4 +1,4 @@
-import test_tabs { css, open_blank_tab, open_tab, wait }
+import test_tabs { css, open_blank_tab, wait }
 import ./page_helpers { click_all, open_game, store_game }
 import ./rules/game_helpers { game_at }
 

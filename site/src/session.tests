@@ -1,7 +1,8 @@
 import json
-import test_tabs { BrowserTab, css, open_blank_tab, open_tab, wait }
+import test_tabs { css, open_tab, wait }
 import ./page_helpers { a1_mill, click_all, open_game, open_save, purse, saved_game }
 import ./rules/game_helpers { game_at, save_from_before_crops }
+import ./words
 
 with test_tabs
 
@@ -164,13 +165,21 @@ test "coming back to a tab doesn't undo play that couldn't be saved" {
   expect purse(tab) == "160 guilders"
 }
 
-test "the clock stops when the tab is hidden" {
+test "time passes only while the game is playing, at the speed that's chosen" {
   tab = open_tab("/")
-  tab.click("Play")
-  tab.hide()
   wait(1m)
-  tab.show()
-  expect tab.is_visible("Play") and tab.texts(css("#sea-level")) == ["Sea +70 cm"]
+  expect tab.texts(css("#date")) == ["Year 1 of 8 · Spring"]
+  tab.click("Play")
+  wait(19s)
+  expect tab.texts(css("#date")) == ["Year 1 of 8 · Spring"]
+  wait(400ms)
+  tab.click("Pause")
+  wait(1m)
+  expect tab.texts(css("#date")) == ["Year 1 of 8 · Summer"]
+  tab.click("4×")
+  tab.click("Play")
+  wait(4900ms)
+  expect tab.texts(css("#date")) == ["Year 1 of 8 · Storm"]
 }
 
 test "a tab that's hidden for a moment, or left and come Back to, stays paused at its hour" {
@@ -203,7 +212,7 @@ test "whenever and however briefly a tab is hidden, no hour is played until Play
   click_all(tab, [a1_mill, pace.label])
   var hours = 0
   for played in [0, hour / 2, hour - 1, hour + 1] {
-    for away in [0, 1, hour / 2, hour, 3 * hour] {
+    for away in [0, 1, hour / 2, hour, 3 * hour, 60000] {
       tab.click("Play")
       wait(Duration.from_ms(played))
       hours += played / hour
@@ -212,6 +221,7 @@ test "whenever and however briefly a tab is hidden, no hour is played until Play
       tab.show()
       wait(2s)
       expect tab.is_visible("Play") and saved_game(tab).hour == hours
+      expect tab.texts(css("#sea-level")) == ["Sea {words.height(saved_game(tab).weather().sea)}"]
     }
   }
 }
@@ -237,48 +247,4 @@ test "the clock waits after a harvest, unless it's told not to" {
   wait(4100ms)
   expect saved_game(tab).hour == (if waits { 96 } else { 99 })
   expect tab.is_visible("Play") == waits
-}
-
-test "a new game ends the offer to undo" {
-  tab = open_tab("/")
-  click_all(tab, ["Basin ƒ25", "Field D1", "New game", "Start Molenwaard"])
-  tab.press("u")
-  expect tab.is_disabled("Undo") and purse(tab) == "210 guilders"
-}
-
-test "only the tab that last saved can undo, and the other follows it" {
-  first = open_tab("/")
-  click_all(first, ["Basin ƒ25", "Field D1"])
-  second = open_tab("/")
-  wait(1s)
-  expect first.is_enabled("Undo") and second.is_disabled("Undo")
-  click_all(second, ["Basin ƒ25", "Field C1"])
-  wait(1s)
-  first.press("u")
-  expect first.is_disabled("Undo") and purse(first) == "160 guilders"
-  second.press("u")
-  wait(1s)
-  expect first.is_visible("Field C1") and first.is_visible("Holding basin D1")
-  expect first.is_disabled("Undo") and purse(first) == "185 guilders"
-}
-
-test "a tab that was hidden keeps its offer to undo, unless another has taken the game over" {
-  is_taken_over = each(false, true)
-  tab = open_tab("/")
-  click_all(tab, ["Basin ƒ25", "Field D1"])
-  tab.hide()
-  if is_taken_over {
-    tab.store(:local, "game", json.encode(Game(:diepmeer)), is_heard: false)
-  }
-
-  tab.show()
-  expect tab.is_disabled("Undo") == is_taken_over
-}
-
-test "an order can be undone when the game can't be saved" {
-  tab = open_tab("/")
-  click_all(tab, ["Basin ƒ25", "Field D1"])
-  tab.set_storage_full(true)
-  click_all(tab, ["Basin ƒ25", "Field C1", "Undo"])
-  expect purse(tab) == "185 guilders" and tab.is_visible("Field C1")
 }

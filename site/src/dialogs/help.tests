@@ -25,3 +25,9 @@ test "Help explains Undo and gives its key, which does nothing while Help is ope
   tab.click("Back to the polder")
   expect purse(tab) == "185 guilders" and tab.is_enabled("Undo")
 }
+
+test "Help says how far Gentle goes" {
+  tab = open_tab("/")
+  tab.click("Help")
+  expect tab.has_text(css("dialog"), "Gentle spares only the mill's own plot")
+}

@@ -1,7 +1,7 @@
-import test_tabs { BrowserTab, css, open_blank_tab, open_tab, wait }
+import test_tabs { BrowserTab, css, open_tab, wait }
+import ../layout_helpers { is_inside, open_with_four_messages, window }
 import ../page_helpers { click_all, open_game, open_window, purse }
 import ../rules/game_helpers { game_at }
-import ../layout_helpers { is_inside, open_with_four_messages, window }
 
 with test_tabs
 

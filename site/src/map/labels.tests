@@ -1,4 +1,4 @@
-import test_tabs { BrowserTab, css, open_blank_tab, open_tab }
+import test_tabs { BrowserTab, css, open_tab }
 import ../page_helpers { b2_mill, click_all, open_game, open_window, purse, store_game }
 import ../rules/game_helpers { game_at, mixed_farm, play_until, wait_until }
 import ../rules/order { Order }

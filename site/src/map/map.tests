@@ -153,3 +153,12 @@ test "another tab flags the same past stalls, unless the mill needs turning" {
   second.click("Face north")
   expect has_flag(first, b2_mill, "Turn me") and not has_flag(first, b2_mill, "Stalling")
 }
+
+test "the gate is drawn shut at high tide, and open once the sea is under the basin" {
+  tab = open_tab("/")
+  tab.click("Play")
+  wait(3400ms)
+  expect tab.count(css(".map .gate.open")) == 0
+  wait(800ms)
+  expect tab.count(css(".map .gate.open")) == 1
+}

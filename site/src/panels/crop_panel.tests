@@ -1,4 +1,4 @@
-import test_tabs { BrowserTab, css, open_blank_tab, open_tab, wait }
+import test_tabs { css, open_tab }
 import ../page_helpers { click_all, open_game, play_for, purse, store_game }
 import ../rules/game_helpers {
   at_first_mills, game_at, game_from_before_crops, give_all, plans, play_until, three_millers,

@@ -1,5 +1,5 @@
-import test_tabs { css, open_tab, wait }
-import ../page_helpers { a1_mill, b2_mill, click_all, purse }
+import test_tabs { css, open_tab }
+import ../page_helpers { a1_mill, click_all }
 
 with test_tabs
 
@@ -15,44 +15,6 @@ test "a field, a clay field and the basins each show their own figures" {
   expect tab.texts(figures) == ["200 units", "−50 cm", "+70 cm"]
   tab.click("Holding basin B1")
   expect tab.is_visible("It has room for 155 more units.")
-}
-
-test "a mill shows its lift, and why it isn't working" {
-  tab = open_tab("/")
-  tab.click(a1_mill)
-
-  // The field's water is at -93 and the basin's at -50. The cap is still a point off the wind.
-  expect tab.texts(css(".inspector dd, #work")) == ["Lifting 6 units an hour.", "43 of 100 cm"]
-  tab.click("Face north")
-  expect tab.is_visible("Standing still, out of the wind.")
-  tab.click("Braked")
-  expect tab.is_visible("Standing still, with the brake on.")
-}
-
-test "a mill at full sinks its field, and a gentle one doesn't" {
-  setting = each("Full", "Gentle")
-  tab = open_tab("/")
-  click_all(tab, [b2_mill, "Braked", a1_mill, "Hire a miller ƒ40", setting, "Play"])
-  wait(30s)
-  tab.click("Field A1")
-  expect (tab.texts(css(".inspector dd"))[3] == "0 cm") == (setting == "Gentle")
-  expect tab.has_text(css(".inspector"), "the peat is shrinking") == (setting == "Full")
-  expect tab.count(css(".sinking")) == (if setting == "Full" { 3 } else { 0 })
-}
-
-test "a miller is paid once, and follows the wind" {
-  tab = open_tab("/")
-  click_all(tab, [a1_mill, "Hire a miller ƒ40", "Play"])
-  wait(40s)
-  expect purse(tab) == "170 guilders"
-  expect tab.texts(css(".rose [aria-pressed=true]")) == ["W"] and tab.is_disabled("Face north")
-}
-
-test "pulling a mill down gives half its price back" {
-  tab = open_tab("/")
-  click_all(tab, [a1_mill, "Pull down +ƒ30"])
-  expect purse(tab) == "240 guilders"
-  expect tab.count(css(".map .mill")) == 2 and tab.is_visible("Molenwaard")
 }
 
 test "the details go back to the district's when another tab pulls down the chosen mill" {

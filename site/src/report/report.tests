@@ -1,8 +1,8 @@
 import json
-import test_tabs { css, open_blank_tab, role, wait }
+import test_tabs { css, role, wait }
 import ../page_helpers { open_game }
 import ../rules/calendar { Season }
-import ../rules/game { Game, Yield, from_save }
+import ../rules/game { Yield, from_save }
 import ../rules/game_helpers {
   game_at, game_from_before_crops, good_plan, mixed_farm, plans, play, play_until, wait_until,
   with_old_goal,
