@@ -5,7 +5,9 @@ import ./page_helpers {
 }
 import ./rules/district { District }
 import ./rules/game { Game }
-import ./rules/game_helpers { game_at, give_if_allowed, good_plan, random_order }
+import ./rules/game_helpers {
+  braked_farm, game_at, give_if_allowed, good_plan, random_order, wait_until,
+}
 import ./rules/order { Order }
 import ./rules/sinking_model { culprits, sinking_plots }
 
@@ -26,6 +28,21 @@ test "the advice leads a new player from turning mills to building a chain" {
   expect tab.has_text(line, "Water can't reach the gate from C1.")
   click_all(tab, ["Mill ƒ60", "Field C1", "Gate basin"])
   expect tab.texts(line) == ["All is well. Press Play to let the tides run."]
+}
+
+test "with every mill braked, the advice is of the storm, then the fields, and then the town" {
+  var game = braked_farm()
+  tab = open_tab("/")
+  for (hour, said) in [
+    (24, "A storm follows the summer. Dry fields have room for its rain, but dry peat sinks."),
+    (59, "1 field is flooded. More mills would clear the water sooner."),
+    (61, "4 fields are flooded. More mills would clear the water sooner."),
+    (63, "The town is under water, and the repairs will come out of the harvest."),
+  ] {
+    wait_until(edit game, hour)
+    store_game(tab, game)
+    expect tab.texts(css("#advice")) == [said]
+  }
 }
 
 const lines = css("#advice, #warning")

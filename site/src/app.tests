@@ -1,8 +1,25 @@
-import test_tabs { css, open_tab }
-import ./page_helpers { a1_mill, click_all, open_game, store_game }
+import test_tabs { css, open_tab, wait }
+import ./page_helpers {
+  a1_mill, click_all, first_mills, hire_millers, open_game, plan_fields, purse, store_game,
+}
 import ./rules/game_helpers { game_at, mixed_farm, play_until }
 
 with test_tabs
+
+test "the first year in README.md goes as it's shown there" {
+  set_time_limit(120s)
+  tab = open_tab("/")
+  hire_millers(tab, first_mills)
+  expect purse(tab) == "90 guilders"
+  plan_fields(tab, "Tulips ƒ20", ["A1", "A3", "A4", "A5"])
+  plan_fields(tab, "Hay ƒ2", ["D1", "D2", "D3", "D4", "D5"])
+  click_all(tab, ["Done", "Play"])
+  wait(1s)
+  expect purse(tab) == "0 guilders"
+  wait(76s)
+  expect tab.is_visible("Harvest 1: 218 sacks, which earned ƒ218.")
+  expect tab.is_visible("Play") and tab.is_visible("Sunk 7 cm, limit 15")
+}
 
 test "the board fits a laptop's screen, and a phone's width" {
   set_time_limit(120s)

@@ -1,5 +1,5 @@
 import test_tabs { css, open_tab }
-import ./page_helpers { click_all, open_window, play_for, purse }
+import ./page_helpers { click_all, open_window, plan_fields, play_for, purse }
 
 with test_tabs
 
@@ -29,6 +29,28 @@ test "a second click that's too far away costs nothing, and can be made again" {
   expect purse(tab) == "210 guilders"
   tab.click("Gate basin")
   expect purse(tab) == "150 guilders"
+}
+
+test "a half-made mill that the sowing has left too dear is refused, and stays in hand" {
+  tab = open_tab("/")
+  plan_fields(tab, "Tulips ƒ20", ["A1", "A3", "A4", "A5", "B2", "B3", "B4", "B5"])
+  click_all(tab, ["Mill ƒ60", "Field C1"])
+  play_for(tab, 1)
+  expect purse(tab) == "50 guilders"
+  tab.click("Gate basin")
+  expect tab.is_visible("There aren't enough guilders for that until the next harvest.")
+  expect purse(tab) == "50 guilders" and tab.is_enabled("Mill ƒ60")
+  expect tab.texts(css("#advice")) == ["Now click the basin beside C1 that it will pour into."]
+  tab.click("Cancel")
+  expect tab.is_disabled("Mill ƒ60")
+}
+
+test "a ditch is refused where a mill stands, and keeps its first click" {
+  tab = open_tab("/")
+  click_all(tab, ["Ditch ƒ5", "Field B2", "Holding basin B1"])
+  expect tab.is_visible("A mill already stands there.")
+  expect purse(tab) == "210 guilders" and tab.is_disabled("Undo")
+  expect tab.texts(css("#advice")) == ["Now click a neighbor of B2."]
 }
 
 test "one tool digs a ditch and dams it" {

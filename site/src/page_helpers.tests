@@ -49,6 +49,11 @@ pub fn hire_millers(tab: BrowserTab, mills: [Text]) {
   for mill in mills { click_all(tab, [mill, "Hire a miller ƒ40"]) }
 }
 
+pub fn plan_fields(tab: BrowserTab, crop: Str, fields: [Str]) {
+  tab.click(crop)
+  for field in fields { tab.click("Field {field}") }
+}
+
 // Plays at 1×, and then pauses, unless a harvest has done that.
 pub fn play_for(tab: BrowserTab, hours: Int) {
   tab.click("Play")

@@ -248,3 +248,18 @@ test "the clock waits after a harvest, unless it's told not to" {
   expect saved_game(tab).hour == (if waits { 96 } else { 99 })
   expect tab.is_visible("Play") == waits
 }
+
+test "a reload keeps the hour, but not the speed or the choice of pauses" {
+  (after_harvest, for_turning) = ("Pause after each harvest", "Pause when mills need turning")
+  chosen = css(".clock [aria-pressed=true]")
+  tab = open_tab("/")
+  click_all(tab, ["2×", after_harvest, for_turning, "Play"])
+  wait(4100ms)
+  tab.click("Pause")
+  expect saved_game(tab).hour == 10 and tab.texts(chosen) == ["2×"]
+  expect not tab.is_checked(after_harvest) and tab.is_checked(for_turning)
+  shown = tab.texts(figures)
+  tab.reload()
+  expect saved_game(tab).hour == 10 and tab.texts(figures) == shown and tab.texts(chosen) == ["1×"]
+  expect tab.is_checked(after_harvest) and not tab.is_checked(for_turning)
+}

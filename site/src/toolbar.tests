@@ -1,6 +1,6 @@
 import test_tabs { css, open_tab, wait }
 import ./page_helpers {
-  click_all, ditches, first_mills, hire_millers, open_game, open_window, purse,
+  click_all, ditches, first_mills, hire_millers, open_game, open_window, plan_fields, purse,
 }
 import ./rules/game_helpers { game_at }
 
@@ -57,10 +57,8 @@ test "a tool that the player can't pay for is disabled" {
 test "plans are marked once they cost more than the purse, and can still be made" {
   tab = open_tab("/")
   hire_millers(tab, first_mills)
-  tab.click("Hay ƒ2")
-  for field in ["D1", "D2", "D3", "D4", "D5"] { tab.click("Field {field}") }
-  tab.click("Tulips ƒ20")
-  for field in ["A1", "A3", "A4", "A5"] { tab.click("Field {field}") }
+  plan_fields(tab, "Hay ƒ2", ["D1", "D2", "D3", "D4", "D5"])
+  plan_fields(tab, "Tulips ƒ20", ["A1", "A3", "A4", "A5"])
   expect tab.texts(css("#purse, #seed-bill")) == ["90 guilders", "Plans cost ƒ90"]
     and tab.count(css(".too-much")) == 0
   click_all(tab, ["Field B2", "Grain", "Field D1", "Field D2", "Field D3", "Field D4"])

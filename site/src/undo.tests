@@ -101,6 +101,12 @@ test "a miller can be undone without the setting that followed, and a reload end
   expect ditches(tab, 7) == 0 and purse(tab) == "205 guilders" and tab.is_disabled("Undo")
 }
 
+test "an undone dam is named by its plots, in the order that they were clicked" {
+  tab = open_tab("/")
+  click_all(tab, ["Ditch ƒ5", "Field B3", "Field B2", "Undo"])
+  expect tab.is_visible("The dam between B3 and B2 was undone.")
+}
+
 test "Undo leaves the clock running and the tool in hand, and drops a half-made order" {
   tab = open_tab("/")
   click_all(tab, ["Play", "Ditch ƒ5", "Field A3", "Field A4", "Ditch ƒ5", "Field C1"])

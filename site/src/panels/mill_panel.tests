@@ -1,5 +1,5 @@
 import test_tabs { css, open_tab, wait }
-import ../page_helpers { a1_mill, b2_mill, click_all, purse }
+import ../page_helpers { a1_mill, b2_mill, click_all, play_for, purse }
 
 with test_tabs
 
@@ -39,4 +39,21 @@ test "pulling a mill down gives half its price back" {
   click_all(tab, [a1_mill, "Pull down +ƒ30"])
   expect purse(tab) == "240 guilders"
   expect tab.count(css(".map .mill")) == 2 and tab.is_visible("Molenwaard")
+}
+
+test "a gentle mill waits at 30 units, where a full one goes on, and each setting is explained" {
+  tab = open_tab("/")
+  click_all(tab, ["Ditch ƒ5", "Field A1", "Town A2", a1_mill, "Hire a miller ƒ40", "Gentle"])
+  play_for(tab, 2)
+  tab.click("Field A1")
+  expect tab.texts(css(".inspector dd"))[0] == "30 units"
+  tab.click(a1_mill)
+  said = css("#work, .inspector .muted")
+  expect tab.texts(said)
+    == ["Waiting for more water.", "Stops before the land beside it is parched."]
+  tab.click("Full")
+  expect tab.texts(said)
+    == ["Lifting 12 units an hour.", "Pumps all that it can, even if that parches the peat."]
+  tab.click("Braked")
+  expect tab.texts(said) == ["Standing still, with the brake on.", "Pumps nothing."]
 }

@@ -1,11 +1,11 @@
 import json
 import test_tabs { css, role, wait }
-import ../page_helpers { open_game }
+import ../page_helpers { open_game, purse, saved_game }
 import ../rules/calendar { Season }
 import ../rules/game { Yield, from_save }
 import ../rules/game_helpers {
-  game_at, game_from_before_crops, good_plan, mixed_farm, plans, play, play_until, wait_until,
-  with_old_goal,
+  game_at, game_from_before_crops, good_plan, mixed_farm, plans, play, play_until, three_millers,
+  wait_until, with_old_goal,
 }
 
 with test_tabs
@@ -23,6 +23,36 @@ test "the report comes with the last harvest, and the clock stops" {
   ]
   expect tab.texts(css("tbody tr:last-child > *")) == ["8", "0", "0", "0", "96"]
   expect tab.count(css(".clock")) == 0
+}
+
+test "three millers alone lose both the harvest and the land, and then the keys do nothing" {
+  tab = open_game(game_at(:molenwaard, 767, orders: three_millers))
+  tab.click("Play")
+  wait(1s)
+  expect tab.texts(css(".verdict h2, .outcome")) == [
+    "The water won, and took the land with it",
+    "472 of the 1,850 sacks needed.",
+    "The land fell 17 cm on average, against a limit of 15.",
+    "The town never flooded.",
+  ]
+  expect tab.is_visible("Stars are given once the town is fed.") and purse(tab) == "562 guilders"
+  (shown, saved) = (tab.screen(), saved_game(tab))
+  for key in ["p", "t", "m", "3", "u"] {
+    tab.press(key)
+    wait(1s)
+    expect tab.screen() == shown and saved_game(tab) == saved
+  }
+}
+
+test "a click on Sacks sorts the years from the smallest harvest, and a second from the largest" {
+  tab = open_game(game_at(:molenwaard, 768, orders: three_millers))
+  (years, heading) = (css("tbody tr > :first-child"), role(:button, "Sacks"))
+  expect tab.texts(css("tbody tr > :nth-child(2)"))
+    == ["139", "136", "62", "51", "26", "20", "19", "19"]
+  tab.click(heading)
+  expect tab.texts(years) == ["7", "8", "6", "5", "4", "3", "2", "1"]
+  tab.click(heading)
+  expect tab.texts(years) == ["1", "2", "3", "4", "5", "6", "7", "8"]
 }
 
 test "the section draws each field's harvests and its fall, and the table adds them up" {

@@ -151,3 +151,10 @@ pub fn mixed_farm() -> Game {
   tulips = plans(:tulips, [1, 3, 4, 5, 7, 8, 9, 10, 11])
   game_at(:molenwaard, 0, orders: good_plan(:molenwaard) + tulips + plans(:hay, [14, 15, 19, 20]))
 }
+
+// Molenwaard's good plan, with all six mills braked.
+pub fn braked_farm() -> Game {
+  var game = game_at(:molenwaard, 0, orders: good_plan(:molenwaard))
+  tend_mills(edit game, :braked)
+  game
+}
