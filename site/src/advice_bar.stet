@@ -5,6 +5,7 @@ import ./rules/game { Game }
 import ./rules/grid { PlotId }
 import ./rules/sinking { Warning }
 import ./session
+import ./words
 
 pub view AdviceBar() {
   <div class="advice-bar" class.prompting={controls.tool is not none}>
@@ -57,8 +58,8 @@ fn counsel(pressing: Advice, is_playing: Bool) -> Text {
 
 fn warn(warning: Warning) -> Text {
   cure = match warning.cure {
-    :set_gentle(from, to) => "Set the mill from {grid.name(from)} to {grid.name(to)} to Gentle."
-    :dam(from, to) => "Dam the ditch between {grid.name(from)} and {grid.name(to)}."
+    :set_gentle(from, to) => "Set the {words.mill_from(from, to)} to Gentle."
+    :dam(from, to) => "Dam the {words.ditch_between(from, to)}."
     :wait => "The land has to wait for water to come back."
   }
 

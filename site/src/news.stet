@@ -1,10 +1,11 @@
 // Announces what an hour or an undo brought that the player might otherwise miss.
 import widgets/toasts
 import ./rules/game { Game }
-import ./rules/grid { PlotId }
+import ./rules/grid
 import ./rules/order { Order }
 import ./rules/polder { Polder }
 import ./rules/undo { LastOrder }
+import ./words
 
 pub fn announce(earlier: Game, now: Game) {
   short = now.polder.plots.count(plot => plot.crop != plot.plan)
@@ -26,7 +27,7 @@ pub fn announce(earlier: Game, now: Game) {
   if earlier.polder.reversed_ditches().is_empty()
       and now.polder.reversed_ditches().first() is some(ditch) {
     toasts.show(
-      "The peat has sunk so far that the ditch between {grid.name(ditch.to)} and {grid.name(ditch.from)} now slopes the other way."
+      "The peat has sunk so far that the {words.ditch_between(ditch.to, ditch.from)} now slopes the other way."
     )
   }
 }
@@ -52,17 +53,11 @@ table crop_loss(missed_harvest: Bool, missed_sowing: Bool) -> Str {
 fn order_name(given: Order, before: Polder) -> Text {
   match given {
     :make_basin(id) => "The basin on {grid.name(id)}"
-    :build_mill(from, to) => "The new {mill_name(from, to)}"
-    :dig_or_dam(a, b) => {
-      works = if before.has_ditch(a, b) { "dam" } else { "ditch" }
-      "The {works} between {grid.name(a)} and {grid.name(b)}"
-    }
-    :tend(index, :hire_miller) =>
-      "Hiring a miller for the {mill_name(before.borders[index].from, before.borders[index].to)}"
-    :tend(index, :pull_down) =>
-      "Pulling down the {mill_name(before.borders[index].from, before.borders[index].to)}"
+    :build_mill(from, to) => "The new {words.mill_from(from, to)}"
+    :dig_or_dam(a, b) if before.has_ditch(a, b) => "The {words.dam_between(a, b)}"
+    :dig_or_dam(a, b) => "The {words.ditch_between(a, b)}"
+    :tend(index, :hire_miller) => "Hiring a miller for the {words.mill_on(before.borders[index])}"
+    :tend(index, :pull_down) => "Pulling down the {words.mill_on(before.borders[index])}"
     :tend(_, :aim(_) | :set(_)) | :plan(_, _) => panic("only a building order is undone")
   }
 }
-
-fn mill_name(from: PlotId, to: PlotId) -> Text { "mill from {grid.name(from)} to {grid.name(to)}" }

@@ -14,9 +14,22 @@ pub fn plot_name(id: PlotId, plot: Plot) -> Text {
   if id == grid.gate_basin { plot.kind.label } else { "{plot.kind.label} {grid.name(id)}" }
 }
 
-pub fn mill_name(border: Border) -> Text {
-  "Mill from {grid.name(border.from)} to {grid.name(border.to)}"
+pub fn mill_from(from: PlotId, to: PlotId) -> Text {
+  "mill from {grid.name(from)} to {grid.name(to)}"
 }
+
+pub fn mill_on(border: Border) -> Text { mill_from(border.from, border.to) }
+
+// For a heading or a label.
+pub fn mill_name(border: Border) -> Text { capitalized(mill_on(border)) }
+
+pub fn ditch_between(a: PlotId, b: PlotId) -> Text { "ditch {between(a, b)}" }
+
+pub fn dam_between(a: PlotId, b: PlotId) -> Text { "dam {between(a, b)}" }
+
+fn between(a: PlotId, b: PlotId) -> Text { "between {grid.name(a)} and {grid.name(b)}" }
+
+fn capitalized(name: Str) -> Text { name[..1].upper_ascii() + name[1..] }
 
 pub fn seed_label(crop: Crop) -> Text {
   if crop.seed == 0 { crop.label } else { "{crop.label} ƒ{crop.seed}" }
