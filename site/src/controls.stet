@@ -76,13 +76,13 @@ pub fn put_tool_away() {
   @anchor = none
 }
 
-// The order that a click on this plot would complete.
-pub fn order_for(id: PlotId) -> Order? {
+// The building order that a click on this plot would complete.
+pub fn building_order_for(id: PlotId) -> Order? {
   match try @tool {
     :basin => :make_basin(id)
     :mill => :build_mill(try @anchor, id)
     :ditch => :dig_or_dam(try @anchor, id)
-    :plan(crop) => :plan(id, crop)
+    :plan(_) => none
   }
 }
 
@@ -97,9 +97,11 @@ fn give(order: Order) -> Bool {
 }
 
 pub fn click_plot(id: PlotId) {
-  if @anchor == id {
+  if @tool is some(:plan(crop)) {
+    plan_with_tool(id, crop)
+  } else if @anchor == id {
     @anchor = none
-  } else if order_for(id) is some(order) {
+  } else if building_order_for(id) is some(order) {
     build(order, id)
   } else {
     select_plot(id)
@@ -123,15 +125,19 @@ fn can_take_mill(id: PlotId) -> Bool {
   false
 }
 
-// The tool goes away after one use, so that a stray click doesn't spend anything. Plans are free,
-// so a crop stays in hand.
+// The tool goes away after one use, so that a stray click doesn't spend anything.
 fn build(order: Order, clicked: PlotId) {
   if not give(order) { return }
-  if order is not :plan(_, _) { put_tool_away() }
+  put_tool_away()
   select_plot(clicked)
   if order is :build_mill(from, to) and session.polder.border_between(from, to) is some(border) {
     select_mill(border)
   }
+}
+
+// Plans are free, so the crop stays in hand.
+fn plan_with_tool(id: PlotId, crop: Crop) {
+  if give(:plan(id, crop)) { select_plot(id) }
 }
 
 pub fn click_mill(border: Int) {

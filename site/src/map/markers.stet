@@ -41,9 +41,9 @@ pub view Current(border: Border, run: Int) {
 
 // Marks a plot that would complete the order that the player has begun.
 pub view Offer(id: PlotId) {
-  order = controls.order_for(id) else return
+  order = controls.building_order_for(id) else return
 
-  if order is :plan(_, _) or order.refusal(session.polder) is not none { return }
+  if order.refusal(session.polder) is not none { return }
 
   plots = session.polder.plots
   middle = camera.patch_of(id).middle()
