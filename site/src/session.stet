@@ -45,9 +45,15 @@ pub live season = season_of(@shown_hour)
 pub live is_running = @is_playing and not @game.is_over()
 pub live has_progress = not @game.is_over() and @game != Game(@game.district)
 
-pub fn start(district: District) {
-  @played = UndoableGame(Game(district))
+// Every change that this tab makes to the game goes through here, so that it's saved.
+fn change<R, E>(step: fn(edit UndoableGame) -> R fails E) -> R fails E {
+  outcome = step(edit @played)
   @saved.set(@game)
+  outcome
+}
+
+pub fn start(district: District) {
+  change(it => it = UndoableGame(Game(district)))
   pause()
 }
 
@@ -61,19 +67,15 @@ pub fn set_waits_for_turning(waits: Bool) { @waits_for_turning = waits }
 
 pub fn set_waits_after_harvest(waits: Bool) { @waits_after_harvest = waits }
 
-pub fn give(order: Order) {
-  @played.give(order)
-  @saved.set(@game)
-}
+pub fn give(order: Order) { change(it => it.give(order)) }
 
 // Returns what was undone, or none if nothing was on offer.
 pub fn undo() -> LastOrder? {
-  undone = try @played.undo()
-  @saved.set(@game)
-  undone
+  if @can_undo { change(it => it.undo()) } else { none }
 }
 
-// Whichever tab saved last has the game, so two clocks never run it at once.
+// Whichever tab saved last has the game, so two clocks never run it at once. This change isn't
+// saved again, since that would take the game back.
 fn follow_other_tab() {
   found = @saved.found else return
   @played = UndoableGame(found)
@@ -91,27 +93,9 @@ task report_refused_save {
   }
 }
 
-// A hidden tab may have been frozen, and so not have heard what the others saved.
-task catch_up {
-  loop {
-    await Window.wait_for(["visibilitychange"])
-    @saved.read_again()
-  }
-}
-
-// Nobody should come back to find their town drowned. A page that's left may be frozen before it
-// can act, so coming back pauses too.
-task pause_when_away {
-  loop {
-    await Window.wait_for(["visibilitychange", "pagehide"])
-    pause()
-  }
-}
-
 fn pass_hour() {
   earlier = copy @game
-  @played.advance()
-  @saved.set(@game)
+  change(it => it.advance())
   news.announce(earlier, @game)
   has_shifted = @weather.wind.from != earlier.weather().wind.from
   if @waits_for_turning and has_shifted and @game.mills_to_turn() > 0 { pause() }
@@ -131,7 +115,22 @@ task keep_time {
   loop {
     await sleep(Duration.from_ms(@speed.hour_ms))
 
-    // The hour may end before `pause_when_away` has heard that the page is hidden.
-    if Window.is_visible() { pass_hour() } else { pause() }
+    // The hour may end before `watch_for_absence` has heard that the page is hidden.
+    if Window.is_visible() { pass_hour() } else { handle_absence() }
   }
+}
+
+// A page that's left may be frozen before it can act, so coming back counts as well as going.
+task watch_for_absence {
+  loop {
+    await Window.wait_for(["visibilitychange", "pagehide"])
+    handle_absence()
+  }
+}
+
+// Nobody should come back to find their town drowned. And a tab that was frozen hasn't heard what
+// the others saved.
+fn handle_absence() {
+  pause()
+  @saved.read_again()
 }
