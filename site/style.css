@@ -1,11 +1,14 @@
 @import "stet/look";
 @import "./styles/frame.css";
+@import "./styles/tools.css";
 @import "./styles/landscape.css";
 @import "./styles/map.css";
 @import "./styles/panels.css";
 @import "./styles/section.css";
 @import "./styles/report.css";
 @import "./styles/dialogs.css";
+
+/* This one overrides the others in a narrow window, so it comes last. */
 @import "./styles/narrow.css";
 
 @palette { color: #1f4e8c; gray: warm }

@@ -12,10 +12,22 @@
 
 /* The warning is the only guard on the one save. So it doesn't scroll away, and messages, which are
    drawn over dialogs, make way for it. */
-.at-stake { position: sticky; z-index: 1; top: -16px; box-shadow: 0 0 0 8px var(--paper) }
+.at-stake {
+  --dialog-padding: 24px; /* This is what Stet's look gives a dialog. */
+  --ring: 8px;
+  position: sticky;
+  z-index: 1;
+
+  /* A ring of paper hides what scrolls under it. Sticking is measured from inside the dialog's
+     padding, so this lifts the ring to the dialog's very edge. */
+  top: calc(var(--ring) - var(--dialog-padding));
+  box-shadow: 0 0 0 var(--ring) var(--paper);
+}
+
 .page:has(.at-stake) .toasts { visibility: hidden }
 
-/* A button that gets the focus is scrolled clear of the warning. */
+/* A button that gets the focus is scrolled clear of the warning. That's tallest on a phone, where its
+   two lines take 70px, and its ring 8px on each side. The other 4px are to spare. */
 dialog:has(.at-stake) { scroll-padding-top: 90px }
 
 .cards {

@@ -1,5 +1,11 @@
 /* The page's frame: the top bar, and where each part of the board goes. */
 
+:root {
+  --panels-width: 300px;
+  --board-gap: 10px;
+  --board-margin: 12px;
+}
+
 .page {
   display: flex;
   flex-direction: column;
@@ -50,11 +56,11 @@ h2, h3 { font-family: var(--font-heading) }
 .board, .report {
   display: grid;
   flex: 1;
-  grid-template: minmax(440px, 1fr) auto / minmax(0, 1fr) 300px;
-  gap: 10px;
-  padding: 0 12px 12px;
+  grid-template: minmax(440px, 1fr) auto / minmax(0, 1fr) var(--panels-width);
+  gap: var(--board-gap);
+  padding: 0 var(--board-margin) var(--board-margin);
 
-  aside { display: flex; flex-direction: column; grid-area: 1 / 2 / 3; gap: 10px }
+  aside { display: flex; flex-direction: column; grid-area: 1 / 2 / 3; gap: var(--board-gap) }
 }
 
 .stage {
@@ -93,74 +99,4 @@ h2, h3 { font-family: var(--font-heading) }
   line-height: 1.25;
 
   p { align-content: center; padding: 2px 14px; background: #fbe0d8; color: #8c2015 }
-}
-
-.toolbar {
-  position: absolute;
-  z-index: 1;
-  inset: auto 10px 10px;
-  display: flex;
-  flex-wrap: wrap-reverse;
-  align-items: center;
-  gap: 6px 14px;
-  pointer-events: none;
-
-  [role=group] { display: flex; gap: 6px; pointer-events: auto }
-  button { padding-inline: 10px; background: var(--sheet); box-shadow: 0 1px 3px #0004; font-weight: 600 }
-  [aria-pressed=true] { background: var(--delft); color: #fff }
-}
-
-.crop-icon { flex: none; width: 19px; height: 20px }
-
-#seed-bill {
-  padding: 2px 10px;
-  border-radius: 99px;
-  background: var(--sheet);
-  font-size: 13px;
-  font-weight: 600;
-
-  &.too-much { background: var(--red); color: #fff }
-}
-
-/* Messages keep to the left of the panels, so that they don't cover the water book. They stand side
-   by side, so that as many as can show at once fit under the tools. */
-.toasts {
-  --toasts-inset: auto 330px 16px 12px;
-  display: flex;
-  flex-wrap: wrap;
-  place-content: flex-end;
-  align-items: flex-end;
-  column-gap: 8px;
-  width: auto;
-  pointer-events: none;
-}
-
-.toast { width: 336px; max-width: calc(50% - 4px); pointer-events: auto }
-
-/* In a window that's too narrow or too short for the whole board, scrolling would bring the tools
-   under the messages. So there the tools stay along the bottom, and messages stay above them. The
-   board is taller where the top bar wraps, and on a touch screen, whose text is larger. */
-@media (max-width: 1000px), (max-height: 799px),
-  (max-width: 1279px) and (max-height: 899px), (pointer: coarse) and (max-height: 899px) {
-  :root { --dock: 48px }
-  html { scroll-padding-bottom: var(--dock) }
-  .board { padding-bottom: calc(var(--dock) + 12px) }
-  .toasts { --toasts-inset: auto 330px calc(var(--dock) + 8px) 12px }
-
-  .toolbar {
-    position: fixed;
-    z-index: 2;
-    inset: auto 0 0;
-    flex-wrap: nowrap;
-    height: var(--dock);
-    padding-inline: 12px;
-    border-top: 1px solid var(--rule);
-    background: var(--paper);
-    pointer-events: auto;
-  }
-}
-
-/* Four messages have to fit above the tools in the shortest window, and under them on a tablet. */
-@media (max-height: 499px), (min-width: 1001px) and (pointer: coarse) {
-  .toast { margin-top: 4px; padding-block: 5px; font-size: 14px; line-height: 1.25 }
 }

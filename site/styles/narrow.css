@@ -5,8 +5,6 @@
 }
 
 @media (max-width: 1000px) {
-  :root { --dock: 78px }
-
   .board, .report {
     display: flex;
     flex-direction: column;
@@ -19,28 +17,6 @@
   .inspector, .verdict { flex: none; order: -1; min-height: 0 }
   .pan .scene { min-width: 720px; aspect-ratio: 1.6 }
   .forecast svg { max-width: 420px }
-
-  .toasts { --toasts-inset: auto 8px calc(var(--dock) + 8px) 8px }
-  .toast { max-width: 100% }
-
-  .toolbar {
-    display: grid;
-    grid-template: 18px 46px / auto auto;
-    align-content: center;
-    justify-content: center;
-    gap: 3px 10px;
-    padding-inline: 6px;
-
-    [role=group] { grid-row: 2 }
-  }
-
-  #seed-bill { grid-area: 1 / 1 / 2 / 3; justify-self: center; padding-block: 0; line-height: 18px }
-}
-
-@media (max-width: 840px) {
-  .toolbar { justify-content: stretch }
-  .toolbar [role=group] { gap: 3px }
-  .toolbar button { flex: auto; flex-direction: column; gap: 1px; height: 46px; padding: 0 1px; font-size: 11px }
 }
 
 @media (max-width: 600px) {
@@ -72,7 +48,4 @@
 
 @media (max-width: 374px) {
   .warning-bar { height: 58px }
-  .toolbar { column-gap: 6px; padding-inline: 4px }
-  .toolbar [role=group] { gap: 2px }
-  .toolbar button { font-size: 10px }
 }
