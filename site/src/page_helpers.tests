@@ -1,7 +1,8 @@
 // Helpers that open the page, play it and read it back, for all its tests.
 import json
 import test_tabs { BrowserTab, css, open_blank_tab, role, wait }
-import ./rules/game { Game, from_save }
+import ./rules/game { Game }
+import ./rules/save { from_save }
 
 // The mills that Molenwaard starts with, by the plot that each drains.
 pub const a1_mill = "Mill from A1 to the gate basin"

@@ -5,8 +5,9 @@ import ./news
 import ./records
 import ./rules/calendar { last_hour, season_of }
 import ./rules/district { District }
-import ./rules/game { Game, from_save }
+import ./rules/game { Game }
 import ./rules/order { Order }
+import ./rules/save { from_save }
 import ./rules/undo { LastOrder, UndoableGame }
 
 pub table Speed | label: Str | hour_ms: Int {

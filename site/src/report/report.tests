@@ -2,11 +2,12 @@ import json
 import test_tabs { css, role, wait }
 import ../page_helpers { open_game, purse, saved_game }
 import ../rules/calendar { Season }
-import ../rules/game { Yield, from_save }
 import ../rules/game_helpers {
   game_at, game_from_before_crops, good_plan, mixed_farm, plans, play, play_until, three_millers,
   wait_until, with_old_goal,
 }
+import ../rules/harvest { Yield }
+import ../rules/save { from_save }
 
 with test_tabs
 

@@ -1,7 +1,7 @@
 // The whole polder's figures, year by year.
 import fields
 import extra/data_table
-import ../rules/game { Harvest }
+import ../rules/harvest { Harvest }
 import ../rules/score { average_fall }
 import ../session
 

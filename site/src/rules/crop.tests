@@ -1,9 +1,10 @@
 // Whole games, beside a slow model that's written from the rules in README.md.
 import ./district { District }
-import ./game { Game, Yield }
+import ./game { Game }
 import ./game_helpers {
   game_at, give_all, good_plan, mixed_farm, play_until, random_order, random_plan, three_millers,
 }
+import ./harvest { Yield }
 import ./order { Order }
 
 // `waters` is the water that each of this year's hours has left on the field.

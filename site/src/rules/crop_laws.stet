@@ -3,7 +3,7 @@
 // judges.
 import ./crop { Crop }
 import ./flow
-import ./game { Yield }
+import ./harvest { Yield }
 import ./mill { Mill }
 import ./plot { Plot }
 import ./weather { Wind }

@@ -1,99 +1,21 @@
 // A game of eight years: the passing of time, the harvests, and what the player may order.
 import json { Json }
 import ./calendar { Hour, hours_per_year, last_hour }
-import ./crop { Crop, growth_per_sack }
+import ./crop { Crop }
 import ./crop_laws
 import ./district { District, old_sacks_goal }
-import ./grid { PlotId, gate_basin, plot_count }
+import ./grid { PlotId, gate_basin }
+import ./harvest { Harvest, Yield, bring_in, most_seed, only_deepens }
 import ./laws
 import ./mill { Mill }
 import ./order { Order }
 import ./plot { Plot, shrinkage }
 import ./polder { Crossing, Polder, nothing_rose }
+import ./stalls { LastStalls }
 import ./undo_laws
 import ./weather { Weather }
 
 const hours_to_sink_a_centimeter = 4
-
-// A mill at its limit stalls and starts from hour to hour, so a stall is shown for this long after.
-const hours_to_show_a_stall = 6
-
-// In guilders. A sack sells for one.
-pub const repairs_per_flooded_hour = 2
-
-// What a field yielded, and what each of the crops would have.
-pub data Yield { crop: Crop, grain: Int, hay: Int, tulips: Int }
-
-pub fn Yield.sacks_of(self, chosen: Crop) -> Int {
-  match chosen {
-    :grain => @grain
-    :hay => @hay
-    :tulips => @tulips
-  }
-}
-
-fn yield_of(plot: Plot) -> Yield? {
-  if plot.kind != :field { return none }
-  Yield {
-    crop: plot.crop,
-    grain: plot.sacks_of(:grain),
-    hay: plot.sacks_of(:hay),
-    tulips: plot.sacks_of(:tulips),
-  }
-}
-
-// A year's record. The lists have an entry for each plot, and `sunk` counts from the game's start.
-pub data Harvest {
-  sacks: List<Int>,
-  sunk: List<Int>,
-  flooded_hours: Int,
-
-  // In guilders.
-  seed: Int = 0,
-
-  // This is empty if the year began before there was a choice of crops.
-  yields: List<Yield?> = [],
-} where sacks.size == plot_count and sunk.size == plot_count
-
-pub fn Harvest.yield_at(self, id: Int) -> Yield? { try @yields.get(id) }
-
-// Repairs to the town come out of the harvest, and can take all of it.
-pub fn Harvest.earnings(self) -> Int {
-  claim if @fits_in_a_year() { 0 <= result <= @sacks.sum() }
-
-  max(0, @sacks.sum() - @flooded_hours * repairs_per_flooded_hour)
-}
-
-spec fn Harvest.fits_in_a_year(self) -> Bool {
-  0 <= @flooded_hours <= hours_per_year
-    and 0 <= @seed <= most_seed
-    and (@yields.is_empty() or @yields.size == plot_count)
-    and every id, sacks in @sacks {
-      if @yield_at(id) is some(found) {
-        sacks == found.sacks_of(found.crop)
-          and could_yield(:grain, found.grain)
-          and could_yield(:hay, found.hay)
-          and could_yield(:tulips, found.tulips)
-      } else {
-        could_yield(:grain, sacks) and (@yields.is_empty() or sacks == 0)
-      }
-    }
-}
-
-const most_seed = plot_count * Crop.tulips.seed
-
-spec fn could_yield(grown: Crop, sacks: Int) -> Bool {
-  0 <= sacks <= hours_per_year * grown.best_gain() / growth_per_sack
-}
-
-spec fn only_deepens(harvests: [Harvest], plots: [Plot]) -> Bool {
-  plots.size == plot_count and every year, harvest in harvests {
-    every id, plot in plots {
-      earlier = if year == 0 { 0 } else { harvests[year - 1].sunk[id] }
-      earlier <= harvest.sunk[id] <= plot.sunk
-    }
-  }
-}
 
 // What the purse would hold if every mill were pulled down.
 spec fn worth(guilders: Int, polder: Polder) -> Int {
@@ -111,8 +33,7 @@ pub type Game {
   // The hours that the town has been under water this year.
   pub readonly flooded_hours: Int = 0,
 
-  // For each mill that has stalled, by its border, the hour in which it last did.
-  last_stalls: Map<Int, Hour> = Map(),
+  last_stalls: LastStalls = Map(),
 
   // What this year's seed cost. It's none until the sowing, and all through a year that began
   // before there was a choice of crops.
@@ -172,22 +93,10 @@ pub type Game {
       and @seed_paid == old @seed_paid
   }
 
-pub Yield is Json
-pub Harvest is Json
 pub Game is Json
 
 pub fn Game.new(district: District) -> Game {
   Game { district, polder: district.polder(), guilders: district.guilders, has_old_goal: false }
-}
-
-// The worst hour of a storm brings less than a fifth of this.
-const most_water_an_hour = 1000
-
-// A water book can balance and still be so vast that the page's sums would overflow.
-pub fn from_save(text: Str) -> Game? {
-  game = try json.try_decode<Game>(text)
-  (ledger, most) = (game.polder.ledger, game.hour * most_water_an_hour)
-  if ledger.rain <= most - ledger.seepage { game } else { none }
 }
 
 pub fn Game.is_over(self) -> Bool { @hour == last_hour }
@@ -231,16 +140,7 @@ pub fn Game.outlook(self) -> List<Crossing> {
   trial.pass_hour(@weather())
 }
 
-// The borders whose mills stall in the coming hour, or have lately.
-pub fn Game.stalling_mills(self) -> List<Int> {
-  var found = List<Int>()
-  for border, crossing in @outlook() {
-    has_lately = @last_stalls.get(border) is some(hour) and @hour - hour <= hours_to_show_a_stall
-    if crossing.work == :stalled or has_lately { found.push(border) }
-  }
-
-  found
-}
+pub fn Game.stalling_mills(self) -> List<Int> { stalls.to_show(@last_stalls, @outlook(), @hour) }
 
 spec fn is_town_under_water(plots: [Plot]) -> Bool {
   any plot in plots { plot.kind == :town and plot.water > 80 }
@@ -323,7 +223,7 @@ pub fn Game.advance(edit self) {
 
   if @is_over() { return }
   crossings = @polder.pass_hour(@weather())
-  note_stalls(edit @last_stalls, crossings, @hour)
+  stalls.note(edit @last_stalls, crossings, @hour)
   if @hour % hours_per_year == 0 {
     paid = @polder.sow(@guilders)
     @guilders -= paid
@@ -361,36 +261,6 @@ pub fn Game.advance(edit self) {
   proof crop_laws.sowing_stands(sown, @polder.plots, old @guilders)
 }
 
-fn bring_in(edit polder: Polder, flooded_hours: Int, seed_paid: Int?) -> Harvest {
-  proved require every plot in polder.plots { plot.fits_in(hours_per_year) }
-  proved require 0 <= flooded_hours <= hours_per_year and 0 <= (seed_paid else 0) <= most_seed
-  proved require seed_paid is not none or every plot in polder.plots { plot.crop == :grain }
-  claim result.fits_in_a_year()
-  claim result.flooded_hours == flooded_hours and result.seed == (seed_paid else 0)
-  claim if seed_paid is none { result.yields.is_empty() }
-  claim every plot in polder.plots { plot.is_bare() }
-  claim every id, was in old polder.plots {
-    result.sacks[id] == was.sacks()
-      and result.sunk[id] == was.sunk
-      and (seed_paid is none or result.yield_at(id) == yield_of(was))
-  }
-
-  sunk = polder.plots.map(plot => plot.sunk)
-  yields: List<Yield?> = if seed_paid is none { [] } else { polder.plots.map(yield_of) }
-  Harvest { sacks: polder.reap(), sunk, flooded_hours, seed: seed_paid else 0, yields }
-}
-
-fn note_stalls(edit last_stalls: Map<Int, Hour>, crossings: [Crossing], now: Hour) {
-  claim every border, hour in last_stalls {
-    (old last_stalls).get(border) == hour
-      or (hour == now and crossings.get(border)?.work == some(:stalled))
-  }
-
-  for border, crossing in crossings {
-    if crossing.work == :stalled { last_stalls[border] = now }
-  }
-}
-
 pub fn Game.refusal(self, given: Order) -> order.Refusal? {
   if @is_over() { return :game_over }
   if given.refusal(@polder) is some(reason) { return reason }
@@ -413,7 +283,7 @@ pub fn Game.give(edit self, given: Order) {
   wind = @weather().wind.from
   given.carry_out(edit @polder, wind)
   @guilders -= given.price()
-  if given is :tend(border, :pull_down) { _ = @last_stalls.swap_remove(border) }
+  if given is :tend(border, :pull_down) { stalls.forget(edit @last_stalls, border) }
 }
 
 pub fn Game.has_reaped_since(self, before: Game) -> Bool { @harvests.size > before.harvests.size }
@@ -476,8 +346,7 @@ pub fn Game.take_back(edit self, given: Order, before: Game) {
       index = given.border(before.polder) else panic("the order was for a border")
       was = before.polder.borders[index]
       @polder.place(was.from, was.to, was.works)
-      _ = @last_stalls.swap_remove(index)
-      if before.last_stalls.get(index) is some(hour) { @last_stalls[index] = hour }
+      stalls.put_back(edit @last_stalls, index, before.last_stalls)
     }
   }
 

@@ -5,10 +5,11 @@ import ./calendar { Season, season_of }
 import ./compass { Point }
 import ./crop { Crop }
 import ./district { District }
-import ./game { Game, from_save }
+import ./game { Game }
 import ./grid { PlotId, gate_basin }
 import ./mill { Setting }
 import ./order { Chore, Order }
+import ./save { from_save }
 
 pub fn give_all(edit game: Game, orders: [Order]) {
   for given in orders { game.give(given) }

@@ -2,10 +2,10 @@ import json
 import random
 import ./crop { Crop }
 import ./district { District }
-import ./game { from_save }
 import ./game_helpers { plans, random_order, random_plan, three_millers }
 import ./mill { Mill }
 import ./order { Refusal }
+import ./save { from_save }
 
 const a4 = 4
 
