@@ -19,6 +19,8 @@ pub table Season | label: Str {
 // The first year is year 1.
 pub fn year_of(hour: Hour) -> Int { hour / hours_per_year + 1 }
 
+pub fn starts_a_year(hour: Hour) -> Bool { hour % hours_per_year == 0 }
+
 pub fn season_of(hour: Hour) -> Season { Season.all[hour % hours_per_year / hours_per_season] }
 
 expect [0, 95, 96, 767].map(hour => year_of(hour)) == [1, 1, 2, 8]

@@ -14,13 +14,6 @@ pub table District | label: Str   | seed: Int | guilders: Size | sacks_goal: Int
 
 pub District is Json
 
-// The sacks that were needed while grain was the only crop.
-pub table old_sacks_goal(district: District) -> Int {
-  :molenwaard => 1300
-  :diepmeer   => 1400
-  :veenhoek   => 1450
-}
-
 pub table blurb(district: District) -> Str {
   :molenwaard => "Three mills are already standing. The southern fields need a chain like the one in row B."
   :diepmeer   => "The bed of an old lake, so deep that it takes a chain of three mills."

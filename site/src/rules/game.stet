@@ -1,11 +1,11 @@
 // A game of eight years: the passing of time, the harvests, and what the player may order.
 import json { Json }
-import ./calendar { Hour, hours_per_year, last_hour }
+import ./calendar { Hour, hours_per_year, last_hour, starts_a_year }
 import ./crop { Crop }
 import ./crop_laws
-import ./district { District, old_sacks_goal }
+import ./district { District }
 import ./grid { PlotId, gate_basin }
-import ./harvest { Harvest, Yield, bring_in, most_seed, only_deepens }
+import ./harvest { Harvest, Yield, bring_in, could_yield, most_seed, only_deepens }
 import ./laws
 import ./mill { Mill }
 import ./order { Order }
@@ -15,6 +15,8 @@ import ./stalls { LastStalls }
 import ./undo_laws
 import ./weather { Weather }
 
+part before_crops
+
 const hours_to_sink_a_centimeter = 4
 
 // What the purse would hold if every mill were pulled down.
@@ -22,7 +24,8 @@ spec fn worth(guilders: Int, polder: Polder) -> Int {
   guilders + order.salvage * polder.mill_count()
 }
 
-// A saved game is loaded only if it meets the claims on this type and on those inside it.
+// A saved game is loaded only if it meets the claims on this type and on those inside it. So pass
+// a claim the fields that it needs, since one that calls a method of the game isn't tested then.
 pub type Game {
   pub readonly district: District,
   pub readonly polder: Polder,
@@ -35,11 +38,8 @@ pub type Game {
 
   last_stalls: LastStalls = Map(),
 
-  // What this year's seed cost. It's none until the sowing, and all through a year that began
-  // before there was a choice of crops.
+  // These two are kept as saves have them. Read them by `sowing_of` and `sacks_goal`.
   seed_paid: Int? = none,
-
-  // A save that doesn't say is from before there was a choice of crops.
   has_old_goal: Bool = true,
 }
   claim @guilders >= 0
@@ -58,13 +58,15 @@ pub type Game {
   claim every plot in @polder.plots {
     plot.fits_in(@hour % hours_per_year) and plot.sunk <= @hour / hours_to_sink_a_centimeter
   }
-  claim every harvest in @harvests { harvest.fits_in_a_year() }
+  claim every harvest in @harvests {
+    harvest.fits_in_a_year() and (harvest.agrees_with_yields() or could_be_old_harvest(harvest))
+  }
 
   // Only grain grows without a sowing.
-  claim if @seed_paid is some(paid) {
-    0 <= paid <= most_seed and @hour % hours_per_year > 0
-  } else {
-    @hour % hours_per_year == 0 or every plot in @polder.plots { plot.crop == :grain }
+  claim match sowing_of(@seed_paid, @hour) {
+    :to_come => true
+    :paid(seed) => 0 <= seed <= most_seed and not starts_a_year(@hour)
+    :before_crops => every plot in @polder.plots { plot.crop == :grain }
   }
 
   // Only a mill that's standing has past stalls, so a new one starts with none.
@@ -101,23 +103,12 @@ pub fn Game.new(district: District) -> Game {
 
 pub fn Game.is_over(self) -> Bool { @hour == last_hour }
 
-pub fn Game.sacks_goal(self) -> Int {
-  if @has_old_goal { old_sacks_goal(@district) } else { @district.sacks_goal }
-}
-
 // Nothing grows from the start of a year until its first hour is played.
-pub fn Game.is_between_years(self) -> Bool { @hour % hours_per_year == 0 }
+pub fn Game.is_between_years(self) -> Bool { starts_a_year(@hour) }
 
 pub fn Game.has_sowing_left(self) -> Bool { @hour <= last_hour - hours_per_year }
 
 pub fn Game.last_yield(self, id: Int) -> Yield? { (try @harvests.last()).yield_at(id) }
-
-// The crop that a harvest took from a plot, or none if it wasn't a field then. An old record has
-// only grain, and doesn't say when a basin was made, so there a basin's empty years have no crop.
-pub fn Game.crop_in(self, harvest: Harvest, id: PlotId) -> Crop? {
-  if not harvest.yields.is_empty() { return harvest.yield_at(id)?.crop }
-  if @polder.plots[id].kind == :field or harvest.sacks[id] > 0 { :grain } else { none }
-}
 
 pub fn Game.weather(self) -> Weather { weather.at(@district.seed, @hour) }
 
@@ -222,9 +213,10 @@ pub fn Game.advance(edit self) {
       - old @harvests.sum(harvest => harvest.sacks.sum())
 
   if @is_over() { return }
+  sowing = sowing_of(@seed_paid, @hour)
   crossings = @polder.pass_hour(@weather())
   stalls.note(edit @last_stalls, crossings, @hour)
-  if @hour % hours_per_year == 0 {
+  if sowing == :to_come {
     paid = @polder.sow(@guilders)
     @guilders -= paid
     @seed_paid = paid
@@ -242,8 +234,13 @@ pub fn Game.advance(edit self) {
   prove every plot in @polder.plots { plot.fits_in(old @hour % hours_per_year + 1) }
   prove @flooded_hours
     == old @flooded_hours + (if is_town_under_water(@polder.plots) { 1 } else { 0 })
-  if @hour % hours_per_year == 0 {
-    harvest = bring_in(edit @polder, @flooded_hours, @seed_paid)
+  if starts_a_year(@hour) {
+    harvest = if sowing is :paid(seed) {
+      bring_in(edit @polder, @flooded_hours, seed)
+    } else {
+      bring_in_old_year(edit @polder, @flooded_hours)
+    }
+
     prove every id, was in old @polder.plots {
       harvest.sacks[id] == crop_laws.sacks(was.crop, was, @polder.plots[id])
     }

@@ -1,10 +1,8 @@
 import ./calendar { Season }
 import ./game_helpers {
-  game_from_before_crops, give_all, give_if_allowed, good_plan, play, play_until, random_order,
-  wait_until,
+  give_all, give_if_allowed, good_plan, play, play_until, random_order, wait_until,
 }
 import ./order { Refusal }
-import ./save { from_save }
 
 test "each order has its price" {
   var game = Game(:molenwaard), purse = List<Int>()
@@ -59,12 +57,6 @@ test "no orders make the game panic or lose water" (district: District, orders: 
   expect game.polder.stored() == 1100 + ledger.rain + ledger.seepage - ledger.discharge
 }
 
-test "a game that was saved before there were crops ends as it would have then" {
-  var game = game_from_before_crops()
-  play_until(edit game, 768)
-  expect game.harvests.sum(harvest => harvest.sacks.sum()) == 1468 and game.guilders == 1473
-}
-
 // The figures are those of the last version without crops.
 test "with grain alone, random orders give the harvests and the purse that they always did" {
   set_time_limit(120s)
@@ -82,13 +74,4 @@ test "with grain alone, random orders give the harvests and the purse that they 
   }
 
   expect game.harvests.map(harvest => harvest.sacks.sum()) == sacks and purses == purse_by_hour
-}
-
-test "a game that was saved before there were crops has grain, and compares only whole years" {
-  var game = game_from_before_crops()
-  expect game.polder.plots.all(plot => plot.crop == :grain and plot.plan == :grain)
-  for hour in [100, 192, 287, 288] {
-    play_until(edit game, hour)
-    expect (game.last_yield(1) is none) == (hour < 288) and from_save(json.encode(game)) == game
-  }
 }

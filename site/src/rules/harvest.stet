@@ -42,7 +42,7 @@ pub data Harvest {
   // In guilders.
   seed: Int = 0,
 
-  // This is empty if the year began before there was a choice of crops.
+  // A plot that wasn't a field has none. For a record with no entries, see before_crops.stet.
   yields: List<Yield?> = [],
 } where sacks.size == plot_count and sunk.size == plot_count
 
@@ -61,20 +61,23 @@ pub fn Harvest.earnings(self) -> Int {
 pub spec fn Harvest.fits_in_a_year(self) -> Bool {
   0 <= @flooded_hours <= hours_per_year
     and 0 <= @seed <= most_seed
-    and (@yields.is_empty() or @yields.size == plot_count)
-    and every id, sacks in @sacks {
-      if @yield_at(id) is some(found) {
-        sacks == found.sacks_of(found.crop)
-          and could_yield(:grain, found.grain)
-          and could_yield(:hay, found.hay)
-          and could_yield(:tulips, found.tulips)
-      } else {
-        could_yield(:grain, sacks) and (@yields.is_empty() or sacks == 0)
-      }
-    }
+    and every sacks in @sacks { sacks >= 0 }
 }
 
-spec fn could_yield(grown: Crop, sacks: Int) -> Bool {
+pub spec fn Harvest.agrees_with_yields(self) -> Bool {
+  @yields.size == plot_count and every id, sacks in @sacks {
+    if @yield_at(id) is some(found) {
+      sacks == found.sacks_of(found.crop)
+        and could_yield(:grain, found.grain)
+        and could_yield(:hay, found.hay)
+        and could_yield(:tulips, found.tulips)
+    } else {
+      sacks == 0
+    }
+  }
+}
+
+pub spec fn could_yield(grown: Crop, sacks: Int) -> Bool {
   0 <= sacks <= hours_per_year * grown.best_gain() / growth_per_sack
 }
 
@@ -87,21 +90,19 @@ pub spec fn only_deepens(harvests: [Harvest], plots: [Plot]) -> Bool {
   }
 }
 
-pub fn bring_in(edit polder: Polder, flooded_hours: Int, seed_paid: Int?) -> Harvest {
+pub fn bring_in(edit polder: Polder, flooded_hours: Int, seed: Int) -> Harvest {
   proved require every plot in polder.plots { plot.fits_in(hours_per_year) }
-  proved require 0 <= flooded_hours <= hours_per_year and 0 <= (seed_paid else 0) <= most_seed
-  proved require seed_paid is not none or every plot in polder.plots { plot.crop == :grain }
-  claim result.fits_in_a_year()
-  claim result.flooded_hours == flooded_hours and result.seed == (seed_paid else 0)
-  claim if seed_paid is none { result.yields.is_empty() }
+  proved require 0 <= flooded_hours <= hours_per_year and 0 <= seed <= most_seed
+  claim result.fits_in_a_year() and result.agrees_with_yields()
+  claim result.flooded_hours == flooded_hours and result.seed == seed
   claim every plot in polder.plots { plot.is_bare() }
   claim every id, was in old polder.plots {
     result.sacks[id] == was.sacks()
       and result.sunk[id] == was.sunk
-      and (seed_paid is none or result.yield_at(id) == yield_of(was))
+      and result.yield_at(id) == yield_of(was)
   }
 
   sunk = polder.plots.map(plot => plot.sunk)
-  yields: List<Yield?> = if seed_paid is none { [] } else { polder.plots.map(yield_of) }
-  Harvest { sacks: polder.reap(), sunk, flooded_hours, seed: seed_paid else 0, yields }
+  yields = polder.plots.map(yield_of)
+  Harvest { sacks: polder.reap(), sunk, flooded_hours, seed, yields }
 }
