@@ -13,7 +13,7 @@ pub fn announce(earlier: Game, now: Game) {
     toasts.show("{short.with_noun("field", "fields")} went short of seed, and got grain.")
   }
 
-  if now.harvests.size > earlier.harvests.size and not now.is_over() {
+  if now.has_reaped_since(earlier) and not now.is_over() {
     harvest = now.harvests[earlier.harvests.size]
     sacks = harvest.sacks.sum().with_noun("sack", "sacks")
     repairs = if harvest.flooded_hours > 0 { " after repairs to the town" } else { "" }

@@ -15,13 +15,24 @@ import ./stalls { LastStalls }
 import ./undo_laws
 import ./weather { Weather }
 
-part before_crops
+part before_crops, take_back
 
 const hours_to_sink_a_centimeter = 4
 
 // What the purse would hold if every mill were pulled down.
 spec fn worth(guilders: Int, polder: Polder) -> Int {
   guilders + order.salvage * polder.mill_count()
+}
+
+// The purse's bound: it and the mills are worth no more than the start and the harvests together.
+spec fn could_have_earned(
+  guilders: Int,
+  polder: Polder,
+  district: District,
+  harvests: [Harvest],
+) -> Bool {
+  worth(guilders, polder)
+    <= worth(district.guilders, district.polder()) + harvests.sum(harvest => harvest.sacks.sum())
 }
 
 // A saved game is loaded only if it meets the claims on this type and on those inside it. So pass
@@ -50,8 +61,7 @@ pub type Game {
   claim @polder.ledger.opening == @district.polder().ledger.opening
 
   // Money comes only from harvests, however often mills are built and pulled down.
-  claim worth(@guilders, @polder)
-    <= worth(@district.guilders, @district.polder()) + @harvests.sum(harvest => harvest.sacks.sum())
+  claim could_have_earned(@guilders, @polder, @district, @harvests)
 
   // Floods, crops and sinking all take time.
   claim 0 <= @flooded_hours <= @hour % hours_per_year
@@ -287,112 +297,4 @@ pub fn Game.has_reaped_since(self, before: Game) -> Bool { @harvests.size > befo
 
 pub fn Game.has_sown_since(self, before: Game) -> Bool {
   @hour.ceil_div(hours_per_year) > before.hour.ceil_div(hours_per_year)
-}
-
-// Whether this game could have come from `before` by that building order, and no later one.
-pub spec fn Game.follows(self, given: Order, before: Game) -> Bool {
-  given.is_building()
-    and given.refusal(before.polder) is none
-    and @district == before.district
-    and before.hour <= @hour
-    and undo_laws.has_only_built(given, before.polder, @polder)
-    and (before.is_between_years() or @has_reaped_since(before) or @seed_paid == before.seed_paid)
-    and worth(@guilders + given.price(), before.polder)
-      <= worth(@district.guilders, @district.polder())
-        + @harvests.sum(harvest => harvest.sacks.sum())
-}
-
-// What an undo leaves of the game that `stood` just before it: that one order is gone, and its
-// price is back.
-pub spec fn Game.has_undone(self, given: Order, before: Game, stood: Game) -> Bool {
-  @guilders == stood.guilders + given.price()
-    and (every id, plot in @polder.plots {
-      if given == :make_basin(id) {
-        undo_laws.is_field_again(before.polder.plots[id], plot, before.hour, @hour)
-      } else {
-        plot == stood.polder.plots[id]
-      }
-    })
-    and every index, was in before.polder.borders {
-      undo_laws.is_border_undone(
-        given,
-        index,
-        was,
-        stood.polder.borders[index],
-        @polder.borders[index],
-      )
-    }
-}
-
-// Takes back the last building order, which was given when the game was `before`.
-pub fn Game.take_back(edit self, given: Order, before: Game) {
-  proved require @follows(given, before)
-  claim fails == (given is :tend(_, :pull_down) and old @guilders < 30)
-  claim if fails { identical(self, old self) } else { @has_undone(given, before, old self) }
-
-  if @guilders + given.price() < 0 { fail order.Refusal.salvage_spent }
-  match given {
-    :make_basin(id) =>
-      @polder.restore_field(id, @field_to_restore(id, before), before.polder.borders)
-    :tend(index, :hire_miller) => {
-      border = @polder.borders[index]
-      mill = border.mill() else panic("a mill stands until it's pulled down")
-      @polder.place(border.from, border.to, :mill(Mill { ..mill, has_miller: false }))
-    }
-    else => {
-      index = given.border(before.polder) else panic("the order was for a border")
-      was = before.polder.borders[index]
-      @polder.place(was.from, was.to, was.works)
-      stalls.put_back(edit @last_stalls, index, before.last_stalls)
-    }
-  }
-
-  // The mills are those that stood before, so the refund leaves the purse within its bound.
-  prove every index, was in before.polder.borders {
-    undo_laws.is_border_undone(
-      given,
-      index,
-      was,
-      old @polder.borders[index],
-      @polder.borders[index],
-    )
-  }
-
-  prove every index, was in before.polder.borders {
-    (@polder.borders[index].works is :mill(_)) == (was.works is :mill(_))
-  }
-
-  prove @polder.mill_count() == before.polder.mill_count()
-  @guilders += given.price()
-}
-
-// A crop can't be carried into another year, and a field that missed the sowing bought no seed.
-fn Game.field_to_restore(self, id: PlotId, before: Game) -> Plot {
-  claim if before.hour <= @hour and before.polder.plots[id].kind == :field {
-    undo_laws.is_field_again(before.polder.plots[id], result, before.hour, @hour)
-  }
-
-  var field = before.polder.plots[id]
-  if @has_reaped_since(before) { field.clear_crop() }
-  if @has_sown_since(before) { field.sow(0) }
-  field
-}
-
-spec fn given_and_taken_back(start: Game, given: Order) -> Game? {
-  var game = start
-  game.give(given) catch _ { return none }
-  game.take_back(given, start) catch _ { return none }
-  game
-}
-
-pub proof fn taking_back_at_once_leaves_no_trace(start: Game, given: Order) {
-  require given.is_building() and start.refusal(given) is none
-  claim given_and_taken_back(start, given) == start
-
-  prove given_and_taken_back(start, given) is not none
-
-  game = given_and_taken_back(start, given) else return
-  prove every id, plot in start.polder.plots { game.polder.plots[id] == plot }
-  prove every index, border in start.polder.borders { game.polder.borders[index] == border }
-  prove every index: Int { game.last_stalls.get(index) == start.last_stalls.get(index) }
 }

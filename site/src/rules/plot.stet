@@ -174,6 +174,8 @@ pub fn Plot.sow(edit self, purse: Int) {
   @crop = if @plan.seed <= purse { @plan } else { :grain }
 }
 
+pub fn Plot.sow_grain(edit self) { @crop = :grain }
+
 pub fn Plot.grow(edit self) {
   if @kind != :field { return }
   wetness = @wetness()

@@ -1,6 +1,7 @@
 // A game whose last building order can be taken back. Only the game is saved, and not the offer.
 import ./game { Game }
 import ./order { Order }
+import ./undo_laws
 
 pub const hours_to_undo = 12
 
@@ -50,7 +51,7 @@ pub fn UndoableGame.undo(edit self) -> LastOrder? {
   claim fails == (old @on_offer?.given is some(:tend(_, :pull_down)) and old @game.guilders < 30)
   claim if succeeds { result == old @on_offer and @on_offer is none }
   claim if succeeds and old @on_offer is some(last) {
-    @game.has_undone(last.given, last.before, old @game)
+    undo_laws.is_undone(last.given, last.before, old @game, @game)
   } else {
     identical(self, old self)
   }

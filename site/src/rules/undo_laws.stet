@@ -1,10 +1,27 @@
-// What an undo may change, for the claims in game.stet and undo.stet. Like laws.stet, it never
+// What an undo may change, for the claims in take_back.stet and undo.stet. Like laws.stet, it never
 // runs, and has its own numbers.
 import ./border { Border }
+import ./game { Game }
 import ./mill { Mill }
 import ./order { Order }
 import ./plot { Plot }
 import ./polder { Polder }
+
+// What an undo leaves of the game that `stood` just before it: the order that was given to `before`
+// is gone, and its price is back.
+pub spec fn is_undone(given: Order, before: Game, stood: Game, now: Game) -> Bool {
+  now.guilders == stood.guilders + given.price()
+    and (every id, plot in now.polder.plots {
+      if given == :make_basin(id) {
+        is_field_again(before.polder.plots[id], plot, before.hour, now.hour)
+      } else {
+        plot == stood.polder.plots[id]
+      }
+    })
+    and every index, was in before.polder.borders {
+      is_border_undone(given, index, was, stood.polder.borders[index], now.polder.borders[index])
+    }
+}
 
 // Whether the order builds or removes something on this border, which was `was` before it.
 pub spec fn concerns(given: Order, index: Int, was: Border) -> Bool {
