@@ -1,4 +1,4 @@
-// How crops are sown and how they grow, for the claims in polder.stet and game.stet. Like
+// How crops are sown and how they grow, for the claims in polder.stet and hour.stet. Like
 // laws.stet, it never runs. Its rules have their own numbers, and call none of the code that it
 // judges.
 import ./crop { Crop }

@@ -4,7 +4,7 @@ import ./calendar { Hour, hours_per_year, last_hour, starts_a_year }
 import ./crop { Crop }
 import ./crop_laws
 import ./district { District }
-import ./grid { PlotId, gate_basin }
+import ./grid { PlotId }
 import ./harvest { Harvest, Yield, bring_in, could_yield, most_seed, only_deepens }
 import ./laws
 import ./mill { Mill }

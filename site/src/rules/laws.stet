@@ -1,4 +1,4 @@
-// What water may do in an hour, for the claims in polder.stet and game.stet. None of this runs. It
+// What water may do in an hour, for the claims in polder.stet and hour.stet. None of this runs. It
 // has its own numbers and calls none of the code that it judges, so one slip can't change both.
 import ./border { Border, Works }
 import ./grid { gate_basin, plot_count }
@@ -41,8 +41,8 @@ spec fn pumped(work: Work?) -> Int {
   if work is some(:lifting(units)) { units } else { 0 }
 }
 
-// A mill stalls just when the lift is over a meter. Otherwise it pumps whenever it can, and even
-// its last unit climbs no more than a meter.
+// SPEC.md: A mill stalls just when the lift is over a meter. Otherwise it pumps whenever it can,
+// and even its last unit climbs no more than a meter.
 pub spec fn is_fair_work(work: Work?, mill: Mill, source: Pool, target: Pool, wind: Wind) -> Bool {
   if target.level() - source.level() > 100 { return work == :stalled }
   is_sparing = mill.setting == :gentle and source.kind is :field | :town
@@ -117,7 +117,8 @@ pub spec fn are_lawful(
   }
 }
 
-// Water leaves just when the sea is lower, and even the last unit to leave stood above the sea.
+// SPEC.md: The gate lets water out just when the sea is lower, and even the last unit to leave
+// stood above the sea.
 spec fn is_fair_discharge(units: Int, basin: Pool, sea: Int) -> Bool {
   if sea < basin.level() and basin.water > 0 {
     0 < units <= basin.water and basin.plus(-units).level() >= sea

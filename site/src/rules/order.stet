@@ -82,11 +82,15 @@ fn border_refusal(polder: Polder, a: PlotId, b: PlotId) -> Refusal? {
   if polder.borders[index].works is :mill(_) { :mill_in_the_way } else { none }
 }
 
-// What an order may do to a plot. A field that's made a basin loses its crop, and a plan changes
-// nothing but the plan.
+// What an order may do to a plot. A field that's made a basin loses its crop but keeps its ground
+// and water, and a plan changes nothing but the plan.
 pub spec fn Order.leaves(self, id: Int, was: Plot, now: Plot) -> Bool {
   match self {
-    :make_basin(chosen) if chosen == id => now.kind == :basin and now == now.land()
+    :make_basin(chosen) if chosen == id => now.kind == :basin
+      and now == now.land()
+      and now.began_as(was)
+      and now.water == was.water
+      and now.sunk == was.sunk
     :plan(chosen, planned) if chosen == id =>
       now.plan == planned and now.has_crop_of(was) and now.land() == was.land()
     else => now == was
@@ -98,12 +102,7 @@ pub fn Order.carry_out(self, edit polder: Polder, wind: Point) {
   proved require @refusal(polder) is none
 
   // No order changes any land, but to make a field a basin.
-  claim polder.ledger == old polder.ledger
   claim every id, was in old polder.plots { @leaves(id, was, polder.plots[id]) }
-  claim every id, was in old polder.plots {
-    now = polder.plots[id]
-    now.began_as(was) and now.water == was.water and now.sunk == was.sunk
-  }
 
   // A mill stands until it's pulled down.
   claim every index, was in old polder.borders {
@@ -121,7 +120,8 @@ pub fn Order.carry_out(self, edit polder: Polder, wind: Point) {
     }
   }
 
-  // No order adds more salvage than it costs, or pays out more than it takes away.
+  // No order adds more salvage than it costs, or pays out more than it takes away. The purse's
+  // bound relies on that.
   claim salvage * (polder.mill_count() - old polder.mill_count()) <= @price()
 
   match self {

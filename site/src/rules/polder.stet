@@ -30,12 +30,12 @@ pub type Polder {
   claim every index, pair in grid.neighbors { @borders[index].joins(pair.0, pair.1) }
   claim every border in @borders { border.works is not :mill(_) or @plots[border.to].is_basin() }
 
-  // All water is accounted for.
+  // SPEC.md: All water is accounted for.
   claim @ledger.rain >= 0 and @ledger.seepage >= 0 and @ledger.discharge >= 0
   claim @ledger.opening + @ledger.rain + @ledger.seepage
     == @plots.sum(plot => plot.water) + @ledger.discharge
 
-  // Sunken land never rises.
+  // SPEC.md: Sunken land never rises.
   claim every method { nothing_rose(old @plots, @plots) }
 
   // A game's claims about its crops and its purse rely on these.
@@ -95,6 +95,7 @@ pub fn Polder.reversed_ditches(self) -> List<Border> {
   @borders.filter(border => @is_reversed(border))
 }
 
+// The claims on this and the next two say just what changes, for the proofs of orders and of Undo.
 pub fn Polder.place(edit self, from: PlotId, to: PlotId, works: Works) {
   proved require works is not :mill(_) or @plots[to].is_basin()
   claim every index, was in old @borders {
@@ -152,24 +153,10 @@ pub fn Polder.restore_field(edit self, id: PlotId, field: Plot, earlier: [Border
 // Moves an hour's water, and returns what crossed each border.
 pub fn Polder.pass_hour(edit self, weather: Weather) -> List<Crossing> {
   claim laws.is_lawful_hour(old self, self, weather, result)
-  claim every index, was in old @borders {
-    (@borders[index].works is :mill(_)) == (was.works is :mill(_))
-  }
 
-  claim every index, crossing in result {
-    crossing.work is none or @borders[index].works is :mill(_)
-  }
-
-  // The books can't be balanced by inventing rain, or by rewriting what's already in them.
-  claim @ledger.rain == old @ledger.rain + old @plots.sum(plot => weather.rain * plot.kind.area)
-  claim @ledger.opening == old @ledger.opening and @ledger.seepage >= old @ledger.seepage
-
-  // The sea never comes in by the gate, and water leaves just when the sea is lower than it.
-  spec basin = old @plots[gate_basin]
-  claim @ledger.discharge >= old @ledger.discharge
-  claim @ledger.discharge == old @ledger.discharge + flow.through_gate(basin, weather.sea)
-  claim (@ledger.discharge > old @ledger.discharge)
-    == (weather.sea < basin.level() and basin.water > 0)
+  // The laws leave open how much the gate lets out. `crops_move_no_water` relies on it being this.
+  claim @ledger.discharge
+    == old @ledger.discharge + flow.through_gate(old @plots[gate_basin], weather.sea)
 
   @open_gate(weather.sea)
   @swing_mills(weather.wind)
@@ -177,6 +164,9 @@ pub fn Polder.pass_hour(edit self, weather: Weather) -> List<Crossing> {
   @take_in(weather)
   crossings
 }
+
+// From here to `take_in` are the stages of an hour. Their claims are steps in the proof that it's
+// lawful, and add no rule unless a comment says so.
 
 fn Polder.open_gate(edit self, sea: Int) {
   units = flow.through_gate(@plots[gate_basin], sea)
@@ -222,16 +212,8 @@ fn Polder.cross(edit self, border: Border, wind: Wind) -> Crossing {
 }
 
 fn Polder.run_mill(edit self, mill: Mill, from: PlotId, to: PlotId, wind: Wind) -> Work {
-  // A mill that's asked to lift more than a meter moves nothing.
-  claim if old @plots[to].level() - old @plots[from].level() > 100 {
-    result == :stalled and @plots == old @plots
-  }
-
-  // It moves just what the mill's own rule allows.
+  // The laws leave open how much a mill lifts. `crops_move_no_water` relies on it being this.
   claim result == mill.work(old @plots[from], old @plots[to], wind)
-  claim laws.is_fair_work(result, mill, pool_of(old @plots[from]), pool_of(old @plots[to]), wind)
-  claim from == to or @plots[from].water == old @plots[from].water - result.units()
-  claim from == to or @plots[to].water == old @plots[to].water + result.units()
 
   work = mill.work(@plots[from], @plots[to], wind)
   @move_water(from, to, work.units())
@@ -283,6 +265,8 @@ fn Polder.take_in(edit self, weather: Weather) {
     @ledger.seepage += seepage
   }
 }
+
+// The claims from here on are steps in the proof of `Game.advance`, which states the rules.
 
 pub fn Polder.shrink_dry_peat(edit self) {
   claim every id, was in old @plots { @plots[id].sunk == was.sunk + shrinkage(was, was.water) }

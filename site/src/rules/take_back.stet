@@ -16,6 +16,8 @@ pub spec fn Game.follows(self, given: Order, before: Game) -> Bool {
 // Takes back the last building order, which was given when the game was `before`.
 pub fn Game.take_back(edit self, given: Order, before: Game) {
   proved require @follows(given, before)
+
+  // The salvage is written out, so that a slip in `order.salvage` fails this proof.
   claim fails == (given is :tend(_, :pull_down) and old @guilders < 30)
   claim if fails {
     identical(self, old self)
@@ -40,7 +42,8 @@ pub fn Game.take_back(edit self, given: Order, before: Game) {
     }
   }
 
-  // The mills are those that stood before, so the refund leaves the purse within its bound.
+  // These steps show that the mills are those that stood before, so that the refund leaves the
+  // purse within its bound.
   prove every index, was in before.polder.borders {
     undo_laws.is_border_undone(
       given,

@@ -1,4 +1,7 @@
 // A game whose last building order can be taken back. Only the game is saved, and not the offer.
+//
+// The claims here write out README.md's numbers, 12, 30 and 768, where the code names constants.
+// That's on purpose: if they shared a constant, a slip in it would change both, and still prove.
 import ./game { Game }
 import ./order { Order }
 import ./undo_laws
