@@ -215,6 +215,11 @@ fn Polder.run_mill(edit self, mill: Mill, from: PlotId, to: PlotId, wind: Wind) 
   // The laws leave open how much a mill lifts. `crops_move_no_water` relies on it being this.
   claim result == mill.work(old @plots[from], old @plots[to], wind)
 
+  // These restate the laws as steps for `cross`, whose proof is slow and unsteady without them.
+  claim laws.is_fair_work(result, mill, pool_of(old @plots[from]), pool_of(old @plots[to]), wind)
+  claim from == to or @plots[from].water == old @plots[from].water - result.units()
+  claim from == to or @plots[to].water == old @plots[to].water + result.units()
+
   work = mill.work(@plots[from], @plots[to], wind)
   @move_water(from, to, work.units())
   work
