@@ -21,9 +21,9 @@ orders at any time, whether or not the clock is running.
 - **Click a mill** to turn it into the wind. Its panel sets how hard it pumps, or hires a miller.
 - **Build** mills, holding basins and ditches until every field has a way to the gate basin, whose gate
   opens by itself at low tide.
-- **Plan each field's crop** in its panel, or pick a crop beside the building tools and click one field
-  after another.
-- **Undo** a slip with the button beside the tools.
+- **Plan each field's crop** in its panel, or pick a crop beside the building tools (keys 1 to 3) and
+  click one field after another.
+- **Undo** a slip with the button beside the tools, or the key U.
 - **Press Play,** and follow the advice above the map. Help, in the top bar, lists the keys.
 
 ### A first year
@@ -62,15 +62,16 @@ missed its sowing.
 
 - **Water.** A mill that hasn't stalled pumps just when its brake is off, it faces the wind or is one
   point off, and it has water that it may draw and room to pour it. At Gentle it doesn't pump its own
-  field down to parched. Water that isn't pumped runs only downhill, as "Water" below says. The flows
-  that are worked out for the coming hour are the ones that happen.
+  field down to parched. Water that isn't pumped runs only downhill, at the rate given below, and
+  never through a bank. The flows that are worked out for the coming hour are the ones that happen.
 - **Land.** Every fourth hour, all parched peat sinks a centimeter, and no other land does. Each harvest
   records how far each plot has fallen. No hour or order makes a basin a field again.
-- **Crops.** Fields are sown, paid for, grown and reaped as "Crops" below says, and nothing grows
-  anywhere else. No hour changes a plan, only a year's first hour buys seed or changes a field's crop,
-  and no order swaps a crop or revives drowned tulips. A harvest records what each crop would have given
-  on each field, unless its year began before there were crops. No rule for how water moves, or for
-  which land sinks, depends on a crop or a plan.
+- **Crops.** Each field is sown with its plan if those before it have left enough in the purse, which
+  falls by just that seed's price. Crops grow only on fields, by the table below, and a harvest takes
+  the sacks of the crop that was sown. No hour changes a plan, only a year's first hour buys seed or
+  changes a field's crop, and no order swaps a crop or revives drowned tulips. A harvest records what
+  each crop would have given on each field, unless its year began before there were crops. No rule for
+  how water moves, or for which land sinks, depends on a crop or a plan.
 - **Money.** Each hour that leaves the town flooded takes two guilders from that year's harvest, while
   any is left. Building a mill and pulling it down can't make a profit. Even with Undo, the purse is
   never negative, and never holds more than its start, its harvests and salvage could have brought.
@@ -82,8 +83,8 @@ missed its sowing.
   been played or the game is over. An undo returns the order's price and puts back what it changed, with
   the exceptions under "Undo" below. No other plot, mill or ditch changes, and nor do the water, the
   ground's height, the clock, the floods or past harvests. It's refused only when the purse can't hand
-  back a mill's salvage, and then nothing changes. Any building order can be undone at once, which leaves
-  the game just as it was. The offer itself has no effect on what an hour or an order does.
+  back a mill's salvage, and then nothing changes. Any building order that's accepted can be undone at
+  once, which leaves the game just as it was. The offer has no effect on what an hour or an order does.
 - **The warning on sinking.** There's a warning whenever peat is sinking, it's about just that peat, and
   the advice is never "All is well" then. A mill that the warning names is at Full, and a ditch that it
   names is there to be dammed.
@@ -284,16 +285,39 @@ A save is loaded if it meets all of these conditions, even if it has been edited
     stet prove      # proves the claims
     stet release    # writes the site to site/dist
 
-The rules are in site/src/rules. In site/src, session.stet holds the game and its clock, and
-controls.stet holds the player's tool and selection. The views are in map/, section/, panels/, report/
-and dialogs/, and their styles are in site/styles.
+### The rules, in site/src/rules
+
+- polder.stet moves the water, with plot.stet, mill.stet and flow.stet.
+- game.stet holds a game and what's always true of it, and takes the orders in order.stet. It has three
+  parts. hour.stet plays an hour, take_back.stet undoes an order, and before_crops.stet has all that's
+  different about an old save.
+- harvest.stet has a year's record, stalls.stet has the mills' past stalls, and undo.stet keeps the offer
+  to undo. save.stet loads a game. If you change a district's land, its old saves will be refused.
+- advice.stet and sinking.stet choose the advice and the warning, and score.stet gives the stars.
 
 laws.stet says what water may do in an hour, crop_laws.stet says how crops are sown and grow, and
-undo_laws.stet says what an undo puts back. They have their own numbers, and call none of the code
-that they judge, so to change such a rule you have to change both. If you change a district's land, its
-old saves will be refused.
+undo_laws.stet says what an undo puts back. They look like copies of the code on purpose, as the other
+spec functions and the tests' slow models do. They have their own numbers, so that one slip can't change
+both sides, and to change such a rule you have to change both.
+
+Each of SPEC.md's four rules is marked by a comment that begins "SPEC.md:". Those on the water book and on
+sunken land are claims on `Polder`, and those on stalls and the gate are in laws.stet.
+
+### The page, in site/src
+
+- session.stet holds the game, saves it and runs its clock, and records.stet keeps the best scores.
+- controls.stet holds the player's tool and selection, words.stet names things, and news.stet writes the
+  messages about hours and undos.
+- app.stet lays out the views, most of which are in map/, section/, panels/, report/ and dialogs/. Their
+  styles are in site/styles, where tools.css alone places the tools and the messages.
 
 The page uses Stet's look, icons, data table, dialogs, toasts, tabs, tooltips and shortcuts. It leaves
 out extra/zoomable, since the map is a set of buttons that fits a laptop's screen whole, and on a
 phone it only has to scroll sideways. The water book is two sums side by side, and not rows to sort,
 so it isn't a data table.
+
+### The tests
+
+A file's tests are beside it, under the same name. In site/src, undo.tests and messages.tests each cover a
+subject that spans several files. Shared helpers are in rules/game_helpers.tests, page_helpers.tests and
+layout_helpers.tests.

@@ -1,8 +1,8 @@
 // The passing of an hour.
 //
 // The claims here write out README.md's numbers, such as 4, 80 and 96, where the code names
-// constants.
-// That's on purpose: if they shared a constant, a slip in it would change both, and still prove.
+// constants. That's on purpose: if they shared one, a slip in it would change both, and still
+// prove.
 part of game
 
 const hours_to_sink_a_centimeter = 4

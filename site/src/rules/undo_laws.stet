@@ -1,5 +1,5 @@
 // What an undo may change, for the claims in take_back.stet and undo.stet. Like laws.stet, it never
-// runs, and has its own numbers.
+// runs, and has its own numbers, apart from an order's price.
 import ./border { Border }
 import ./game { Game }
 import ./mill { Mill }
