@@ -86,16 +86,6 @@ pub fn building_order_for(id: PlotId) -> Order? {
   }
 }
 
-// If the order is refused, this tells the player why and returns false.
-fn give(order: Order) -> Bool {
-  session.give(order) catch reason {
-    toasts.show(reason.message)
-    return false
-  }
-
-  true
-}
-
 pub fn click_plot(id: PlotId) {
   if @tool is some(:plan(crop)) {
     plan_with_tool(id, crop)
@@ -127,7 +117,7 @@ fn can_take_mill(id: PlotId) -> Bool {
 
 // The tool goes away after one use, so that a stray click doesn't spend anything.
 fn build(order: Order, clicked: PlotId) {
-  if not give(order) { return }
+  if not session.give(order) { return }
   put_tool_away()
   select_plot(clicked)
   if order is :build_mill(from, to) and session.polder.border_between(from, to) is some(border) {
@@ -137,7 +127,7 @@ fn build(order: Order, clicked: PlotId) {
 
 // Plans are free, so the crop stays in hand.
 fn plan_with_tool(id: PlotId, crop: Crop) {
-  if give(:plan(id, crop)) { select_plot(id) }
+  if session.give(:plan(id, crop)) { select_plot(id) }
 }
 
 pub fn click_mill(border: Int) {
@@ -152,18 +142,13 @@ pub fn turn_next_mill() {
   click_mill(next)
 }
 
-pub fn tend(border: Int, chore: Chore) { _ = give(:tend(border, chore)) }
+pub fn tend(border: Int, chore: Chore) { _ = session.give(:tend(border, chore)) }
 
-pub fn plan(id: PlotId, crop: Crop) { _ = give(:plan(id, crop)) }
+pub fn plan(id: PlotId, crop: Crop) { _ = session.give(:plan(id, crop)) }
 
 // A half-made order is dropped, since the basin that it was meant for may have gone.
 pub fn undo() {
-  found = session.undo() catch reason {
-    toasts.show(reason.message)
-    return
-  }
-
-  undone = found else return
+  undone = session.undo() else return
   @anchor = none
   news.announce_undo(undone, session.game)
 }

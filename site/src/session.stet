@@ -46,15 +46,37 @@ pub live season = season_of(@shown_hour)
 pub live is_running = @is_playing and not @game.is_over()
 pub live has_progress = not @game.is_over() and @game != Game(@game.district)
 
-// Every change that this tab makes to the game goes through here, so that it's saved.
-fn change<R, E>(step: fn(edit UndoableGame) -> R fails E) -> R fails E {
-  outcome = step(edit @played)
+// These are cases, and not closures, since a closure that edits the game makes every hour slower.
+type Change = start(District) | give(Order) | undo | advance
+
+// Every change that this tab makes to the game is made here, so that it's saved. If it's refused,
+// this tells the player why and returns false.
+fn change(wanted: Change) -> Bool {
+  match wanted {
+    :start(district) => @played = UndoableGame(Game(district))
+    :give(order) => @played.give(order)
+    :undo => _ = @played.undo()
+    :advance => @played.advance()
+  } catch reason {
+    toasts.show(reason.message)
+    return false
+  }
+
   @saved.set(@game)
-  outcome
+  true
+}
+
+// Returns false if the order was refused.
+pub fn give(order: Order) -> Bool { change(:give(order)) }
+
+// Returns what was undone, or none if nothing was.
+pub fn undo() -> LastOrder? {
+  offered = try @played.on_offer
+  if change(:undo) { offered } else { none }
 }
 
 pub fn start(district: District) {
-  change(it => it = UndoableGame(Game(district)))
+  _ = change(:start(district))
   pause()
 }
 
@@ -67,13 +89,6 @@ pub fn set_speed(chosen: Speed) { @speed = chosen }
 pub fn set_waits_for_turning(waits: Bool) { @waits_for_turning = waits }
 
 pub fn set_waits_after_harvest(waits: Bool) { @waits_after_harvest = waits }
-
-pub fn give(order: Order) { change(it => it.give(order)) }
-
-// Returns what was undone, or none if nothing was on offer.
-pub fn undo() -> LastOrder? {
-  if @can_undo { change(it => it.undo()) } else { none }
-}
 
 // Whichever tab saved last has the game, so two clocks never run it at once. This change isn't
 // saved again, since that would take the game back.
@@ -96,7 +111,7 @@ task report_refused_save {
 
 fn pass_hour() {
   earlier = copy @game
-  change(it => it.advance())
+  _ = change(:advance)
   news.announce(earlier, @game)
   has_shifted = @weather.wind.from != earlier.weather().wind.from
   if @waits_for_turning and has_shifted and @game.mills_to_turn() > 0 { pause() }
